@@ -1,0 +1,60 @@
+// The layered grid. It has no edges, so a fire can never be lost by leaving it.
+import json { Json }
+
+pub const column_width_m = 2
+pub const column_area_m2 = column_width_m * column_width_m
+pub const layer_cm = 25
+
+// Wide enough for UTM coordinates.
+pub type Coordinate = Int where -20_000_000 <= it <= 20_000_000
+
+// Meters from an origin that the patrol chooses.
+pub data Point is Json { east: Coordinate, north: Coordinate }
+
+// A stack of cells, whose middle is `x` columns east of the origin and `y` north.
+pub data Column { x: Int, y: Int }
+
+// Where a cell is. Layer 0 is at the surface, and layer -1 is the air above it.
+pub data Place { column: Column, layer: Int }
+
+pub table Direction | dx: Int | dy: Int | layers: Int {
+  north             | 0       | 1       | 0
+  east              | 1       | 0       | 0
+  south             | 0       | -1      | 0
+  west              | -1      | 0       | 0
+  up                | 0       | 0       | -1
+  down              | 0       | 0       | 1
+}
+
+pub fn Point.column(self) -> Column {
+  Column { x: nearest_column(@east), y: nearest_column(@north) }
+}
+
+fn nearest_column(meters: Int) -> Int { (meters + column_width_m / 2).floor_div(column_width_m) }
+
+pub fn Column.east_m(self) -> Int { @x * column_width_m }
+pub fn Column.north_m(self) -> Int { @y * column_width_m }
+
+pub fn Column.meters_to(self, point: Point) -> F64 {
+  F64((@east_m() - point.east).pow(2) + (@north_m() - point.north).pow(2)).sqrt()
+}
+
+// This column, and those up to `reach` columns away along both axes.
+pub fn Column.square(self, reach: Int) -> List<Column> {
+  var columns = List<Column>()
+  for dy in -reach..=reach {
+    for dx in -reach..=reach { columns.push(Column { x: @x + dx, y: @y + dy }) }
+  }
+
+  columns
+}
+
+pub fn Place.next(self, direction: Direction) -> Place {
+  column = Column { x: @column.x + direction.dx, y: @column.y + direction.dy }
+  Place { column, layer: @layer + direction.layers }
+}
+
+expect Point { east: 3, north: -2 }.column() == Column { x: 2, y: -1 }
+expect Point { east: -1, north: 0 }.column() == Column { x: 0, y: 0 }
+expect Column { x: 1, y: 1 }.meters_to(Point { east: 5, north: -2 }) == 5.0
+expect Column { x: 1, y: 1 }.square(2).size == 25

@@ -1,0 +1,95 @@
+// What the patrol measured and what it carries, as it's read from a JSON file.
+import json { Json }
+import time { Date }
+import ./grid { Column, Point, column_width_m, layer_cm }
+
+// These ranges are far beyond any real peatland or patrol, and are there to catch slips in typing.
+pub type DepthCm = Int where 0 <= it <= 5_000
+pub type MoisturePercent = Int where 0 <= it <= 5_000
+pub type RadiusM = Int where 0 <= it <= 500
+pub type LengthM = Int where 1 <= it <= 10_000
+pub type Quantity = Int where 0 <= it <= 1_000_000_000
+pub type Flow = Int where 1 <= it <= 1_000_000
+
+pub type Name = Text where is_printable(it), "must be one line of text, and not blank"
+
+fn is_printable(name: Str) -> Bool {
+  not name.is_blank() and not name.chars.any(c => c < ' ' or c.is_unsafe_to_print())
+}
+
+pub type PeatDepths = List<PeatDepth> where it.size > 0, "needs at least one depth"
+pub type MoistureSamples = List<MoistureSample> where it.size > 0, "needs at least one sample"
+pub type HotSpots = List<HotSpot> where it.size > 0, "needs at least one hot spot"
+pub type CanalPath = List<Point> where it.size >= 2, "needs at least two points"
+
+pub data Survey is Json {
+  name: Name,
+  date: Date,
+  peat_depths: PeatDepths,
+  moisture_samples: MoistureSamples,
+  hot_spots: HotSpots,
+  canals: List<Canal> = [],
+  pumps: List<Pump> = [],
+  hoses: List<Hoses> = [],
+  digging_m3: Quantity = 0,
+}
+
+pub data PeatDepth { at: Point, depth_cm: DepthCm }
+
+// `percent` is the water's weight as a share of the dry peat's, so it's often over 100.
+pub data MoistureSample { at: Point, depth_cm: DepthCm, percent: MoisturePercent }
+
+// A disc of peat that smolders between two depths.
+pub data HotSpot { name: Name, at: Point, radius_m: RadiusM, from_cm: DepthCm, to_cm: DepthCm }
+  where from_cm < to_cm, "from_cm must be less than to_cm"
+
+// `water_liters` is how much the patrol can draw from it.
+pub data Canal {
+  name: Name,
+  path: CanalPath,
+  width_m: LengthM,
+  depth_cm: DepthCm,
+  water_liters: Quantity,
+}
+
+// `reach_m` is the longest line of hose that it can push water through.
+pub data Pump { name: Name, liters_per_minute: Flow, fuel_minutes: Quantity, reach_m: LengthM }
+
+// Pieces of hose of one length.
+pub data Hoses { length_m: LengthM, count: Quantity }
+
+pub data Repeated { list: LogLine, value: Text }
+
+Repeated is Shown {
+  fn text(self) -> LogLine { "{@list} lists {@value} twice" }
+}
+
+pub fn Survey.parse(source: [u8]) -> Survey {
+  survey = json.decode_strict<Survey>(source)
+
+  // The report tells these apart by name, and hoses by their length.
+  refuse_repeats("hot_spots", survey.hot_spots.map(spot => "{spot.name}"))
+  refuse_repeats("canals", survey.canals.map(canal => "{canal.name}"))
+  refuse_repeats("pumps", survey.pumps.map(pump => "{pump.name}"))
+  refuse_repeats("hoses", survey.hoses.map(hoses => "{hoses.length_m} m"))
+  survey
+}
+
+fn refuse_repeats(list: LogLine, values: [Text]) {
+  var seen = Set<Text>()
+  for value in values {
+    if seen.has(value) { fail Repeated { list, value } }
+    seen.add(value)
+  }
+}
+
+// The columns that it burns in, which always include the one at its middle.
+pub fn HotSpot.columns(self) -> List<Column> {
+  middle = @at.column()
+  middle.square(@radius_m / column_width_m + 1)
+    .filter(column => column == middle or column.meters_to(@at) <= F64(@radius_m))
+}
+
+// A layer that's only partly alight counts as alight.
+pub fn HotSpot.top_layer(self) -> Int { @from_cm / layer_cm }
+pub fn HotSpot.bottom_layer(self) -> Int { (@to_cm - 1) / layer_cm }

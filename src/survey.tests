@@ -1,0 +1,35 @@
+const sample: Str = embed "../surveys/block-c.json"
+
+fn refusal(original: Str, replacement: Str) -> Text {
+  _ = Survey.parse(sample.replace(original, replacement)) catch e { return "{e}" }
+  "accepted"
+}
+
+test "the sample survey is read" {
+  survey = Survey.parse(sample)
+  expect survey.hot_spots.size == 4 and survey.hoses[0] == Hoses { length_m: 20, count: 2 }
+}
+
+test "a mistake is refused, and the message says where it is" {
+  expect refusal(`"radius_m": 4`, `"radius_m": -4`) == `"hot_spots[0].radius_m": must be 0 to 500`
+  expect refusal(`"from_cm": 25`, `"from_cm": 75`).contains("from_cm must be less than to_cm")
+  expect refusal("digging_m3", "diging_m3").contains("diging_m3")
+  expect refusal("2026-09-14", "2026-09-31").contains("date")
+  expect refusal("Galam", `Ga\u001blam`).contains("must be one line of text")
+}
+
+test "a name or a hose length can't be listed twice" {
+  expect refusal("Pakis", "Galam") == "hot_spots lists Galam twice"
+  expect refusal(`"length_m": 30`, `"length_m": 20`) == `hoses lists "20 m" twice`
+}
+
+test "the smallest hot spot still fills a cell" (at: Point) {
+  spot = HotSpot { name: "A", at, radius_m: 0, from_cm: 49, to_cm: 50 }
+  expect spot.columns() == [at.column()]
+  expect spot.top_layer() == 1 and spot.bottom_layer() == 1
+}
+
+test "a hot spot is a disc" {
+  spot = HotSpot { name: "A", at: Point { east: 0, north: 0 }, radius_m: 4, from_cm: 0, to_cm: 51 }
+  expect spot.columns().size == 13 and spot.bottom_layer() == 2
+}
