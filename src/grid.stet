@@ -1,5 +1,6 @@
 // The layered grid. It has no edges, so a fire can never be lost by leaving it.
 import json { Json }
+import vectors { Vec2, vec2 }
 
 pub const column_width_m = 2
 pub const column_area_m2 = column_width_m * column_width_m
@@ -10,6 +11,9 @@ pub type Coordinate = Int where -20_000_000 <= it <= 20_000_000
 
 // Meters from an origin that the patrol chooses.
 pub data Point is Json { east: Coordinate, north: Coordinate }
+
+// The same, with fractions of a meter.
+pub type Position = Vec2<F64>
 
 // A stack of cells, whose middle is `x` columns east of the origin and `y` north.
 pub data Column { x: Int, y: Int }
@@ -35,8 +39,26 @@ fn nearest_column(meters: Int) -> Int { (meters + column_width_m / 2).floor_div(
 pub fn Column.east_m(self) -> Int { @x * column_width_m }
 pub fn Column.north_m(self) -> Int { @y * column_width_m }
 
-pub fn Column.meters_to(self, point: Point) -> F64 {
-  F64((@east_m() - point.east).pow(2) + (@north_m() - point.north).pow(2)).sqrt()
+pub fn Point.position(self) -> Position { vec2(F64(@east), F64(@north)) }
+pub fn Column.position(self) -> Position { vec2(F64(@east_m()), F64(@north_m())) }
+
+pub fn Column.meters_to(self, point: Point) -> F64 { (@position() - point.position()).length() }
+
+// The position on a path of straight stretches that's closest to `target`.
+pub fn nearest_on_path(path: [Point], target: Position) -> Position {
+  require path.size > 0
+
+  var nearest = path[0].position()
+  for i in 1..path.size {
+    if path[i] == path[i - 1] { continue }
+    start = path[i - 1].position()
+    stretch = path[i].position() - start
+    along = ((target - start).dot(stretch) / stretch.dot(stretch)).clamp(0.0, 1.0)
+    candidate = start + stretch * along
+    if (candidate - target).length() < (nearest - target).length() { nearest = candidate }
+  }
+
+  nearest
 }
 
 // This column, and those up to `reach` columns away along both axes.

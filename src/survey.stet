@@ -1,7 +1,7 @@
 // What the patrol measured and what it carries, as it's read from a JSON file.
 import json { Json }
 import time { Date }
-import ./grid { Column, Point, column_width_m, layer_cm }
+import ./grid { Column, Point, column_width_m, layer_cm, nearest_on_path }
 
 // These ranges are far beyond any real peatland or patrol, and are there to catch slips in typing.
 pub type DepthCm = Int where 0 <= it <= 5_000
@@ -10,6 +10,9 @@ pub type RadiusM = Int where 0 <= it <= 500
 pub type LengthM = Int where 1 <= it <= 10_000
 pub type Quantity = Int where 0 <= it <= 1_000_000_000
 pub type Flow = Int where 1 <= it <= 1_000_000
+
+// Allows for the rounding of floats, where a column lies exactly on a bank.
+const rounding_m = 0.001
 
 pub type Name = Text where is_printable(it), "must be one line of text, and not blank"
 
@@ -93,3 +96,9 @@ pub fn HotSpot.columns(self) -> List<Column> {
 // A layer that's only partly alight counts as alight.
 pub fn HotSpot.top_layer(self) -> Int { @from_cm / layer_cm }
 pub fn HotSpot.bottom_layer(self) -> Int { (@to_cm - 1) / layer_cm }
+
+// Even the narrowest canal is a column wide, so that it has no gaps for a fire to slip through.
+pub fn Canal.covers(self, column: Column) -> Bool {
+  offset = nearest_on_path(@path, column.position()) - column.position()
+  offset.length() <= F64(max(@width_m, column_width_m)) / 2.0 + rounding_m
+}

@@ -1,12 +1,12 @@
-const sample: Str = embed "../surveys/block-c.json"
+import ./fixtures { sample_json }
 
 fn refusal(original: Str, replacement: Str) -> Text {
-  _ = Survey.parse(sample.replace(original, replacement)) catch e { return "{e}" }
+  _ = Survey.parse(sample_json.replace(original, replacement)) catch e { return "{e}" }
   "accepted"
 }
 
 test "the sample survey is read" {
-  survey = Survey.parse(sample)
+  survey = Survey.parse(sample_json)
   expect survey.hot_spots.size == 4 and survey.hoses[0] == Hoses { length_m: 20, count: 2 }
 }
 

@@ -1,0 +1,35 @@
+// Small surveys that the tests share.
+import time { Date }
+import ./grid { Column, Place, Point }
+import ./ground { Ground }
+import ./noise { Noise }
+import ./survey { Canal, HotSpot, MoistureSample, PeatDepth, Survey }
+
+pub const sample_json: Str = embed "../surveys/block-c.json"
+
+pub fn point(east: Int, north: Int) -> Point { Point { east, north } }
+pub fn place(x: Int, y: Int, layer: Int) -> Place { Place { column: Column { x, y }, layer } }
+
+pub fn ground_of(survey: Survey, seed: u64 = 1) -> Ground { Ground.new(survey, Noise { seed }, 0) }
+
+// Five columns that smolder in their second layer.
+pub fn buried_spot(name: Str, east: Int) -> HotSpot {
+  HotSpot { name: "{name}", at: point(east, 0), radius_m: 2, from_cm: 25, to_cm: 50 }
+}
+
+// A canal that runs north and south.
+pub fn canal_at(east: Int, depth_cm: Int = 200, water_liters: Int = 100_000) -> Canal {
+  path: List<Point> = [point(east, -500), point(east, 500)]
+  Canal { name: "Canal {east}", path, width_m: 1, depth_cm, water_liters }
+}
+
+// Peat that's 75 cm deep, with a hot spot at the origin and a patrol that has nothing.
+pub fn peatland(percent: Int) -> Survey {
+  Survey {
+    name: "Test",
+    date: Date { year: 2026, month: 9, day: 28 },
+    peat_depths: [PeatDepth { at: point(0, 0), depth_cm: 75 }],
+    moisture_samples: [MoistureSample { at: point(0, 0), depth_cm: 30, percent }],
+    hot_spots: [buried_spot("A", 0)],
+  }
+}
