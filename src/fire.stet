@@ -1,0 +1,90 @@
+// Steps a fire through the grid. Only the cells that something has touched are stored, so a run
+// costs as much as its fire is large, however wide the survey.
+import ./cell { Cell, Exposure, Heat }
+import ./grid { Direction, Place }
+import ./ground { Ground }
+import ./survey { HotSpot }
+
+pub const steps_per_day = 6
+
+// The surface has plenty of air but sheds its heat. Buried peat burns slowly and stays warm, which
+// is why a fire can travel under ground that looks cold.
+table exposure(layer: Int) -> Exposure {
+  0     => Exposure { burn_rate: 9_000, heat_loss: 10_000 }
+  1     => Exposure { burn_rate: 7_000, heat_loss: 2_500 }
+  2..=3 => Exposure { burn_rate: 5_000, heat_loss: 1_200 }
+  else  => Exposure { burn_rate: 3_000, heat_loss: 600 }
+}
+
+// The heat that a kilogram of burning peat gives to the neighbor on each side.
+table heat_per_kg(direction: Direction) -> Int {
+  :north or :east or :south or :west => 2_000
+  :up                                => 2_200
+  :down                              => 1_500
+}
+
+pub type Fire { pub readonly cells: Map<Place, Cell> }
+  // Burned peat never becomes fuel again, and no cell is forgotten and then filled in afresh.
+  claim every method {
+    every place, before in old @cells {
+      @cells.get(place) is some(cell) and cell.fuel <= before.fuel and cell.burned >= before.burned
+    }
+  }
+  // A cell must dry before it can ignite.
+  claim every method {
+    every place, before in old @cells {
+      if before.water > 0 { @cells.get(place) is some(cell) and not cell.is_smoldering }
+    }
+  }
+
+pub fn Fire.new(hot_spots: [HotSpot]) -> Fire {
+  var cells = Map<Place, Cell>()
+  for spot in hot_spots {
+    for column in spot.columns() {
+      for layer in spot.top_layer()..=spot.bottom_layer() {
+        cells[Place { column, layer }] = Cell.alight()
+      }
+    }
+  }
+
+  Fire { cells }
+}
+
+// Every cell's gain is worked out before any cell changes, so their order doesn't matter.
+pub fn Fire.step(edit self, ground: Ground) {
+  // Untouched ground doesn't ignite unless it was dry already.
+  claim every place, cell in @cells {
+    if cell.is_smoldering and not (old @cells).has(place) { ground.cell(place).water == 0 }
+  }
+
+  gains = @heat_gains()
+  for place, edit cell in @cells {
+    if cell.fuel > 0 { cell.step(gains.get(place) else 0, exposure(place.layer)) }
+  }
+
+  for place, gain in gains {
+    if @cells.has(place) { continue }
+    var cell = ground.cell(place)
+    cell.step(gain, exposure(place.layer))
+    @cells[place] = cell
+  }
+}
+
+fn Fire.heat_gains(self) -> Map<Place, Heat> {
+  var gains = Map<Place, Heat>()
+  for place, cell in @cells {
+    if not cell.is_smoldering { continue }
+    grams = min(cell.fuel, exposure(place.layer).burn_rate)
+    for direction in Direction.all {
+      gains.get_or_insert(place.next(direction), 0) += grams * heat_per_kg(direction) / 1000
+    }
+  }
+
+  gains
+}
+
+pub fn Fire.burned_grams(self) -> Int {
+  var grams = 0
+  for _, cell in @cells { grams += cell.burned }
+  grams
+}
