@@ -1,0 +1,86 @@
+// Decides whether a fire may be called out.
+import ./cell { Cell }
+import ./grid { Direction, Place }
+
+spec fn is_scarred(cells: Map<Place, Cell>, place: Place) -> Bool {
+  cells.get(place) is some(cell) and (cell.is_smoldering or cell.burned > 0)
+}
+
+spec fn smolders(cells: Map<Place, Cell>, place: Place) -> Bool {
+  cells.get(place) is some(cell) and cell.is_smoldering
+}
+
+spec fn share_a_face(a: Place, b: Place) -> Bool {
+  (a.column.x - b.column.x).abs() + (a.column.y - b.column.y).abs() + (a.layer - b.layer).abs() == 1
+}
+
+// A chain of cells from one of `origins`, each of which burns or has burned.
+spec fn is_trail(cells: Map<Place, Cell>, origins: [Place], trail: [Place]) -> Bool {
+  trail.size > 0
+    and origins.has(trail[0])
+    and (every i in 0..trail.size { is_scarred(cells, trail[i]) })
+    and (every i in 1..trail.size { share_a_face(trail[i - 1], trail[i]) })
+}
+
+spec fn has_neighbors(scar: Set<Place>, cells: Map<Place, Cell>, place: Place) -> Bool {
+  every other: Place {
+    if share_a_face(place, other) and is_scarred(cells, other) { scar.has(other) }
+  }
+}
+
+// Follows the scar from where a fire began, through every layer, in search of a live cell.
+pub fn is_out(cells: Map<Place, Cell>, origins: [Place]) -> Bool {
+  // A fire is never called out while any connected cell still smolders.
+  claim every trail: [Place] {
+    if result and is_trail(cells, origins, trail) { not smolders(cells, trail[trail.size - 1]) }
+  }
+
+  // And it is called out when nothing smolders at all.
+  claim result or any place: Place { smolders(cells, place) }
+
+  var scar = Set.of(origins), pending = copy origins
+  while pending.pop() is some(place) {
+    invariant every origin in origins { scar.has(origin) }
+    invariant every found in scar {
+      pending.has(found) or (not smolders(cells, found) and has_neighbors(scar, cells, found))
+    }
+
+    if cells.get(place) is some(cell) and cell.is_smoldering { return false }
+    fresh = scarred_neighbors(cells, place).filter(neighbor => not scar.has(neighbor))
+    scar.extend(fresh)
+    pending.extend(fresh)
+  }
+
+  prove every trail: [Place] {
+    if is_trail(cells, origins, trail) { scar.has(trail[trail.size - 1]) }
+  } by {
+    trail_stays_inside(scar, cells, origins, trail, trail.size - 1)
+  }
+
+  true
+}
+
+fn scarred_neighbors(cells: Map<Place, Cell>, place: Place) -> List<Place> {
+  claim every other: Place {
+    if share_a_face(place, other) and is_scarred(cells, other) { result.has(other) }
+  }
+
+  Direction.all
+    .map(direction => place.next(direction))
+    .filter(neighbor => cells.get(neighbor) is some(cell) and cell.is_scarred())
+}
+
+proof fn trail_stays_inside(
+  scar: Set<Place>,
+  cells: Map<Place, Cell>,
+  origins: [Place],
+  trail: [Place],
+  at: Int,
+) {
+  require every origin in origins { scar.has(origin) },
+    every place in scar { has_neighbors(scar, cells, place) }
+  require is_trail(cells, origins, trail), 0 <= at < trail.size
+  claim scar.has(trail[at])
+
+  if at > 0 { trail_stays_inside(scar, cells, origins, trail, at - 1) }
+}
