@@ -40,11 +40,7 @@ pub type Fire { pub readonly cells: Map<Place, Cell> }
 pub fn Fire.new(hot_spots: [HotSpot]) -> Fire {
   var cells = Map<Place, Cell>()
   for spot in hot_spots {
-    for column in spot.columns() {
-      for layer in spot.top_layer()..=spot.bottom_layer() {
-        cells[Place { column, layer }] = Cell.alight()
-      }
-    }
+    for place in spot.places() { cells[place] = Cell.alight() }
   }
 
   Fire { cells }

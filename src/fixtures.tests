@@ -1,5 +1,6 @@
 // Small surveys that the tests share.
 import time { Date }
+import ./forecast { Days, Ensemble }
 import ./grid { Column, Place, Point }
 import ./ground { Ground }
 import ./noise { Noise }
@@ -11,6 +12,10 @@ pub fn point(east: Int, north: Int) -> Point { Point { east, north } }
 pub fn place(x: Int, y: Int, layer: Int) -> Place { Place { column: Column { x, y }, layer } }
 
 pub fn ground_of(survey: Survey, seed: u64 = 1) -> Ground { Ground.new(survey, Noise { seed }, 0) }
+
+pub fn ensemble_of(survey: Survey, days: Days) -> Ensemble {
+  Ensemble { survey, noise: Noise { seed: 1 }, runs: 4, days }
+}
 
 // Five columns that smolder in their second layer.
 pub fn buried_spot(name: Str, east: Int) -> HotSpot {

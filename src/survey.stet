@@ -1,7 +1,7 @@
 // What the patrol measured and what it carries, as it's read from a JSON file.
 import json { Json }
 import time { Date }
-import ./grid { Column, Point, column_width_m, layer_cm, nearest_on_path }
+import ./grid { Column, Place, Point, column_width_m, layer_cm, nearest_on_path }
 
 // These ranges are far beyond any real peatland or patrol, and are there to catch slips in typing.
 pub type DepthCm = Int where 0 <= it <= 5_000
@@ -96,6 +96,15 @@ pub fn HotSpot.columns(self) -> List<Column> {
 // A layer that's only partly alight counts as alight.
 pub fn HotSpot.top_layer(self) -> Int { @from_cm / layer_cm }
 pub fn HotSpot.bottom_layer(self) -> Int { (@to_cm - 1) / layer_cm }
+
+pub fn HotSpot.places(self) -> List<Place> {
+  var places = List<Place>()
+  for column in @columns() {
+    for layer in @top_layer()..=@bottom_layer() { places.push(Place { column, layer }) }
+  }
+
+  places
+}
 
 // Even the narrowest canal is a column wide, so that it has no gaps for a fire to slip through.
 pub fn Canal.covers(self, column: Column) -> Bool {

@@ -1,0 +1,117 @@
+// Burns the same hot spots through many guesses at the ground, and gathers what happened.
+import parallel
+import ./all_clear
+import ./fire { Fire, steps_per_day }
+import ./grid { Column }
+import ./ground { Ground }
+import ./noise { Noise }
+import ./survey { HotSpot, Survey }
+
+// The model has no rain, so it means nothing beyond one dry season.
+pub type Days = Int where 1 <= it <= 365
+pub type Runs = Int where 1 <= it <= 10_000
+
+// The guesses at the ground that a forecast tries, and for how long.
+pub data Ensemble { survey: read Survey, noise: Noise, runs: Runs, days: Days }
+
+// What fire did to one column in one run. Day 0 is the day of the survey.
+pub data History { first_day: Int, last_day: Int, deepest_layer: Int, surfaced_day: Int? = none }
+
+// A breakout is fire that reaches a surface which was cold when the patrol left.
+pub fn History.is_breakout(self) -> Bool { @surfaced_day is some(day) and day > 0 }
+
+// One run. For each hot spot, `out_since` has the day from which its fire has stayed out.
+type Outcome {
+  burned_grams: Int = 0,
+  out_since: List<Int?>,
+  histories: Map<Column, History> = Map(),
+}
+
+pub type Forecast {
+  // For each run.
+  burned_grams: List<Int>,
+  // For each hot spot, and then each run.
+  out_since: List<List<Int?>>,
+  // Each column that ever burns has a history for each run in which it does.
+  pub readonly histories: Map<Column, List<History>>,
+}
+
+pub fn Ensemble.forecast(self, hot_spots: [HotSpot]) -> Forecast {
+  outcomes =
+    parallel.filled_by(@runs, run => burn(Ground.new(@survey, @noise, run), hot_spots, @days))
+  var histories = Map<Column, List<History>>()
+  for outcome in outcomes {
+    for column, history in outcome.histories { histories.get_or_insert(column, []).push(history) }
+  }
+
+  Forecast {
+    burned_grams: outcomes.map(outcome => outcome.burned_grams),
+    out_since: List.filled_by(
+      hot_spots.size,
+      spot => outcomes.map(outcome => outcome.out_since[spot]),
+    ),
+    histories,
+  }
+}
+
+fn burn(ground: Ground, hot_spots: [HotSpot], days: Days) -> Outcome {
+  var fire = Fire.new(hot_spots)
+  var outcome = Outcome { out_since: List.filled(hot_spots.size, none) }
+  outcome.observe(0, fire, hot_spots)
+  for day in 1..=days {
+    for _ in 0..steps_per_day { fire.step(ground) }
+    outcome.observe(day, fire, hot_spots)
+  }
+
+  outcome.burned_grams = fire.burned_grams()
+  outcome
+}
+
+// A cell smolders for more than a day, so looking once a day misses none.
+fn Outcome.observe(edit self, day: Int, fire: Fire, hot_spots: [HotSpot]) {
+  for place, cell in fire.cells {
+    if not cell.is_smoldering { continue }
+    edit history = @histories.get_or_insert(place.column, History {
+      first_day: day,
+      last_day: day,
+      deepest_layer: 0,
+    })
+
+    history.last_day = day
+    history.deepest_layer = max(history.deepest_layer, place.layer)
+    if place.layer == 0 and history.surfaced_day is none { history.surfaced_day = day }
+  }
+
+  // A fire that was out is alive again if another one burns its way into the scar.
+  for i, spot in hot_spots {
+    if not all_clear.is_out(fire.cells, spot.places()) {
+      @out_since[i] = none
+    } else if @out_since[i] is none {
+      @out_since[i] = day
+    }
+  }
+}
+
+pub fn Forecast.runs(self) -> Int { @burned_grams.size }
+
+pub fn Forecast.mean_tonnes(self) -> F64 { F64(@burned_grams.sum()) / 1e6 / F64(@runs()) }
+
+pub fn Forecast.worst_tonnes(self) -> F64 {
+  F64(@burned_grams.max() else panic("a forecast has at least one run")) / 1e6
+}
+
+// The number of runs in which this hot spot's fire still smolders at the end.
+pub fn Forecast.runs_alive(self, spot: Size) -> Int { @out_since[spot].count(day => day is none) }
+
+// The day from which this hot spot's fire can be called out.
+pub fn Forecast.out_day(self, spot: Size) -> Int? {
+  // One run in which it survives is enough to stop that, and the slowest run sets the day.
+  claim (result is none) == @out_since[spot].has(none)
+  claim if result is some(called) {
+    every since in @out_since[spot] { since is some(day) and day <= called }
+  }
+
+  var latest = 0
+  for since in @out_since[spot] { latest = max(latest, try since) }
+  latest
+}
