@@ -20,6 +20,9 @@ fn is_printable(name: Str) -> Bool {
   not name.is_blank() and not name.chars.any(c => c < ' ' or c.is_unsafe_to_print())
 }
 
+// The longest forecast has to end in a year that can be printed.
+pub type SurveyDate = Date where it.year < 9999, "must be before the year 9999"
+
 pub type PeatDepths = List<PeatDepth> where it.size > 0, "needs at least one depth"
 pub type MoistureSamples = List<MoistureSample> where it.size > 0, "needs at least one sample"
 pub type HotSpots = List<HotSpot> where it.size > 0, "needs at least one hot spot"
@@ -27,7 +30,7 @@ pub type CanalPath = List<Point> where it.size >= 2, "needs at least two points"
 
 pub data Survey is Json {
   name: Name,
-  date: Date,
+  date: SurveyDate,
   peat_depths: PeatDepths,
   moisture_samples: MoistureSamples,
   hot_spots: HotSpots,
