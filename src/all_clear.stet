@@ -3,7 +3,7 @@ import ./cell { Cell }
 import ./grid { Direction, Place }
 
 spec fn is_scarred(cells: Map<Place, Cell>, place: Place) -> Bool {
-  cells.get(place) is some(cell) and (cell.is_smoldering or cell.burned > 0)
+  cells.get(place) is some(cell) and cell.is_scarred
 }
 
 spec fn smolders(cells: Map<Place, Cell>, place: Place) -> Bool {
@@ -67,7 +67,7 @@ fn scarred_neighbors(cells: Map<Place, Cell>, place: Place) -> List<Place> {
 
   Direction.all
     .map(direction => place.next(direction))
-    .filter(neighbor => cells.get(neighbor) is some(cell) and cell.is_scarred())
+    .filter(neighbor => cells.get(neighbor) is some(cell) and cell.is_scarred)
 }
 
 proof fn trail_stays_inside(

@@ -16,7 +16,7 @@ pub fn Briefing.new(survey: Survey, request: Request) -> Briefing {
     days: request.days,
   }
 
-  Briefing { survey, request, forecast: ensemble.forecast(survey.hot_spots) }
+  Briefing { survey, request, forecast: ensemble.forecast(survey.hot_spots, []) }
 }
 
 pub fn Briefing.date_of(self, day: Int) -> Date {

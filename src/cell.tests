@@ -39,5 +39,16 @@ test "a cell burns to ash, and ash never lights" {
 test "mineral soil never lights" (gain: Heat) {
   var cell = Cell.inert()
   cell.step(gain, buried)
-  expect not cell.is_scarred()
+  expect not cell.is_scarred
+}
+
+test "water saves the peat that's left, which has to dry before it burns again" {
+  var cell = Cell.alight()
+  cell.step(0, buried)
+  expect cell.soak(149_999) == 0 and cell.is_smoldering
+  expect cell.soak(400_000) == 50_000 and not cell.is_smoldering
+  cell.step(1_000_000, buried)
+  expect not cell.is_smoldering
+  cell.step(1_000_000, buried)
+  expect cell.is_smoldering and cell.fuel == 70_000
 }

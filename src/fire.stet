@@ -1,8 +1,9 @@
 // Steps a fire through the grid. Only the cells that something has touched are stored, so a run
 // costs as much as its fire is large, however wide the survey.
 import ./cell { Cell, Exposure, Heat }
-import ./grid { Direction, Place }
+import ./grid { Column, Direction, Place }
 import ./ground { Ground }
+import ./job { Job }
 import ./survey { HotSpot }
 
 pub const steps_per_day = 6
@@ -44,6 +45,32 @@ pub fn Fire.new(hot_spots: [HotSpot]) -> Fire {
   }
 
   Fire { cells }
+}
+
+pub fn Fire.carry_out(edit self, job: Job, ground: Ground) {
+  for column in job.columns {
+    match job.method {
+      :soak(liters) =>
+        @soak(column, job.layers, ground.milliliters_taken_up(column, liters), ground)
+      :trench => @dig(column, job.layers, ground)
+    }
+  }
+}
+
+// Water works from the top down, so too little of it leaves the deepest embers alive.
+fn Fire.soak(edit self, column: Column, layers: Int, milliliters: Size, ground: Ground) {
+  var left = milliliters
+  for layer in 0..layers {
+    place = Place { column, layer }
+    left = @cells.get_or_insert(place, ground.cell(place)).soak(left)
+  }
+}
+
+fn Fire.dig(edit self, column: Column, layers: Int, ground: Ground) {
+  for layer in 0..layers {
+    place = Place { column, layer }
+    @cells.get_or_insert(place, ground.cell(place)).dig()
+  }
 }
 
 // Every cell's gain is worked out before any cell changes, so their order doesn't matter.

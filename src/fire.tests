@@ -14,7 +14,7 @@ fn burn(survey: Survey, days: Int) -> Fire {
 }
 
 fn Fire.has_reached(self, is_target: fn(Place) -> Bool) -> Bool {
-  @cells.any((at, cell) => cell.is_scarred() and is_target(at))
+  @cells.any((at, cell) => cell.is_scarred and is_target(at))
 }
 
 test "a fire creeps through dry peat at about a meter a day" {
@@ -86,4 +86,28 @@ test "storing only the touched cells gives the same fire as a full grid" (
   }
 
   for at, cell in grid { expect (fire.cells.get(at) else ground.cell(at)) == cell }
+}
+
+test "a light soaking cools the surface but leaves embers, and a heavy one kills them" (seed: u64) {
+  var survey = peatland(70)
+  survey.hot_spots[0].from_cm = 0
+  liters = each(400, 1400)
+  var fire = Fire.new(survey.hot_spots)
+  fire.carry_out(
+    Job { method: :soak(liters), columns: survey.hot_spots[0].columns(), layers: 2 },
+    ground_of(survey, seed),
+  )
+  expect not fire.cells.any((at, cell) => cell.is_smoldering and at.layer == 0)
+  expect fire.cells.count((_, cell) => cell.is_smoldering) == if liters == 400 { 5 } else { 0 }
+}
+
+test "a fire passes under a shallow trench, but not one that's dug to mineral soil" {
+  survey = peatland(40)
+  ground = ground_of(survey)
+  layers = each(1, 5)
+  columns = point(0, 0).column().square(3).filter(at => at.x.abs() == 3 or at.y.abs() == 3)
+  var fire = Fire.new(survey.hot_spots)
+  fire.carry_out(Job { method: :trench, columns, layers }, ground)
+  fire.run(ground, 8)
+  expect fire.has_reached(at => at.column.x.abs() > 3 or at.column.y.abs() > 3) == (layers == 1)
 }

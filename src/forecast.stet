@@ -4,6 +4,7 @@ import ./all_clear
 import ./fire { Fire, steps_per_day }
 import ./grid { Column }
 import ./ground { Ground }
+import ./job { Job }
 import ./noise { Noise }
 import ./survey { HotSpot, Survey }
 
@@ -36,9 +37,10 @@ pub type Forecast {
   pub readonly histories: Map<Column, List<History>>,
 }
 
-pub fn Ensemble.forecast(self, hot_spots: [HotSpot]) -> Forecast {
+// The jobs are all done on the day of the survey.
+pub fn Ensemble.forecast(self, hot_spots: [HotSpot], jobs: [Job]) -> Forecast {
   outcomes =
-    parallel.filled_by(@runs, run => burn(Ground.new(@survey, @noise, run), hot_spots, @days))
+    parallel.filled_by(@runs, run => burn(Ground.new(@survey, @noise, run), hot_spots, jobs, @days))
   var histories = Map<Column, List<History>>()
   for outcome in outcomes {
     for column, history in outcome.histories { histories.get_or_insert(column, []).push(history) }
@@ -54,8 +56,10 @@ pub fn Ensemble.forecast(self, hot_spots: [HotSpot]) -> Forecast {
   }
 }
 
-fn burn(ground: Ground, hot_spots: [HotSpot], days: Days) -> Outcome {
+fn burn(ground: Ground, hot_spots: [HotSpot], jobs: [Job], days: Days) -> Outcome {
   var fire = Fire.new(hot_spots)
+  for job in jobs { fire.carry_out(job, ground) }
+
   var outcome = Outcome { out_since: List.filled(hot_spots.size, none) }
   outcome.observe(0, fire, hot_spots)
   for day in 1..=days {

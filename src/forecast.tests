@@ -1,7 +1,7 @@
 import ./fixtures { buried_spot, ensemble_of, peatland, point }
 
 fn forecast_of(survey: Survey, days: Days) -> Forecast {
-  ensemble_of(survey, days).forecast(survey.hot_spots)
+  ensemble_of(survey, days).forecast(survey.hot_spots, [])
 }
 
 test "a buried fire isn't out, though the surface stays cold" {

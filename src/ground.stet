@@ -16,7 +16,10 @@ const layer_distance_m = 12.0
 // Where no sample says otherwise, each layer is this many times as wet as the one above.
 const wetter_per_layer = 1.15
 
-type Pattern = depth | moisture
+// Dry peat is cracked and sheds water, so as little as this share of what's poured may soak in.
+const least_uptake = 0.5
+
+type Pattern = depth | moisture | cracks
 
 pub data Ground { survey: read Survey, noise: Noise }
 
@@ -27,6 +30,11 @@ pub fn Ground.new(survey: Survey, noise: Noise, run: Int) -> Ground {
 
 pub fn Ground.cell(self, place: Place) -> Cell {
   if @has_peat(place) { Cell.peat(@water(place)) } else { Cell.inert() }
+}
+
+pub fn Ground.milliliters_taken_up(self, column: Column, liters_poured: Size) -> Size {
+  share = least_uptake + (1.0 - least_uptake) * @pattern(:cracks).rough(column).abs()
+  (F64(liters_poured) * 1000.0 * share).to_int() else panic("no canal holds that much")
 }
 
 // A cell that's partly peat counts as peat, since a fire could get through it.
