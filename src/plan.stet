@@ -1,0 +1,83 @@
+// Orders for the patrol, and the check that it can carry them out. A Plan can only be made by
+// passing that check, so the code that searches for plans doesn't have to be trusted.
+import ./grid { Point, nearest_on_path }
+import ./job { Job }
+import ./survey { Hoses, Pump, Survey }
+
+// Hose that's laid from a canal, which is named by its position in the survey, as a pump is.
+pub data Line { canal: Size, intake: Point, hoses: List<Hoses> }
+
+pub data Pumping { pump: Size, line: Line, minutes: Size, liters: Size }
+
+pub data Order { job: Job, pumpings: List<Pumping> }
+
+// Pumpings are done one after another, so each can lay the same hoses again.
+pub type Plan { pub readonly orders: List<Order> }
+
+pub fn Plan.checked(survey: Survey, orders: [Order]) -> Plan? {
+  pumpings = orders.flat_map(order => order.pumpings)
+  is_possible = orders.all(order => is_supplied(order))
+    and pumpings.all(pumping => can_lay(survey, pumping.line) and can_pump(survey, pumping))
+    and has_fuel_and_water(survey, pumpings)
+    and can_dig(survey, orders.sum(order => order.job.spoil_liters()))
+  if is_possible { Plan { orders: copy orders } } else { none }
+}
+
+pub fn Plan.jobs(self) -> List<Job> { @orders.map(order => order.job) }
+pub fn Plan.water_liters(self) -> Int { @orders.sum(order => order.job.water_liters()) }
+pub fn Plan.spoil_liters(self) -> Int { @orders.sum(order => order.job.spoil_liters()) }
+
+pub fn Line.length_m(self) -> Int { @hoses.sum(hoses => hoses.length_m * hoses.count) }
+
+// Friction takes half of a pump's flow at its full reach, and it delivers nothing beyond that.
+pub fn liters_per_minute(pump: Pump, line: Line) -> Int {
+  if line.length_m() > pump.reach_m { return 0 }
+  pump.liters_per_minute - pump.liters_per_minute * line.length_m() / (2 * pump.reach_m)
+}
+
+pub fn can_dig(survey: Survey, spoil_liters: Int) -> Bool {
+  spoil_liters <= survey.digging_m3 * 1000
+}
+
+// The job gets just the water that it needs, from lines that reach every part of it.
+fn is_supplied(order: Order) -> Bool {
+  order.pumpings.sum(pumping => pumping.liters) == order.job.water_liters()
+    and order.pumpings.all(pumping => reaches(pumping.line, order.job))
+}
+
+fn reaches(line: Line, job: Job) -> Bool {
+  job.columns.all(column => column.meters_to(line.intake) <= F64(line.length_m()))
+}
+
+// An intake is given in whole meters, so it may be up to a meter from the canal's middle.
+fn can_lay(survey: Survey, line: Line) -> Bool {
+  canal = survey.canals.get(line.canal) else return false
+  intake = line.intake.position()
+  (nearest_on_path(canal.path, intake) - intake).length() <= 1.0
+    and line.hoses.all(
+      laid => pieces(line.hoses, laid.length_m) <= pieces(survey.hoses, laid.length_m)
+    )
+}
+
+fn pieces(hoses: [Hoses], length_m: Int) -> Int {
+  hoses.sum(kind => if kind.length_m == length_m { kind.count } else { 0 })
+}
+
+fn can_pump(survey: Survey, pumping: Pumping) -> Bool {
+  pump = survey.pumps.get(pumping.pump) else return false
+  0 < pumping.liters <= pumping.minutes * liters_per_minute(pump, pumping.line)
+}
+
+fn has_fuel_and_water(survey: Survey, pumpings: [Pumping]) -> Bool {
+  for i, pump in survey.pumps {
+    minutes = pumpings.sum(pumping => if pumping.pump == i { pumping.minutes } else { 0 })
+    if minutes > pump.fuel_minutes { return false }
+  }
+
+  for i, canal in survey.canals {
+    liters = pumpings.sum(pumping => if pumping.line.canal == i { pumping.liters } else { 0 })
+    if liters > canal.water_liters { return false }
+  }
+
+  true
+}

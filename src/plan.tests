@@ -1,0 +1,60 @@
+import ./fixtures { canal_at, peatland, point }
+
+// A patrol that has exactly what `two_soakings_and_a_trench` needs.
+fn just_enough() -> Survey {
+  Survey {
+    ..peatland(80),
+    canals: [canal_at(40, water_liters: 2_000)],
+    pumps: [Pump { name: "P", liters_per_minute: 200, fuel_minutes: 20, reach_m: 40 }],
+    hoses: [Hoses { length_m: 20, count: 2 }],
+    digging_m3: 1,
+  }
+}
+
+fn two_soakings_and_a_trench() -> List<Order> {
+  line = Line { canal: 0, intake: point(40, 0), hoses: [Hoses { length_m: 20, count: 2 }] }
+  soaking = Order {
+    job: Job { method: :soak(1_000), columns: [point(0, 0).column()], layers: 2 },
+    pumpings: [Pumping { pump: 0, line, minutes: 10, liters: 1_000 }],
+  }
+
+  [soaking, soaking, Order { job: Job { ..soaking.job, method: :trench, layers: 4 }, pumpings: [] }]
+}
+
+expect Plan.checked(just_enough(), two_soakings_and_a_trench()) is not none
+expect Plan.checked(peatland(80), []) is not none
+
+type Shortage = pump | flow | fuel | reach | hose | hose_length | canal | water | digging
+
+test "a plan is refused if the patrol has any less" {
+  var survey = just_enough()
+  match each(Shortage.all) {
+    :pump => survey.pumps.clear()
+    :flow => survey.pumps[0].liters_per_minute -= 2
+    :fuel => survey.pumps[0].fuel_minutes -= 1
+    :reach => survey.pumps[0].reach_m -= 1
+    :hose => survey.hoses[0].count -= 1
+    :hose_length => survey.hoses[0].length_m = 40
+    :canal => survey.canals.clear()
+    :water => survey.canals[0].water_liters -= 1
+    :digging => survey.digging_m3 -= 1
+  }
+
+  expect Plan.checked(survey, two_soakings_and_a_trench()) is none
+}
+
+type Cheat = lists_hoses_twice | draws_from_dry_land | falls_short | brings_too_little
+
+test "a plan is refused if a pumping cheats" {
+  var survey = just_enough(), orders = two_soakings_and_a_trench()
+  survey.pumps[0].reach_m = 1_000
+  edit pumping = orders[1].pumpings[0]
+  match each(Cheat.all) {
+    :lists_hoses_twice => pumping.line.hoses.push(Hoses { length_m: 20, count: 1 })
+    :draws_from_dry_land => pumping.line.intake = point(38, 0)
+    :falls_short => pumping.line.intake = point(40, 1)
+    :brings_too_little => pumping.liters -= 1
+  }
+
+  expect Plan.checked(survey, orders) is none
+}
