@@ -44,6 +44,25 @@ pub fn Column.position(self) -> Position { vec2(F64(@east_m()), F64(@north_m()))
 
 pub fn Column.meters_to(self, point: Point) -> F64 { (@position() - point.position()).length() }
 
+// Rounded up.
+pub fn Column.whole_meters_to(self, point: Point) -> Int { whole(@meters_to(point).ceil()) }
+
+pub fn Point.nearest(position: Position) -> Point {
+  Point { east: whole(position.x), north: whole(position.y) }
+}
+
+fn whole(meters: F64) -> Int {
+  meters.round().to_int() else panic("coordinates are bounded")
+}
+
+pub fn middle_of(columns: [Column]) -> Position {
+  require columns.size > 0
+
+  total =
+    vec2(F64(columns.sum(column => column.east_m())), F64(columns.sum(column => column.north_m())))
+  total / F64(columns.size)
+}
+
 // The position on a path of straight stretches that's closest to `target`.
 pub fn nearest_on_path(path: [Point], target: Position) -> Position {
   require path.size > 0

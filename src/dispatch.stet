@@ -1,0 +1,87 @@
+// Finds the pumps, hoses and canals with which to do a list of jobs.
+import ./grid { Point, nearest_on_path }
+import ./job { Job }
+import ./plan { Line, Order, Plan, Pumping }
+import ./survey { Hoses, Survey }
+
+// A job, and the lines that could bring it water, shortest first.
+pub type Routed { pub readonly job: Job, pub readonly lines: List<Line> }
+
+pub fn route(survey: Survey, job: Job) -> Routed {
+  var lines = List<Line>()
+  if job.method is :trench { return Routed { job, lines } }
+
+  reach_m = survey.pumps.map(pump => Int(pump.reach_m)).max() else 0
+  for canal, source in survey.canals {
+    intake = Point.nearest(nearest_on_path(source.path, grid.middle_of(job.columns)))
+    farthest_m = job.columns.map(column => column.whole_meters_to(intake)).max()
+      else panic("a job has columns")
+    hoses = couple(survey.hoses, max(farthest_m, 1), reach_m) else continue
+    lines.push(Line { canal, intake, hoses })
+  }
+
+  Routed { job, lines: lines.sorted_by(line => line.length_m()) }
+}
+
+// The shortest line from `least_m` to `most_m` long that whole pieces can make.
+fn couple(stock: [Hoses], least_m: Int, most_m: Int) -> List<Hoses>? {
+  var lines = Map<Int, List<Hoses>>()
+  lines[0] = []
+  for kind in stock.sorted_by(hoses => -hoses.length_m) {
+    without = copy lines
+    for start_m, pieces in without {
+      for count in 1..=kind.count {
+        length_m = start_m + count * kind.length_m
+
+        // A length that was known already is extended in its own turn.
+        if length_m > most_m or without.has(length_m) { break }
+        lines[length_m] = pieces + [Hoses { ..kind, count }]
+      }
+    }
+  }
+
+  lines.get(try lines.keys().filter(length_m => length_m >= least_m).min())
+}
+
+// Returns none if the equipment runs out.
+pub fn equip(survey: Survey, jobs: [Routed]) -> Plan? {
+  if not plan.can_dig(survey, jobs.sum(routed => routed.job.spoil_liters())) { return none }
+
+  var stores = Stores {
+    fuel_minutes: survey.pumps.map(pump => Int(pump.fuel_minutes)),
+    water_liters: survey.canals.map(canal => Int(canal.water_liters)),
+  }
+
+  // A job with fewer canals to choose from gets to choose first.
+  var orders = List<Order>()
+  for routed in jobs.sorted_by(each => each.lines.size) {
+    orders.push(Order { job: routed.job, pumpings: try stores.supply(survey, routed) })
+  }
+
+  Plan.checked(survey, orders) else panic("a plan was given equipment that the patrol doesn't have")
+}
+
+// What's left for each pump, and in each canal.
+type Stores { fuel_minutes: List<Int>, water_liters: List<Int> }
+
+fn Stores.supply(edit self, survey: Survey, routed: Routed) -> List<Pumping>? {
+  // The weakest pumps go first, to save the others for jobs that only they can reach.
+  pumps =
+    List.filled_by(survey.pumps.size, pump => pump).sorted_by(pump => survey.pumps[pump].reach_m)
+  var pumpings = List<Pumping>(), needed = routed.job.water_liters()
+  for line in routed.lines {
+    for pump in pumps {
+      flow = plan.liters_per_minute(survey.pumps[pump], line)
+      liters = min(needed, min(@water_liters[line.canal], flow * @fuel_minutes[pump]))
+      if liters == 0 { continue }
+
+      minutes = liters.ceil_div(flow)
+      @fuel_minutes[pump] -= minutes
+      @water_liters[line.canal] -= liters
+      needed -= liters
+      pumpings.push(Pumping { pump, line, minutes, liters })
+    }
+  }
+
+  if needed == 0 { pumpings } else { none }
+}

@@ -1,0 +1,84 @@
+import ./fixtures { canal_at, peatland, point }
+import ./survey { Pump }
+
+type Few = Int where 0 <= it <= 4
+type Small = Int where 1 <= it <= 90
+
+fn soaking(survey: Survey, east: Int, liters: Size) -> Routed {
+  route(survey, Job { method: :soak(liters), columns: [point(east, 0).column()], layers: 2 })
+}
+
+fn two_pumps_and_two_canals() -> Survey {
+  Survey {
+    ..peatland(80),
+    canals: [canal_at(-40, water_liters: 5_000), canal_at(10, water_liters: 2_000)],
+    pumps: [
+      Pump { name: "Strong", liters_per_minute: 100, fuel_minutes: 40, reach_m: 100 },
+      Pump { name: "Weak", liters_per_minute: 100, fuel_minutes: 20, reach_m: 20 },
+    ],
+    hoses: [Hoses { length_m: 20, count: 2 }],
+  }
+}
+
+test "hoses make the shortest line that trying every mix would" (
+  kinds: [(Small, Few); 3],
+  least_m: Small,
+  most_m: u8,
+) {
+  stock = kinds.map(((length_m, count)) => Hoses { length_m, count })
+  var lengths = List<Int>()
+  for a in 0..=stock[0].count {
+    for b in 0..=stock[1].count {
+      for c in 0..=stock[2].count {
+        lengths.push(a * stock[0].length_m + b * stock[1].length_m + c * stock[2].length_m)
+      }
+    }
+  }
+
+  coupled = couple(stock, least_m, most_m).map(line => line.sum(kind => kind.length_m * kind.count))
+  expect coupled == lengths.filter(length => least_m <= length <= most_m).min()
+}
+
+test "a large job moves on to the next pump and the next canal" {
+  survey = two_pumps_and_two_canals()
+  equipped = try equip(survey, [soaking(survey, 0, 4_000)])
+  expect equipped.orders[0].pumpings.map(
+    run => "{run.pump} {run.line.canal} {run.minutes} {run.liters}"
+  ) == ["1 1 20 1000", "0 1 12 1000", "0 0 25 2000"]
+}
+
+test "a job that's beyond the hoses or the fuel gets no plan" {
+  survey = two_pumps_and_two_canals()
+  expect equip(survey, [soaking(survey, 50, 10)]) is not none
+  expect equip(survey, [soaking(survey, 52, 10)]) is none
+  expect equip(survey, [soaking(survey, 0, 4_240)]) is not none
+  expect equip(survey, [soaking(survey, 0, 4_241)]) is none
+}
+
+test "a canal is kept for the job that has no other" {
+  survey = two_pumps_and_two_canals()
+  expect equip(survey, [soaking(survey, 0, 2_000), soaking(survey, 20, 2_000)]) is not none
+}
+
+// Besides what this expects, `equip` panics if its plan fails the check.
+test "any equipment gives a possible plan, or none" (
+  pumps: [(Small, Small, Small); 2],
+  canals: [(Small, u16); 2],
+  hose_m: Small,
+  jobs: [(Small, u8); 3],
+) {
+  survey = Survey {
+    ..peatland(80),
+    pumps: pumps.map(((flow, fuel_minutes, reach_m)) => Pump {
+      name: "P",
+      liters_per_minute: flow,
+      fuel_minutes,
+      reach_m,
+    }),
+    canals: canals.map(((east, liters)) => canal_at(east, water_liters: liters)),
+    hoses: [Hoses { length_m: hose_m, count: 4 }],
+  }
+
+  equipped = equip(survey, jobs.map(((east, liters)) => soaking(survey, east, liters))) else return
+  expect equipped.orders.size == 3 and equipped.water_liters() == jobs.sum(job => Int(job.1))
+}
