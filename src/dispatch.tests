@@ -5,7 +5,12 @@ type Few = Int where 0 <= it <= 4
 type Small = Int where 1 <= it <= 90
 
 fn soaking(survey: Survey, east: Int, liters: Size) -> Routed {
-  route(survey, Job { method: :soak(liters), columns: [point(east, 0).column()], layers: 2 })
+  route(survey, Job {
+    zone: "here",
+    method: :soak(liters),
+    columns: [point(east, 0).column()],
+    layers: 2,
+  })
 }
 
 fn two_pumps_and_two_canals() -> Survey {

@@ -94,7 +94,7 @@ test "a light soaking cools the surface but leaves embers, and a heavy one kills
   liters = each(400, 1400)
   var fire = Fire.new(survey.hot_spots)
   fire.carry_out(
-    Job { method: :soak(liters), columns: survey.hot_spots[0].columns(), layers: 2 },
+    Job { zone: "here", method: :soak(liters), columns: survey.hot_spots[0].columns(), layers: 2 },
     ground_of(survey, seed),
   )
   expect not fire.cells.any((at, cell) => cell.is_smoldering and at.layer == 0)
@@ -107,7 +107,7 @@ test "a fire passes under a shallow trench, but not one that's dug to mineral so
   layers = each(1, 5)
   columns = point(0, 0).column().square(3).filter(at => at.x.abs() == 3 or at.y.abs() == 3)
   var fire = Fire.new(survey.hot_spots)
-  fire.carry_out(Job { method: :trench, columns, layers }, ground)
+  fire.carry_out(Job { zone: "here", method: :trench, columns, layers }, ground)
   fire.run(ground, 8)
   expect fire.has_reached(at => at.column.x.abs() > 3 or at.column.y.abs() > 3) == (layers == 1)
 }

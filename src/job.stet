@@ -5,8 +5,9 @@ pub const trench_width_cm = 50
 
 pub type Method = soak(liters_per_column: Size) | trench
 
-// The work reaches from the surface down through `layers` layers.
-pub data Job { method: Method, columns: List<Column>, layers: Size }
+// The work reaches from the surface down through `layers` layers. `zone` says in words where its
+// columns are, as in "a ring around Galam".
+pub data Job { zone: Text, method: Method, columns: List<Column>, layers: Size }
 
 pub fn Job.water_liters(self) -> Int {
   if @method is :soak(liters) { liters * @columns.size } else { 0 }
@@ -22,8 +23,8 @@ pub fn Job.depth_cm(self) -> Int { @layers * layer_cm }
 
 test "a job costs water or digging" {
   columns = Column { x: 0, y: 0 }.square(1)
-  trench = Job { method: :trench, columns, layers: 4 }
-  soaking = Job { method: :soak(100), columns, layers: 4 }
+  trench = Job { zone: "here", method: :trench, columns, layers: 4 }
+  soaking = Job { zone: "here", method: :soak(100), columns, layers: 4 }
   expect trench.spoil_liters() == 9_000 and trench.water_liters() == 0
   expect soaking.spoil_liters() == 0 and soaking.water_liters() == 900
 }

@@ -14,7 +14,7 @@ fn just_enough() -> Survey {
 fn two_soakings_and_a_trench() -> List<Order> {
   line = Line { canal: 0, intake: point(40, 0), hoses: [Hoses { length_m: 20, count: 2 }] }
   soaking = Order {
-    job: Job { method: :soak(1_000), columns: [point(0, 0).column()], layers: 2 },
+    job: Job { zone: "here", method: :soak(1_000), columns: [point(0, 0).column()], layers: 2 },
     pumpings: [Pumping { pump: 0, line, minutes: 10, liters: 1_000 }],
   }
 

@@ -1,0 +1,95 @@
+// Groups the hot spots into sites, and lists the jobs that are worth trying at each.
+import graph { UnionFind }
+import ./cell { quenching_water, soaked }
+import ./grid { Column, Direction }
+import ./job { Job }
+import ./survey { HotSpot }
+
+// Hot spots that are this close are fought as one, so a ring never cuts through a hot spot.
+const same_site_m = 10.0
+
+// Percentages of the water that would be enough if all of it soaked in.
+const dousing_doses = [100, 150, 200]
+const barrier_doses = [75, 150]
+
+pub data Site { hot_spots: List<HotSpot> }
+
+pub fn group(hot_spots: [HotSpot]) -> List<Site> {
+  var sets = UnionFind.new()
+  for i, spot in hot_spots {
+    for j, other in hot_spots[..i] {
+      gap_m =
+        (spot.at.position() - other.at.position()).length() - F64(spot.radius_m + other.radius_m)
+      if gap_m <= same_site_m { _ = sets.union(i, j) }
+    }
+  }
+
+  var sites = Map<Int, Site>()
+  for i, label in sets.labels(hot_spots.size) {
+    sites.get_or_insert(label, Site { hot_spots: [] }).hot_spots.push(hot_spots[i])
+  }
+
+  sites.values()
+}
+
+pub fn Site.name(self) -> Text { @hot_spots.map(spot => "{spot.name}").join(" + ") }
+
+// `burned_layers` is how deep the fire gets if it's left alone. No barrier has to go deeper.
+pub fn Site.jobs(self, burned_layers: Size) -> List<Job> {
+  var core = Set<Column>(), top = Int.max_value(), hot_layers = 0
+  for spot in @hot_spots {
+    core.extend(spot.columns())
+    top = min(top, spot.top_layer())
+    hot_layers = max(hot_layers, spot.bottom_layer() + 1)
+  }
+
+  var jobs = List<Job>()
+  for (zone, columns) in zones(core.keys(), "the fire at {@name()}") {
+    for dose in dousing_doses {
+      liters = liters_to_soak(hot_layers, hot_layers - top) * dose / 100
+      jobs.push(Job { zone, method: :soak(liters), columns, layers: hot_layers })
+    }
+  }
+
+  // A column is left between the fire and the ring, for the crew to stand clear.
+  ring = widen(core, 2).difference(widen(core, 1))
+  for (zone, columns) in zones(ring.keys(), "a ring around {@name()}") {
+    for layers in Set.of([hot_layers, (hot_layers + burned_layers) / 2, burned_layers]) {
+      jobs.push(Job { zone, method: :trench, columns, layers })
+      for dose in barrier_doses {
+        jobs.push(Job {
+          zone,
+          method: :soak(liters_to_soak(layers, 0) * dose / 100),
+          columns,
+          layers,
+        })
+      }
+    }
+  }
+
+  jobs
+}
+
+fn liters_to_soak(layers: Int, smoldering_layers: Int) -> Int {
+  (layers * soaked + smoldering_layers * quenching_water) / 1000
+}
+
+fn widen(columns: Set<Column>, reach: Int) -> Set<Column> {
+  Set.of(columns.keys().flat_map(column => column.square(reach)))
+}
+
+// The whole area, and each half of it for a patrol that can't afford the whole.
+fn zones(columns: [Column], name: Str) -> List<(Text, List<Column>)> {
+  middle = grid.middle_of(columns)
+  var found: List<(Text, List<Column>)> = [("{name}", copy columns)]
+  for side in Direction.all.filter(direction => direction.layers == 0) {
+    half = columns.filter(column => {
+      offset = column.position() - middle
+      offset.x * F64(side.dx) + offset.y * F64(side.dy) >= 0.0
+    })
+
+    if half.size < columns.size { found.push(("the {side.name} half of {name}", half)) }
+  }
+
+  found
+}
