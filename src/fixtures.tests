@@ -4,7 +4,7 @@ import ./forecast { Days, Ensemble }
 import ./grid { Column, Place, Point }
 import ./ground { Ground }
 import ./noise { Noise }
-import ./survey { Canal, HotSpot, MoistureSample, PeatDepth, Survey }
+import ./survey { Canal, Hoses, HotSpot, MoistureSample, PeatDepth, Pump, Survey }
 
 pub const sample_json: Str = embed "../surveys/block-c.json"
 
@@ -36,5 +36,16 @@ pub fn peatland(percent: Int) -> Survey {
     peat_depths: [PeatDepth { at: point(0, 0), depth_cm: 75 }],
     moisture_samples: [MoistureSample { at: point(0, 0), depth_cm: 30, percent }],
     hot_spots: [buried_spot("A", 0)],
+  }
+}
+
+// Dry peat, with a canal 20 m west of the origin, a pump and 100 m of hose.
+pub fn equipped_patrol(water_liters: Int, digging_m3: Int) -> Survey {
+  Survey {
+    ..peatland(70),
+    canals: [canal_at(-20, water_liters: water_liters)],
+    pumps: [Pump { name: "Pump", liters_per_minute: 200, fuel_minutes: 600, reach_m: 100 }],
+    hoses: [Hoses { length_m: 20, count: 5 }],
+    digging_m3,
   }
 }

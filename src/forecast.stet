@@ -104,6 +104,16 @@ pub fn Forecast.worst_tonnes(self) -> F64 {
   F64(@burned_grams.max() else panic("a forecast has at least one run")) / 1e6
 }
 
+// How many layers down the fire gets in its deepest run.
+pub fn Forecast.burned_layers(self) -> Size {
+  var layers = 0
+  for _, runs in @histories {
+    for history in runs { layers = max(layers, history.deepest_layer + 1) }
+  }
+
+  layers
+}
+
 // The number of runs in which this hot spot's fire still smolders at the end.
 pub fn Forecast.runs_alive(self, spot: Size) -> Int { @out_since[spot].count(day => day is none) }
 
