@@ -1,0 +1,44 @@
+import ./fixtures { buried_spot, ensemble_of, equipped_patrol, point }
+import ./job { Job }
+import ./site { Site }
+
+// A site whose tactics are made up, from pairs of liters and tonnes saved.
+fn offering(survey: Survey, name: Str, soakings: [(Size, F64)]) -> Trial {
+  tactics = soakings.map(((liters, saved_tonnes)) => {
+    job = Job { zone: name, method: :soak(liters), columns: [point(0, 0).column()], layers: 1 }
+    Tactic { jobs: [dispatch.route(survey, job)], saved_tonnes }
+  })
+
+  Trial { site: Site { hot_spots: [] }, untreated_tonnes: 99.0, is_in_reach: true, tactics }
+}
+
+fn shares(a: [(Size, F64)], b: [(Size, F64)], c: [(Size, F64)]) -> Text {
+  survey = equipped_patrol(1_000, 0)
+  trials = [offering(survey, "A", a), offering(survey, "B", b), offering(survey, "C", c)]
+  best_plan(survey, trials, :soak).jobs().map(job => "{job.zone} {job.water_liters()}").join(", ")
+}
+
+test "water goes to two small fires or one large one, whichever saves more" {
+  expect shares([(1_000, 10.0)], [(500, 6.0)], [(500, 6.0)]) == "B 500, C 500"
+  expect shares([(1_000, 10.0)], [(100, 2.0)], [(100, 2.0)]) == "A 1000"
+}
+
+test "spare water makes a dose heavier, but not at another fire's cost" {
+  expect shares([(500, 9.0), (800, 9.0)], [], []) == "A 800"
+  expect shares([(500, 9.0), (800, 9.0)], [(400, 1.0)], []) == "A 500, B 400"
+}
+
+test "each approach keeps to its methods, and both together fight both fires" {
+  survey = Survey {
+    ..equipped_patrol(50_000, 26),
+    hot_spots: [buried_spot("Near", 0), buried_spot("Far", 100)],
+  }
+
+  trials = site.group(survey.hot_spots).map(found => Trial.new(ensemble_of(survey, 5), found))
+  expect best_plan(survey, trials, :watch).orders.is_empty()
+  expect best_plan(survey, trials, :soak).jobs().map(job => job.zone) == ["the fire at Near"]
+  trenching = best_plan(survey, trials, :trench)
+  expect trenching.water_liters() == 0 and trenching.spoil_liters() > 0
+  expect best_plan(survey, trials, :both).jobs().map(job => job.zone)
+    == ["a ring around Far", "the fire at Near"]
+}
