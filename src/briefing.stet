@@ -2,21 +2,49 @@
 import time { Date }
 import ./forecast { Days, Ensemble, Forecast, Runs }
 import ./noise { Noise }
+import ./plan { Plan }
+import ./planner { Approach }
+import ./site
 import ./survey { Survey }
+import ./trial { Trial }
 
-pub data Request { days: Days, runs: Runs, seed: u64 }
+// Without an approach, the briefing is for the best one.
+pub data Request { days: Days, runs: Runs, seed: u64, approach: Approach? = none }
 
-pub data Briefing { survey: Survey, request: Request, forecast: Forecast }
+pub data Assessment { approach: Approach, plan: Plan, forecast: Forecast }
+
+pub data Briefing {
+  survey: Survey,
+  request: Request,
+  trials: List<Trial>,
+  assessments: List<Assessment>,
+}
 
 pub fn Briefing.new(survey: Survey, request: Request) -> Briefing {
-  ensemble = Ensemble {
-    survey,
-    noise: Noise { seed: request.seed },
-    runs: request.runs,
-    days: request.days,
-  }
+  // Plans are chosen on some grounds and judged on others, so that luck doesn't flatter them.
+  noise = Noise { seed: request.seed }
+  judging = Ensemble { survey, noise: noise.fork(0), runs: request.runs, days: request.days }
+  choosing = Ensemble { ..judging, noise: noise.fork(1), runs: request.runs.ceil_div(2) }
 
-  Briefing { survey, request, forecast: ensemble.forecast(survey.hot_spots, []) }
+  trials = site.group(survey.hot_spots).map(found => Trial.new(choosing, found))
+  assessments = Approach.all.map(approach => {
+    plan = planner.best_plan(survey, trials, approach)
+    Assessment { approach, plan, forecast: judging.forecast(survey.hot_spots, plan.jobs()) }
+  })
+
+  Briefing { survey, request, trials, assessments }
+}
+
+// The approach that burns the least peat, or the simplest of those that tie.
+pub fn Briefing.best(self) -> Approach {
+  Approach.all.min_by(
+    approach => (@assessments[Int(approach)].forecast.mean_tonnes(), Int(approach))
+  ) else panic("there are approaches")
+}
+
+// The plan that the orders, the map and the rechecks are for.
+pub fn Briefing.chosen(self) -> read Assessment {
+  @assessments[Int(@request.approach else @best())]
 }
 
 pub fn Briefing.date_of(self, day: Int) -> Date {

@@ -2,7 +2,7 @@
 import parallel
 import ./all_clear
 import ./fire { Fire, steps_per_day }
-import ./grid { Column }
+import ./grid { Column, column_area_m2 }
 import ./ground { Ground }
 import ./job { Job }
 import ./noise { Noise }
@@ -104,6 +104,12 @@ pub fn Forecast.worst_tonnes(self) -> F64 {
   F64(@burned_grams.max() else panic("a forecast has at least one run")) / 1e6
 }
 
+pub fn Forecast.mean_breakout_m2(self) -> F64 {
+  var breakouts = 0
+  for _, runs in @histories { breakouts += runs.count(history => history.is_breakout()) }
+  F64(breakouts * column_area_m2) / F64(@runs())
+}
+
 // How many layers down the fire gets in its deepest run.
 pub fn Forecast.burned_layers(self) -> Size {
   var layers = 0
@@ -129,3 +135,5 @@ pub fn Forecast.out_day(self, spot: Size) -> Int? {
   for since in @out_since[spot] { latest = max(latest, try since) }
   latest
 }
+
+pub fn Forecast.fires_out(self) -> Int { @out_since.count(runs => not runs.has(none)) }

@@ -7,6 +7,7 @@ import json
 import system
 import ./briefing { Briefing, Request }
 import ./forecast { Days, Runs }
+import ./planner { Approach }
 import ./report
 import ./survey { Survey }
 
@@ -16,9 +17,10 @@ data Options {
   days: Days = 14,         // look this many days ahead
   runs: Runs = 20,         // try this many guesses at the unmeasured ground
   seed: u64 = 1,           // choose those guesses
+  plan: Approach?,         // brief the patrol on this plan, in place of the best
 }
 
-Options is cli.Cli { survey as "SURVEY" }
+Options is cli.Cli { survey as "SURVEY", plan as "--plan" }
 
 data Failure { exit_code: u8, message: Text }
 
@@ -44,8 +46,14 @@ fn read_survey(path: Path?) -> Survey {
 
 fn run(options: Options) {
   survey = read_survey(options.survey.path())
-  briefing =
-    Briefing.new(survey, Request { days: options.days, runs: options.runs, seed: options.seed })
+  request = Request {
+    days: options.days,
+    runs: options.runs,
+    seed: options.seed,
+    approach: options.plan,
+  }
+
+  briefing = Briefing.new(survey, request)
   io.with_stdout(add => add(report.write(briefing))) catch e {
     fail Failure { exit_code: output_lost, message: "the report is incomplete: {e}" }
   }

@@ -1,6 +1,6 @@
 // These tests run the real main on a simulated machine.
 import server/scenarios { CommandResult, run_command, start_command }
-import ./fixtures { peatland, sample_json }
+import ./fixtures { equipped_patrol, peatland, sample_json }
 
 fn with_tool(scene: fn()) {
   wet = json.encode(peatland(600))
@@ -50,5 +50,33 @@ test "a reader that goes away ends the tool with 141" with scenarios {
     process = start_command("wet.json")
     process.close_output()
     expect process.wait_for_exit(1m) == 141
+  })
+}
+
+test "the best plan's orders are given, unless another is asked for" with scenarios {
+  input = json.encode(equipped_patrol(50_000, 30))
+  with_tool(() => {
+    best = run_command("- --days 5 --runs 2", input: input).stdout
+    expect best.contains("Soak (best)")
+      and best.contains("A  out in every run by 2026-09-28 (day 0)")
+    expect best.contains("""
+      ORDERS FOR 2026-09-28: Soak
+      1. Soak the fire at A: 5,500 L over 20 m², down to 50 cm.
+         Lies from east -2 to 2, and north -2 to 2.
+         Pump: 5,500 L in 35 min, through 2 x 20 m of hose
+           from Canal -20 at east -20, north 0.
+      """)
+
+    trenching = run_command("- --days 5 --runs 2 --plan trench", input: input).stdout
+    expect trenching.contains("Soak (best)") and trenching.contains("A  NOT OUT")
+    expect trenching.contains("1. Trench a ring around A: 48 m long, 50 cm wide")
+  })
+}
+
+test "a patrol with no equipment is told to watch" with scenarios {
+  with_tool(() => {
+    report = run_command("dry.json --days 3 --runs 1").stdout
+    expect report.contains("Watch only (best)") and report.contains("No soaking or digging.")
+    expect report.contains("no hose line reaches it")
   })
 }

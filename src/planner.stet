@@ -1,6 +1,6 @@
 // Shares the patrol's water and digging among the sites, by choosing one tactic for each. The
 // search is greedy, so it finds a good plan and not always the best.
-import ./dispatch
+import ./dispatch { Routed }
 import ./plan { Plan }
 import ./survey { Survey }
 import ./trial { Tactic, Trial, worthwhile_tonnes }
@@ -94,9 +94,13 @@ fn share(part: Int, whole: F64) -> F64 {
   if part == 0 { 0.0 } else { F64(part) / whole }
 }
 
-fn Search.can_switch(self, take chosen: List<Tactic>, site: Size, tactic: Tactic) -> Bool {
-  chosen[site] = tactic
-  equip(@survey, chosen) is not none
+fn Search.can_switch(self, chosen: [Tactic], site: Size, tactic: Tactic) -> Bool {
+  var jobs = List<Routed>()
+  for i, current in chosen {
+    jobs.extend(if i == site { tactic.jobs } else { current.jobs })
+  }
+
+  dispatch.equip(@survey, jobs) is not none
 }
 
 // A dose that was just enough in the trials may not be on the real ground, so water that's left

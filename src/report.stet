@@ -1,8 +1,21 @@
 // Puts a briefing into words for the terminal.
 import unicode
 import ./briefing { Briefing }
+import ./grid { Column, column_area_m2 }
+import ./job { trench_width_cm }
+import ./plan { Order, Pumping }
+import ./survey { Survey }
+import ./trial { Trial }
 
-pub fn write(briefing: Briefing) -> Text { [heading(briefing), fires(briefing)].join("\n") }
+pub fn write(briefing: Briefing) -> Text {
+  [
+    heading(briefing),
+    comparison(briefing),
+    water_ranking(briefing),
+    orders(briefing),
+    fires(briefing),
+  ].join("\n")
+}
 
 fn heading(briefing: Briefing) -> Text {
   request = briefing.request
@@ -13,8 +26,100 @@ fn heading(briefing: Briefing) -> Text {
     """
 }
 
+fn comparison(briefing: Briefing) -> Text {
+  var rows: List<List<Text>> = [
+    ["Plan", "Water", "Digging", "Peat burned", "Worst run", "Breakouts", "Fires out"],
+  ]
+  for assessment in briefing.assessments {
+    forecast = assessment.forecast
+    marker = if assessment.approach == briefing.best() { " (best)" } else { "" }
+    rows.push([
+      "{assessment.approach.title}{marker}",
+      liters(assessment.plan.water_liters()),
+      cubic_meters(assessment.plan.spoil_liters()),
+      tonnes(forecast.mean_tonnes()),
+      tonnes(forecast.worst_tonnes()),
+      "{forecast.mean_breakout_m2().ceil()} m²",
+      "{forecast.fires_out()} of {briefing.survey.hot_spots.size}",
+    ])
+  }
+
+  "PLANS COMPARED\n"
+    + unicode.format_table(rows, [:left, :right, :right, :right, :right, :right, :right])
+}
+
+fn water_ranking(briefing: Briefing) -> Text {
+  var rows: List<List<Text>> = [
+    ["Site", "At stake", "Saves", "Water", "Per 1,000 L", "Best soaking"],
+  ]
+  for trial in briefing.trials.sorted_by(ranked => -tonnes_per_kiloliter(ranked)) {
+    var row: List<Text> = [trial.site.name(), tonnes(trial.untreated_tonnes)]
+    if trial.best_soaking() is some(soaking) {
+      row.extend([
+        tonnes(soaking.saved_tonnes),
+        liters(soaking.water_liters()),
+        tonnes(tonnes_per_kiloliter(trial)),
+        soaking.jobs[0].job.zone,
+      ])
+    } else {
+      row.grow_by(3, "-")
+      row.push(
+        if trial.is_in_reach { "too little water or fuel" } else { "no hose line reaches it" }
+      )
+    }
+
+    rows.push(row)
+  }
+
+  "WHERE WATER DOES THE MOST GOOD, from trials of each site alone\n"
+    + unicode.format_table(rows, [:left, :right, :right, :right, :right])
+}
+
+fn tonnes_per_kiloliter(trial: Trial) -> F64 {
+  soaking = trial.best_soaking() else return 0.0
+  soaking.saved_tonnes * 1000.0 / F64(soaking.water_liters())
+}
+
+fn orders(briefing: Briefing) -> Text {
+  chosen = briefing.chosen()
+  var text = "ORDERS FOR {briefing.survey.date}: {chosen.approach.title}\n"
+  if chosen.plan.orders.is_empty() { text.add("No soaking or digging.\n") }
+  for i, order in chosen.plan.orders {
+    text.add("{i + 1}. {instruction(order)}\n   Lies {extent(order.job.columns)}.\n")
+    for pumping in order.pumpings { text.add(pumping_lines(briefing.survey, pumping)) }
+  }
+
+  if chosen.plan.orders.sum(order => order.pumpings.size) > 1 {
+    text.add("Run one pump at a time, since the lines share hoses.\n")
+  }
+
+  text
+}
+
+fn instruction(order: Order) -> Text {
+  job = order.job
+  match job.method {
+    :soak(_) => "Soak {job.zone}: {liters(job.water_liters())} over {job.columns.size * column_area_m2} m², down to {job.depth_cm()} cm."
+    :trench => "Trench {job.zone}: {job.length_m()} m long, {trench_width_cm} cm wide and {job.depth_cm()} cm deep."
+  }
+}
+
+fn extent(columns: [Column]) -> Text {
+  east = columns.map(column => column.east_m()).sorted()
+  north = columns.map(column => column.north_m()).sorted()
+  last = columns.size - 1
+  "from east {east[0]} to {east[last]}, and north {north[0]} to {north[last]}"
+}
+
+fn pumping_lines(survey: Survey, pumping: Pumping) -> Text {
+  line = pumping.line
+  hoses = line.hoses.map(kind => "{kind.count} x {kind.length_m} m").join(" + ")
+  "   {survey.pumps[pumping.pump].name}: {liters(pumping.liters)} in {pumping.minutes} min, through {hoses} of hose\n"
+    + "     from {survey.canals[line.canal].name} at east {line.intake.east}, north {line.intake.north}.\n"
+}
+
 fn fires(briefing: Briefing) -> Text {
-  forecast = briefing.forecast
+  forecast = briefing.chosen().forecast
   var rows = List<List<Text>>()
   for i, spot in briefing.survey.hot_spots {
     status = if forecast.out_day(i) is some(day) {
@@ -26,5 +131,9 @@ fn fires(briefing: Briefing) -> Text {
     rows.push([spot.name, status])
   }
 
-  "FIRES\n" + unicode.format_table(rows, [])
+  "FIRES, if those orders are carried out\n" + unicode.format_table(rows, [])
 }
+
+fn liters(amount: Int) -> Text { "{amount.with_commas()} L" }
+fn tonnes(amount: F64) -> Text { "{amount.to_fixed(1)} t" }
+fn cubic_meters(spoil_liters: Int) -> Text { "{(F64(spoil_liters) / 1000.0).to_fixed(1)} m³" }
