@@ -4,6 +4,7 @@ import ./forecast { Days, Ensemble, Forecast, Runs }
 import ./noise { Noise }
 import ./plan { Plan }
 import ./planner { Approach }
+import ./recheck { Recheck }
 import ./site
 import ./survey { Survey }
 import ./trial { Trial }
@@ -45,6 +46,10 @@ pub fn Briefing.best(self) -> Approach {
 // The plan that the orders, the map and the rechecks are for.
 pub fn Briefing.chosen(self) -> read Assessment {
   @assessments[Int(@request.approach else @best())]
+}
+
+pub fn Briefing.rechecks(self) -> List<Recheck> {
+  recheck.schedule(@survey.hot_spots, @chosen().forecast, @request.days)
 }
 
 pub fn Briefing.date_of(self, day: Int) -> Date {

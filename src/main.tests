@@ -66,6 +66,9 @@ test "the best plan's orders are given, unless another is asked for" with scenar
          Pump: 5,500 L in 35 min, through 2 x 20 m of hose
            from Canal -20 at east -20, north 0.
       """)
+    expect best.contains(
+      "  2  2026-10-03  A        0      0  0 of 2  probe to 50 cm to be sure it's cold"
+    )
 
     trenching = run_command("- --days 5 --runs 2 --plan trench", input: input).stdout
     expect trenching.contains("Soak (best)") and trenching.contains("A  NOT OUT")

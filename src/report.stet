@@ -14,6 +14,7 @@ pub fn write(briefing: Briefing) -> Text {
     water_ranking(briefing),
     orders(briefing),
     fires(briefing),
+    rechecks(briefing),
   ].join("\n")
 }
 
@@ -132,6 +133,29 @@ fn fires(briefing: Briefing) -> Text {
   }
 
   "FIRES, if those orders are carried out\n" + unicode.format_table(rows, [])
+}
+
+fn rechecks(briefing: Briefing) -> Text {
+  var rows: List<List<Text>> = [["No.", "Date", "Near", "East", "North", "Runs", "What to do"]]
+  for i, recheck in briefing.rechecks() {
+    rows.push([
+      "{i + 1}",
+      "{briefing.date_of(recheck.day)}",
+      briefing.survey.hot_spots[recheck.hot_spot].name,
+      "{recheck.column.east_m()}",
+      "{recheck.column.north_m()}",
+      "{recheck.runs} of {briefing.request.runs}",
+      match recheck.concern {
+        :embers(depth_cm) => "probe to {depth_cm} cm for embers"
+        :breakout => "look for a new breakout"
+        :should_be_cold(depth_cm) => "probe to {depth_cm} cm to be sure it's cold"
+      },
+    ])
+  }
+
+  "SPOTS TO CHECK AGAIN\n"
+    + unicode.format_table(rows, [:right, :left, :left, :right, :right, :right])
+    + "This is a forecast. Only probing on the ground can show that a fire is out.\n"
 }
 
 fn liters(amount: Int) -> Text { "{amount.with_commas()} L" }
