@@ -95,6 +95,26 @@ pub fn Place.next(self, direction: Direction) -> Place {
   Place { column, layer: @layer + direction.layers }
 }
 
+// A rectangle of columns, which includes its edges.
+pub data Bounds { west: Int, east: Int, south: Int, north: Int }
+
+pub fn Bounds.around(columns: [Column], margin: Int = 0) -> Bounds {
+  require columns.size > 0
+
+  xs = columns.map(column => column.x).sorted()
+  ys = columns.map(column => column.y).sorted()
+  last = columns.size - 1
+  Bounds {
+    west: xs[0] - margin,
+    east: xs[last] + margin,
+    south: ys[0] - margin,
+    north: ys[last] + margin,
+  }
+}
+
+pub fn Bounds.width(self) -> Int { @east - @west + 1 }
+pub fn Bounds.height(self) -> Int { @north - @south + 1 }
+
 expect Point { east: 3, north: -2 }.column() == Column { x: 2, y: -1 }
 expect Point { east: -1, north: 0 }.column() == Column { x: 0, y: 0 }
 expect Column { x: 1, y: 1 }.meters_to(Point { east: 5, north: -2 }) == 5.0

@@ -1,10 +1,11 @@
 // Puts a briefing into words for the terminal.
 import unicode
 import ./briefing { Briefing }
-import ./grid { Column, column_area_m2 }
+import ./grid { Bounds, Column, column_area_m2, column_width_m }
 import ./job { trench_width_cm }
 import ./plan { Order, Pumping }
 import ./survey { Survey }
+import ./text_map
 import ./trial { Trial }
 
 pub fn write(briefing: Briefing) -> Text {
@@ -14,6 +15,7 @@ pub fn write(briefing: Briefing) -> Text {
     water_ranking(briefing),
     orders(briefing),
     fires(briefing),
+    text_map.draw(briefing),
     rechecks(briefing),
   ].join("\n")
 }
@@ -106,10 +108,9 @@ fn instruction(order: Order) -> Text {
 }
 
 fn extent(columns: [Column]) -> Text {
-  east = columns.map(column => column.east_m()).sorted()
-  north = columns.map(column => column.north_m()).sorted()
-  last = columns.size - 1
-  "from east {east[0]} to {east[last]}, and north {north[0]} to {north[last]}"
+  bounds = Bounds.around(columns)
+  "from east {bounds.west * column_width_m} to {bounds.east * column_width_m}, "
+    + "and north {bounds.south * column_width_m} to {bounds.north * column_width_m}"
 }
 
 fn pumping_lines(survey: Survey, pumping: Pumping) -> Text {
