@@ -1,4 +1,4 @@
-// peat-patrol SURVEY
+// peat-patrol SURVEY [--map FILE]
 //
 // Reads a patrol's survey, and prints a briefing. Only this module touches the outside world.
 import cli
@@ -10,6 +10,7 @@ import ./forecast { Days, Runs }
 import ./planner { Approach }
 import ./report
 import ./survey { Survey }
+import ./svg_map
 
 // Forecasts an underground peat fire from a patrol's survey.
 data Options {
@@ -18,6 +19,7 @@ data Options {
   runs: Runs = 20,         // try this many guesses at the unmeasured ground
   seed: u64 = 1,           // choose those guesses
   plan: Approach?,         // brief the patrol on this plan, in place of the best
+  map: cli.File?,          // also draw the maps in this SVG file
 }
 
 Options is cli.Cli { survey as "SURVEY", plan as "--plan" }
@@ -44,7 +46,21 @@ fn read_survey(path: Path?) -> Survey {
   }
 }
 
+fn refuse_to_overwrite(survey: Path, map: Path) {
+  is_same = io.is_same_file(survey, map) catch e {
+    fail Failure { exit_code: cannot_start, message: "{e}" }
+  }
+
+  if is_same {
+    fail Failure { exit_code: cannot_start, message: "--map would overwrite the survey" }
+  }
+}
+
 fn run(options: Options) {
+  if options.map is some(map) and options.survey.path() is some(path) {
+    refuse_to_overwrite(path, map.path())
+  }
+
   survey = read_survey(options.survey.path())
   request = Request {
     days: options.days,
@@ -54,6 +70,14 @@ fn run(options: Options) {
   }
 
   briefing = Briefing.new(survey, request)
+
+  // The map comes first, so that it's saved even if the report's reader goes away.
+  if options.map is some(map) {
+    io.save_or_print(map.path(), add => add(svg_map.draw(briefing))) catch e {
+      fail Failure { exit_code: output_lost, message: "the map wasn't saved: {e}" }
+    }
+  }
+
   io.with_stdout(add => add(report.write(briefing))) catch e {
     fail Failure { exit_code: output_lost, message: "the report is incomplete: {e}" }
   }

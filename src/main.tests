@@ -1,5 +1,5 @@
 // These tests run the real main on a simulated machine.
-import server/scenarios { CommandResult, run_command, start_command }
+import server/scenarios { CommandResult, read_file, run_command, start_command }
 import ./fixtures { equipped_patrol, peatland, sample_json }
 
 fn with_tool(scene: fn()) {
@@ -81,5 +81,15 @@ test "a patrol with no equipment is told to watch" with scenarios {
     report = run_command("dry.json --days 3 --runs 1").stdout
     expect report.contains("Watch only (best)") and report.contains("No soaking or digging.")
     expect report.contains("no hose line reaches it")
+  })
+}
+
+test "a map is saved, but never over the survey" with scenarios {
+  with_tool(() => {
+    expect run_command("wet.json --map map.svg") == run_command("wet.json")
+    expect (read_file("map.svg") else "").starts_with("<svg")
+    expect run_command("wet.json --map ./wet.json")
+      == CommandResult { exit_code: 2, stderr: "peat-patrol: --map would overwrite the survey\n" }
+    expect run_command("wet.json --map missing/map.svg").exit_code == 3
   })
 }
