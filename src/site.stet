@@ -35,7 +35,7 @@ pub fn group(hot_spots: [HotSpot]) -> List<Site> {
 pub fn Site.name(self) -> Text { @hot_spots.map(spot => "{spot.name}").join(" + ") }
 
 // `burned_layers` is how deep the fire gets if it's left alone. No barrier has to go deeper.
-pub fn Site.jobs(self, burned_layers: Size) -> List<Job> {
+pub fn Site.jobs(self, burned_layers: Size, digging_m3: Size) -> List<Job> {
   var core = Set<Column>(), top = Int.max_value(), hot_layers = 0
   for spot in @hot_spots {
     core.extend(spot.columns())
@@ -54,15 +54,14 @@ pub fn Site.jobs(self, burned_layers: Size) -> List<Job> {
   // A column is left between the fire and the ring, for the crew to stand clear.
   ring = widen(core, 2).difference(widen(core, 1))
   for (zone, columns) in zones(ring.keys(), "a ring around {@name()}") {
-    for layers in Set.of([hot_layers, (hot_layers + burned_layers) / 2, burned_layers]) {
-      jobs.push(Job { zone, method: :trench, columns, layers })
+    one_layer = Job { zone, method: :trench, columns, layers: 1 }
+    affordable = min(digging_m3 * 1000 / one_layer.spoil_liters(), burned_layers)
+    depths = [hot_layers, (hot_layers + burned_layers) / 2, affordable, burned_layers]
+    for layers in Set.of(depths.filter(depth => depth >= hot_layers).sorted()) {
+      jobs.push(Job { ..one_layer, layers })
       for dose in barrier_doses {
-        jobs.push(Job {
-          zone,
-          method: :soak(liters_to_soak(layers, 0) * dose / 100),
-          columns,
-          layers,
-        })
+        liters = liters_to_soak(layers, 0) * dose / 100
+        jobs.push(Job { zone, method: :soak(liters), columns, layers })
       }
     }
   }

@@ -22,7 +22,8 @@ pub data Trial {
 
 pub fn Trial.new(ensemble: Ensemble, site: Site) -> Trial {
   untreated = ensemble.forecast(site.hot_spots, [])
-  jobs = site.jobs(untreated.burned_layers()).map(job => dispatch.route(ensemble.survey, job))
+  jobs = site.jobs(untreated.burned_layers(), ensemble.survey.digging_m3)
+    .map(job => dispatch.route(ensemble.survey, job))
   var trial = Trial {
     site,
     untreated_tonnes: untreated.mean_tonnes(),
