@@ -93,3 +93,21 @@ test "a map is saved, but never over the survey" with scenarios {
     expect run_command("wet.json --map missing/map.svg").exit_code == 3
   })
 }
+
+test "another seed gives other ground" with scenarios {
+  with_tool(() => {
+    tables = [7, 8].map(
+      seed => run_command("dry.json --days 6 --runs 2 --seed {seed}").stdout
+        .replace("seed {seed}", "")
+    )
+    expect tables[0] != tables[1]
+  })
+}
+
+test "a dry canal is given as the reason for not soaking" with scenarios {
+  with_tool(() => {
+    report = run_command("- --days 3 --runs 1", input: json.encode(equipped_patrol(0, 0))).stdout
+    expect report.contains("too little water, fuel or hose")
+      and report.contains("No soaking or digging.")
+  })
+}
