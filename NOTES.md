@@ -16,3 +16,21 @@
 4. A fire is never called out while any connected buried cell still smolders.
 5. What the patrol measured is kept as measured. Only the unmeasured ground varies.
 6. The same survey and seed always give the same report.
+
+## Other rules
+- There's no rain, wind, flying ember or change in the water table. Peat dries only by a fire's heat.
+- All work counts as done on the day of the survey, however long it would take.
+- Pumps run one at a time, so each line may use any of the hoses. A line runs straight from the
+  middle of a canal, and a pump's flow falls evenly to half at its full reach.
+- From half to all of the water that's poured soaks in, from the top down.
+- A trench is 50 cm wide and never crosses a hot spot. Fire can pass under a trench or a canal.
+- Hot spots within 10 m of each other are one site. A site gets at most one soaking and one trench.
+- A hot spot burns as it was entered, even if a probe, a sample or a canal in that cell disagrees.
+- Measurements of the same cell are averaged, and moisture over 900% counts as 900%.
+- A breakout is fire that reaches a surface which was cold when the patrol left. A map calls it
+  likely if it happens in at least half of the runs, and possible if it does in any.
+- Rechecks fall on day 3, every seventh day and the last day. Every hot spot gets one each time,
+  even if its fire should be out.
+- Of plans that tie, the first in the table is best.
+- A survey is refused for an unknown field, a repeated name or hose length, or a number far beyond
+  any real peatland's. A forecast is for at most 365 days and 10,000 runs.
