@@ -80,7 +80,7 @@ test "a patrol with no equipment is told to watch" with scenarios {
   with_tool(() => {
     report = run_command("dry.json --days 3 --runs 1").stdout
     expect report.contains("Watch only (best)") and report.contains("No soaking or digging.")
-    expect report.contains("no hose line reaches it")
+    expect report.contains("no hose line covers it")
   })
 }
 

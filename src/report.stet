@@ -67,7 +67,7 @@ fn water_ranking(briefing: Briefing) -> Text {
     } else {
       row.grow_by(3, "-")
       row.push(
-        if trial.is_in_reach { "too little water, fuel or hose" } else { "no hose line reaches it" }
+        if trial.is_in_reach { "too little water, fuel or hose" } else { "no hose line covers it" }
       )
     }
 
