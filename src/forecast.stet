@@ -16,7 +16,14 @@ pub type Runs = Int where 1 <= it <= 10_000
 pub data Ensemble { survey: read Survey, noise: Noise, runs: Runs, days: Days }
 
 // What fire did to one column in one run. Day 0 is the day of the survey.
-pub data History { first_day: Int, last_day: Int, deepest_layer: Int, surfaced_day: Int? = none }
+pub data History {
+  // There may be gaps, since a column can go cold and then light again at another depth.
+  smoldering_days: List<u16> = [],
+  deepest_layer: Int = 0,
+  surfaced_day: Int? = none,
+}
+
+pub fn History.smolders_on(self, day: Int) -> Bool { @smoldering_days.any(known => known == day) }
 
 // A breakout is fire that reaches a surface which was cold when the patrol left.
 pub fn History.is_breakout(self) -> Bool { @surfaced_day is some(day) and day > 0 }
@@ -75,13 +82,8 @@ fn burn(ground: Ground, hot_spots: [HotSpot], jobs: [Job], days: Days) -> Outcom
 fn Outcome.observe(edit self, day: Int, fire: Fire, hot_spots: [HotSpot]) {
   for place, cell in fire.cells {
     if not cell.is_smoldering { continue }
-    edit history = @histories.get_or_insert(place.column, History {
-      first_day: day,
-      last_day: day,
-      deepest_layer: 0,
-    })
-
-    history.last_day = day
+    edit history = @histories.get_or_insert(place.column, History {})
+    if history.smoldering_days.last() != u16(day) { history.smoldering_days.push(u16(day)) }
     history.deepest_layer = max(history.deepest_layer, place.layer)
     if place.layer == 0 and history.surfaced_day is none { history.surfaced_day = day }
   }

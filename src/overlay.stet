@@ -58,7 +58,7 @@ fn risk(histories: [History], runs: Int) -> Mark {
 }
 
 test "one breakout in any run is shown" {
-  buried = History { first_day: 1, last_day: 5, deepest_layer: 1 }
+  buried = History { smoldering_days: [1, 2, 3, 4, 5], deepest_layer: 1 }
   surfaced = History { ..buried, surfaced_day: 4 }
   expect risk([buried], 4) == :buried_possible and risk([buried, buried], 4) == :buried_likely
   expect risk([buried, buried, surfaced], 4) == :breakout_possible

@@ -48,7 +48,7 @@ fn visit_days(days: Days) -> List<Int> {
 type Beat { index: Size, spot: HotSpot, histories: Map<Column, List<History>> = Map() }
 
 fn Beat.probe(self, day: Int) -> Recheck {
-  (column, runs) = @likeliest(history => history.first_day <= day <= history.last_day) else {
+  (column, runs) = @likeliest(history => history.smolders_on(day)) else {
     concern = Concern.should_be_cold(@spot.to_cm)
     return Recheck { day, hot_spot: @index, column: @spot.at.column(), concern, runs: 0 }
   }

@@ -1,4 +1,9 @@
-import ./fixtures { buried_spot, ensemble_of, peatland, point }
+import ./fixtures { buried_spot, ensemble_of, peatland, point, sample_json }
+import ./forecast { Ensemble }
+import ./job { Job }
+import ./noise { Noise }
+import ./replay { Replay }
+import ./site { Site }
 import ./survey { MoistureSample, Survey }
 
 type Percent = Int where 60 <= it <= 160
@@ -38,4 +43,58 @@ test "the last visit has embers to probe just when some fire isn't out" (percent
   has_embers = schedule(survey.hot_spots, forecast, 4)
     .any(recheck => recheck.day == 4 and recheck.concern is :embers(_))
   expect has_embers == (forecast.fires_out() < 2)
+}
+
+// Compares each recheck's count and concern with the cells of its column, and returns the rechecks.
+fn checked_rechecks(ensemble: Ensemble, jobs: [Job]) -> List<Recheck> {
+  hot_spots = ensemble.survey.hot_spots
+  rechecks = schedule(hot_spots, ensemble.forecast(hot_spots, jobs), ensemble.days)
+  replay = Replay(ensemble, jobs)
+  for recheck in rechecks {
+    Recheck { day, column, .. } = recheck
+    last_visit = rechecks.map(other => other.day).filter(visit => visit < day).max() else 0
+    with_embers = replay.runs_with_embers(column, day)
+    match recheck.concern {
+      :embers(depth_cm) => {
+        expect recheck.runs == with_embers and recheck.runs > 0
+        expect replay.burning_depth_cm(column) == depth_cm
+      }
+      :breakout => {
+        expect recheck.runs == replay.runs_with_breakout(column, last_visit, day)
+        expect recheck.runs > 0
+      }
+      :should_be_cold(_) => { expect recheck.runs == 0 and with_embers == 0 }
+    }
+  }
+
+  // No better place was passed over.
+  for day in Set.of(rechecks.map(recheck => recheck.day)) {
+    probes = rechecks.filter(recheck => recheck.day == day and recheck.concern is not :breakout)
+    expect probes.map(probe => Int(probe.hot_spot)) == List.filled_by(hot_spots.size, spot => spot)
+    expect probes.map(probe => probe.runs).max() == replay.most_runs_with_embers(day)
+  }
+
+  rechecks
+}
+
+// This is recheck 10 of the sample's report.
+test "a column that smolders before a visit and after it, but not on the day, isn't counted" {
+  var survey = Survey.parse(sample_json)
+  survey.hot_spots = survey.hot_spots.filter(spot => spot.name == "Tunggul")
+  trench = try Site { hot_spots: survey.hot_spots }.jobs(5, digging_m3: 0)
+    .first_where(job => job.method is :trench and job.spoil_liters() == 30_000)
+  ensemble = Ensemble { survey, noise: Noise { seed: 1 }.fork(0), runs: 20, days: 14 }
+  expect checked_rechecks(ensemble, [trench]).has(Recheck {
+    day: 7,
+    hot_spot: 0,
+    column: point(94, 40).column(),
+    concern: :embers(125),
+    runs: 18,
+  })
+}
+
+test "each recheck says what its column holds on its day" (seed: u64, percent: Percent) {
+  survey = Survey { ..peatland(percent), hot_spots: [buried_spot("A", 0), buried_spot("B", 12)] }
+  expect checked_rechecks(Ensemble { survey, noise: Noise { seed }, runs: 3, days: 8 }, []).size
+    >= 6
 }

@@ -1,0 +1,70 @@
+// A slow model of a forecast, which keeps every day's fire in every run, and answers each question
+// by looking at the cells. It shares the fire's steps with the forecast, but none of its records.
+import ./fire { Fire }
+import ./forecast { Ensemble }
+import ./grid { Column }
+import ./ground { Ground }
+import ./job { Job }
+
+// For each run, and then each day from 0.
+pub data Replay { runs: List<List<Fire>> }
+
+pub fn Replay.new(ensemble: Ensemble, jobs: [Job]) -> Replay {
+  var runs = List<List<Fire>>()
+  for run in 0..ensemble.runs {
+    ground = Ground.new(ensemble.survey, ensemble.noise, run)
+    var fire = Fire.new(ensemble.survey.hot_spots)
+    for job in jobs { fire.carry_out(job, ground) }
+
+    var days: List<Fire> = [fire]
+    for _ in 0..ensemble.days {
+      for _ in 0..6 { fire.step(ground) }
+      days.push(fire)
+    }
+
+    runs.push(days)
+  }
+
+  Replay { runs }
+}
+
+fn smoldering_layers(fire: Fire, column: Column) -> List<Int> {
+  fire.cells.filter_map((at, cell) => if at.column == column and cell.is_smoldering {
+    at.layer
+  } else {
+    none
+  })
+}
+
+pub fn Replay.runs_with_embers(self, column: Column, day: Int) -> Int {
+  @runs.count(days => smoldering_layers(days[day], column).size > 0)
+}
+
+// How far down the column smolders on any day of any run.
+pub fn Replay.burning_depth_cm(self, column: Column) -> Int? {
+  layers = @runs.flat_map(days => days.flat_map(fire => smoldering_layers(fire, column)))
+  layers.max().map(layer => 25 * (layer + 1))
+}
+
+fn has_surfaced(fire: Fire, column: Column) -> Bool {
+  fire.cells.get(grid.Place { column, layer: 0 }) is some(cell)
+    and (cell.is_smoldering or cell.burned > 0)
+}
+
+pub fn Replay.runs_with_breakout(self, column: Column, after_day: Int, by_day: Int) -> Int {
+  @runs.count(
+    days => has_surfaced(days[by_day], column) and not has_surfaced(days[after_day], column)
+  )
+}
+
+// The count for the column that's likeliest to smolder on this day.
+pub fn Replay.most_runs_with_embers(self, day: Int) -> Int {
+  var counts = Map<Column, Int>()
+  for days in @runs {
+    live =
+      days[day].cells.filter_map((at, cell) => if cell.is_smoldering { at.column } else { none })
+    for column in Set.of(live) { counts.increment(column) }
+  }
+
+  counts.values().max() else 0
+}
