@@ -32,6 +32,9 @@
   likely if it happens in at least half of the runs, and possible if it does in any.
 - Rechecks fall on day 3, every seventh day and the last day. Every hot spot gets one each time,
   even if its fire should be out.
+- A recheck counts the runs in which its column smolders on that day, or has broken out since the
+  visit before. It probes as deep as that column burns on any day, and says "cold" only of a column
+  that smolders in no run that day.
 - Of plans that tie, the first in the table is best.
 - A survey is refused for an unknown field, a repeated name or hose length, or a number far beyond
   any real peatland's. A forecast is for at most 365 days and 10,000 runs.

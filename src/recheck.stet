@@ -25,6 +25,13 @@ pub fn schedule(hot_spots: [HotSpot], forecast: Forecast, days: Days) -> List<Re
     beats[nearest].histories[column] = runs
   }
 
+  // A hot spot's middle may be nearer to a wider one, but it's where the patrol is sent if the beat
+  // is cold.
+  for edit beat in beats {
+    middle = beat.spot.at.column()
+    if forecast.histories.get(middle) is some(runs) { beat.histories[middle] = runs }
+  }
+
   var rechecks = List<Recheck>(), last_visit = 0
   for day in visit_days(days) {
     for beat in beats {
@@ -44,7 +51,7 @@ fn visit_days(days: Days) -> List<Int> {
     .filter(day => day == first_visit_day or day % days_between_visits == 0 or day == days)
 }
 
-// The ground that's nearer to one hot spot than to any other.
+// A hot spot's middle, and the ground that's nearer to its edge than to any other's.
 type Beat { index: Size, spot: HotSpot, histories: Map<Column, List<History>> = Map() }
 
 fn Beat.probe(self, day: Int) -> Recheck {

@@ -7,6 +7,9 @@ import ./site { Site }
 import ./survey { MoistureSample, Survey }
 
 type Percent = Int where 60 <= it <= 160
+type Near = Int where 0 <= it <= 14
+type Radius = Int where 0 <= it <= 6
+type Shallow = Int where 0 <= it <= 80
 
 fn rechecks_of(survey: Survey, days: Days) -> List<Recheck> {
   schedule(survey.hot_spots, ensemble_of(survey, days).forecast(survey.hot_spots, []), days)
@@ -93,8 +96,21 @@ test "a column that smolders before a visit and after it, but not on the day, is
   })
 }
 
-test "each recheck says what its column holds on its day" (seed: u64, percent: Percent) {
-  survey = Survey { ..peatland(percent), hot_spots: [buried_spot("A", 0), buried_spot("B", 12)] }
-  expect checked_rechecks(Ensemble { survey, noise: Noise { seed }, runs: 3, days: 8 }, []).size
-    >= 6
+test "each recheck says what its column holds on its day" (
+  seed: u64,
+  percent: Percent,
+  east: Near,
+  radius_m: Radius,
+  from_cm: Shallow,
+) {
+  other = HotSpot { name: "B", at: point(east, 1), radius_m, from_cm, to_cm: from_cm + 30 }
+  survey = Survey { ..peatland(percent), hot_spots: [buried_spot("A", 0), other] }
+  ensemble = Ensemble { survey, noise: Noise { seed }, runs: 3, days: 8 }
+  expect checked_rechecks(ensemble, []).size >= 6
+}
+
+test "a hot spot that lies inside a wider one isn't said to be cold while it smolders" {
+  wide = HotSpot { ..buried_spot("Wide", 0), radius_m: 8 }
+  survey = Survey { ..peatland(600), hot_spots: [wide, buried_spot("Inside", 2)] }
+  expect checked_rechecks(ensemble_of(survey, 1), []).all(recheck => recheck.concern == :embers(50))
 }
