@@ -2,7 +2,7 @@
 import ./grid { Point, nearest_on_path }
 import ./job { Job }
 import ./plan { Line, Order, Plan, Pumping }
-import ./survey { Hoses, Survey }
+import ./survey { Hoses, Pump, Survey }
 
 // A job, and the lines that could bring it water, shortest first.
 pub type Routed { pub readonly job: Job, pub readonly lines: List<Line> }
@@ -61,6 +61,18 @@ pub fn equip(survey: Survey, jobs: [Routed]) -> Plan? {
   Plan.checked(survey, orders) else panic("a plan was given equipment that the patrol doesn't have")
 }
 
+// So many liters in so many minutes. A rate in whole liters would drift over a long pumping.
+type Flow { liters: Int, minutes: Int }
+
+fn Flow.through(line: Line, pump: Pump) -> Flow? {
+  if line.length_m() > pump.reach_m { return none }
+  minutes = 2 * pump.reach_m
+  Flow { liters: pump.liters_per_minute * (minutes - line.length_m()), minutes }
+}
+
+fn Flow.liters_in(self, minutes: Int) -> Int { Int(i128(minutes) * @liters / @minutes) }
+fn Flow.minutes_for(self, liters: Int) -> Int { (liters * @minutes).ceil_div(@liters) }
+
 // What's left for each pump, and in each canal.
 type Stores { fuel_minutes: List<Int>, water_liters: List<Int> }
 
@@ -71,11 +83,11 @@ fn Stores.supply(edit self, survey: Survey, routed: Routed) -> List<Pumping>? {
   var pumpings = List<Pumping>(), needed = routed.job.water_liters()
   for line in routed.lines {
     for pump in pumps {
-      flow = plan.liters_per_minute(survey.pumps[pump], line)
-      liters = min(needed, min(@water_liters[line.canal], flow * @fuel_minutes[pump]))
+      flow = Flow.through(line, survey.pumps[pump]) else continue
+      liters = min(needed, min(@water_liters[line.canal], flow.liters_in(@fuel_minutes[pump])))
       if liters == 0 { continue }
 
-      minutes = liters.ceil_div(flow)
+      minutes = flow.minutes_for(liters)
       @fuel_minutes[pump] -= minutes
       @water_liters[line.canal] -= liters
       needed -= liters

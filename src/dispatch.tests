@@ -1,5 +1,4 @@
 import ./fixtures { canal_at, peatland, point }
-import ./survey { Pump }
 
 type Few = Int where 0 <= it <= 4
 type Small = Int where 1 <= it <= 90
@@ -58,6 +57,13 @@ test "a job that's beyond the hoses or the fuel gets no plan" {
   expect equip(survey, [soaking(survey, 52, 10)]) is none
   expect equip(survey, [soaking(survey, 0, 4_240)]) is not none
   expect equip(survey, [soaking(survey, 0, 4_241)]) is none
+}
+
+test "a flow isn't rounded up, which would promise more water than the fuel can pump" {
+  var survey = two_pumps_and_two_canals()
+  survey.pumps = [Pump { name: "P", liters_per_minute: 25, fuel_minutes: 100, reach_m: 20 }]
+  expect equip(survey, [soaking(survey, 0, 1_250)]) is not none
+  expect equip(survey, [soaking(survey, 0, 1_251)]) is none
 }
 
 test "a canal is kept for the job that has no other" {

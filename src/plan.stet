@@ -2,7 +2,7 @@
 // passing that check, so the code that searches for plans doesn't have to be trusted.
 import ./grid { Point, nearest_on_path }
 import ./job { Job }
-import ./survey { Hoses, Pump, Survey }
+import ./survey { Hoses, Survey }
 
 // Hose that's laid from a canal, which is named by its position in the survey, as a pump is.
 pub data Line { canal: Size, intake: Point, hoses: List<Hoses> }
@@ -28,12 +28,6 @@ pub fn Plan.water_liters(self) -> Int { @orders.sum(order => order.job.water_lit
 pub fn Plan.spoil_liters(self) -> Int { @orders.sum(order => order.job.spoil_liters()) }
 
 pub fn Line.length_m(self) -> Int { @hoses.sum(hoses => hoses.length_m * hoses.count) }
-
-// Friction takes half of a pump's flow at its full reach, and it delivers nothing beyond that.
-pub fn liters_per_minute(pump: Pump, line: Line) -> Int {
-  if line.length_m() > pump.reach_m { return 0 }
-  pump.liters_per_minute - pump.liters_per_minute * line.length_m() / (2 * pump.reach_m)
-}
 
 pub fn can_dig(survey: Survey, spoil_liters: Int) -> Bool {
   spoil_liters <= survey.digging_m3 * 1000
@@ -63,9 +57,15 @@ fn pieces(hoses: [Hoses], length_m: Int) -> Int {
   hoses.sum(kind => if kind.length_m == length_m { kind.count } else { 0 })
 }
 
+// Friction takes half of a pump's flow at its full reach, and it delivers nothing beyond that.
 fn can_pump(survey: Survey, pumping: Pumping) -> Bool {
   pump = survey.pumps.get(pumping.pump) else return false
-  0 < pumping.liters <= pumping.minutes * liters_per_minute(pump, pumping.line)
+  length_m = pumping.line.length_m()
+  without_friction = i128(pumping.minutes) * pump.liters_per_minute
+  length_m <= pump.reach_m
+    and 0
+      < i128(pumping.liters) * 2 * pump.reach_m
+      <= without_friction * (2 * pump.reach_m - length_m)
 }
 
 fn has_fuel_and_water(survey: Survey, pumpings: [Pumping]) -> Bool {

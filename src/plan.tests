@@ -1,4 +1,5 @@
 import ./fixtures { canal_at, peatland, point }
+import ./survey { Pump }
 
 // A patrol that has exactly what `two_soakings_and_a_trench` needs.
 fn just_enough() -> Survey {
@@ -30,7 +31,7 @@ test "a plan is refused if the patrol has any less" {
   var survey = just_enough()
   match each(Shortage.all) {
     :pump => survey.pumps.clear()
-    :flow => survey.pumps[0].liters_per_minute -= 2
+    :flow => survey.pumps[0].liters_per_minute -= 1
     :fuel => survey.pumps[0].fuel_minutes -= 1
     :reach => survey.pumps[0].reach_m -= 1
     :hose => survey.hoses[0].count -= 1

@@ -2,16 +2,22 @@
 """Runs odd surveys and a large one through the built program, and checks the printed orders
 against each survey. It shares no code with the program's own check of a plan."""
 import collections
+import fractions
 import json
 import os
+import pathlib
 import random
 import re
 import subprocess
 import xml.etree.ElementTree
 
-PUMPING = re.compile(r"^   (.+): ([\d,]+) L in (\d+) min, through (.+) of hose\n +from (.+) at ", re.M)
-SOAKING = re.compile(r"^\d+\. Soak .*: ([\d,]+) L over", re.M)
+ORDER = re.compile(r"^\d+\. (Soak|Trench) (.+): (.+)\.\n   Lies (.+)\.\n((?:   .+\n)*)", re.M)
+ZONE = re.compile(r"(?:the (\w+) half of )?(the fire at|a ring around) (.+)")
+SOAKING = re.compile(r"([\d,]+) L over (\d+) m², down to \d+ cm")
 TRENCH = re.compile(r"(\d+) m long, (\d+) cm wide and (\d+) cm deep")
+PUMPING = re.compile(r"   (.+): ([\d,]+) L in (\d+) min, through (.+) of hose\n"
+                     r" +from (.+) at east (-?\d+), north (-?\d+)\.\n")
+SIDES = {"north": (0, 1), "east": (1, 0), "south": (0, -1), "west": (-1, 0)}
 
 
 def make_survey(rng, hot_spots, span_m):
@@ -52,34 +58,122 @@ def number(text):
     return int(text.replace(",", ""))
 
 
-def audit(survey, *options):
+def named(items):
+    return {item["name"]: item for item in items}
+
+
+def pair(point):
+    return point["east"], point["north"]
+
+
+def squared_distance(a, b):
+    return (a[0] - b[0]) ** 2 + (a[1] - b[1]) ** 2
+
+
+def squared_distance_to_path(point, path):
+    distances = []
+    for (x, y), (end_x, end_y) in zip(map(pair, path), map(pair, path[1:])):
+        dx, dy = end_x - x, end_y - y
+        along = fractions.Fraction((point[0] - x) * dx + (point[1] - y) * dy, dx**2 + dy**2 or 1)
+        along = min(max(along, 0), 1)
+        distances.append(squared_distance(point, (x + along * dx, y + along * dy)))
+    return min(distances)
+
+
+def widen(columns, meters):
+    """A column is given by its middle, which is an even number of meters east and north."""
+    steps = range(-meters, meters + 1, 2)
+    return {(x + dx, y + dy) for x, y in columns for dx in steps for dy in steps}
+
+
+def burning_columns(spots):
+    columns = set()
+    for spot in spots:
+        at, radius = pair(spot["at"]), spot["radius_m"]
+        middle = {(at[0] + at[0] % 2, at[1] + at[1] % 2)}
+        columns |= middle | {column for column in widen(middle, 2 * radius + 2)
+                             if squared_distance(column, at) <= radius**2}
+    return columns
+
+
+def zone_columns(survey, zone):
+    """Works out the ground that an order's words stand for."""
+    side, shape, site = ZONE.fullmatch(zone).groups()
+    columns = burning_columns(named(survey["hot_spots"])[name] for name in site.split(" + "))
+    if shape == "a ring around":
+        columns = widen(columns, 4) - widen(columns, 2)
+    if side:
+        out = {(x, y): x * SIDES[side][0] + y * SIDES[side][1] for x, y in columns}
+        columns = {column for column in columns if out[column] * len(out) >= sum(out.values())}
+    return columns
+
+
+def audit_line(survey, columns, line, canal, intake):
+    """Returns the line's length."""
+    stock = {hoses["length_m"]: hoses["count"] for hoses in survey["hoses"]}
+    laid = collections.Counter()
+    for count, length in re.findall(r"(\d+) x (\d+) m", line):
+        laid[int(length)] += int(count)
+    length_m = sum(laid.elements())
+
+    assert all(count <= stock[length] for length, count in laid.items()), "too many hoses"
+    assert squared_distance_to_path(intake, canal["path"]) <= 1, "an intake is on dry land"
+    assert all(squared_distance(intake, column) <= length_m**2 for column in columns), "a line is short"
+    return length_m
+
+
+def audit_orders(survey, report):
     """Returns the number of pumpings that were ordered."""
+    pumps, canals = named(survey["pumps"]), named(survey["canals"])
+    run_minutes, drawn_liters = collections.Counter(), collections.Counter()
+    dug_cm3, pumpings, worked = 0, 0, []
+    for verb, zone, amounts, extent, lines in ORDER.findall(report):
+        columns = zone_columns(survey, zone)
+        easts, norths = zip(*columns)
+        assert extent == (f"from east {min(easts)} to {max(easts)}, "
+                          f"and north {min(norths)} to {max(norths)}")
+        worked.append((verb, ZONE.fullmatch(zone)[3]))
+
+        if verb == "Trench":
+            meters, wide_cm, deep_cm = map(int, TRENCH.fullmatch(amounts).groups())
+            assert meters == 2 * len(columns) and not lines
+            assert not columns & burning_columns(survey["hot_spots"]), "a trench crosses a hot spot"
+            dug_cm3 += meters * 100 * wide_cm * deep_cm
+            continue
+
+        needed, area = map(number, SOAKING.fullmatch(amounts).groups())
+        assert area == 4 * len(columns)
+        for name, liters, minutes, line, canal, east, north in PUMPING.findall(lines):
+            pump, liters, minutes = pumps[name], number(liters), int(minutes)
+            length_m = audit_line(survey, columns, line, canals[canal], (int(east), int(north)))
+            assert 0 < length_m <= pump["reach_m"], "a line is beyond its pump's reach"
+            flow = pump["liters_per_minute"] * (1 - fractions.Fraction(length_m, 2 * pump["reach_m"]))
+            assert (minutes - 1) * flow < liters <= minutes * flow, f"{name} has the wrong minutes"
+
+            run_minutes[name] += minutes
+            drawn_liters[canal] += liters
+            needed -= liters
+            pumpings += 1
+        assert needed == 0, "a soaking gets the wrong amount of water"
+
+    assert len(worked) == len(re.findall(r"^\d+\. ", report, re.M)), "an order wasn't read"
+    assert pumpings == report.count(" of hose\n"), "a pumping wasn't read"
+    assert len(set(worked)) == len(worked), "a site is soaked or trenched twice"
+    assert all(run_minutes[name] <= pump["fuel_minutes"] for name, pump in pumps.items())
+    assert all(drawn_liters[name] <= canal["water_liters"] for name, canal in canals.items())
+    assert dug_cm3 <= survey["digging_m3"] * 10**6
+    return pumpings
+
+
+def audit(survey, *options):
     report = subprocess.run([os.environ["PROGRAM"], "-", "--map", "map.svg", *options], check=True,
                             input=json.dumps(survey), stdout=subprocess.PIPE, encoding="utf-8").stdout
     xml.etree.ElementTree.parse("map.svg")
-
-    pumps = {pump["name"]: pump for pump in survey["pumps"]}
-    canals = {canal["name"]: canal for canal in survey["canals"]}
-    stock = {hoses["length_m"]: hoses["count"] for hoses in survey["hoses"]}
-    run_minutes, drawn_liters = collections.Counter(), collections.Counter()
-    pumpings = PUMPING.findall(report)
-    for pump, liters, minutes, line, canal in pumpings:
-        laid = collections.Counter()
-        for count, length in re.findall(r"(\d+) x (\d+) m", line):
-            laid[int(length)] += int(count)
-        run_minutes[pump] += int(minutes)
-        drawn_liters[canal] += number(liters)
-
-        assert all(count <= stock[length] for length, count in laid.items()), report
-        assert 0 < sum(laid.elements()) <= pumps[pump]["reach_m"], report
-        assert number(liters) <= int(minutes) * pumps[pump]["liters_per_minute"], report
-        assert run_minutes[pump] <= pumps[pump]["fuel_minutes"], report
-        assert drawn_liters[canal] <= canals[canal]["water_liters"], report
-
-    assert sum(map(number, SOAKING.findall(report))) == sum(drawn_liters.values()), report
-    dug_cm3 = sum(int(m) * 100 * int(wide) * int(deep) for m, wide, deep in TRENCH.findall(report))
-    assert dug_cm3 <= survey["digging_m3"] * 10**6, report
-    return len(pumpings)
+    try:
+        return audit_orders(survey, report)
+    except AssertionError:
+        print(json.dumps(survey), " ".join(options), report, sep="\n")
+        raise
 
 
 ordered = 0
@@ -88,6 +182,12 @@ for seed in range(100):
     survey = make_survey(rng, hot_spots=rng.randint(1, 4), span_m=rng.choice([0, 30, 120, 40_000_000]))
     ordered += audit(survey, "--days", "3", "--runs", "2", "--seed", str(seed))
 assert ordered >= 20, f"only {ordered} pumpings were audited"
+
+# The sample, whose soakings share pumps and canals. Hose that comes by the meter leaves no slack.
+sample_survey = json.loads((pathlib.Path(__file__).parent / "../surveys/block-c.json").read_text())
+for hoses in [sample_survey["hoses"], [{"length_m": 1, "count": 120}]]:
+    for plan in ["soak", "both"]:
+        assert audit({**sample_survey, "hoses": hoses}, "--plan", plan, "--days", "7", "--runs", "2") >= 3
 
 # A whole block: 30 hot spots over a square kilometer.
 large = make_survey(random.Random(1), hot_spots=30, span_m=1000)
