@@ -1,6 +1,7 @@
 // Everything that the patrol is told, before it's put into words or drawn.
 import time { Date }
 import ./forecast { Days, Ensemble, Forecast, Runs }
+import ./means
 import ./noise { Noise }
 import ./plan { Plan }
 import ./planner { Approach }
@@ -14,12 +15,14 @@ pub data Request { days: Days, runs: Runs, seed: u64, approach: Approach? = none
 
 pub data Assessment { approach: Approach, plan: Plan, forecast: Forecast }
 
-pub data Briefing {
-  survey: Survey,
-  request: Request,
-  trials: List<Trial>,
-  assessments: List<Assessment>,
+pub type Briefing {
+  pub readonly survey: Survey,
+  pub readonly request: Request,
+  pub readonly trials: List<Trial>,
+  pub readonly assessments: List<Assessment>,
 }
+  // Plans use only the pumps, hose lengths, fuel, canal water and digging that the patrol has.
+  claim every assessment in @assessments { means.can_carry_out(@survey, assessment.plan.orders) }
 
 pub fn Briefing.new(survey: Survey, request: Request) -> Briefing {
   // Plans are chosen on some grounds and judged on others, so that luck doesn't flatter them.

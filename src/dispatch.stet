@@ -1,6 +1,7 @@
 // Finds the pumps, hoses and canals with which to do a list of jobs.
 import ./grid { Point, nearest_on_path }
 import ./job { Job }
+import ./means
 import ./plan { Line, Order, Plan, Pumping }
 import ./survey { Hoses, Pump, Survey }
 
@@ -45,6 +46,8 @@ fn couple(stock: [Hoses], least_m: Int, most_m: Int) -> List<Hoses>? {
 
 // Returns none if the equipment runs out.
 pub fn equip(survey: Survey, jobs: [Routed]) -> Plan? {
+  claim if result is some(equipped) { means.can_carry_out(survey, equipped.orders) }
+
   if not plan.can_dig(survey, jobs.sum(routed => routed.job.spoil_liters())) { return none }
 
   var stores = Stores {

@@ -1,4 +1,5 @@
 import ./fixtures { canal_at, peatland, point }
+import ./survey { Canal }
 
 type Few = Int where 0 <= it <= 4
 type Small = Int where 1 <= it <= 90
@@ -92,4 +93,24 @@ test "any equipment gives a possible plan, or none" (
 
   equipped = equip(survey, jobs.map(((east, liters)) => soaking(survey, east, liters))) else return
   expect equipped.orders.size == 3 and equipped.water_liters() == jobs.sum(job => Int(job.1))
+}
+
+// Lines are laid out with floats, and `equip` checks them exactly.
+test "a line from a canal with any bends passes the check" (
+  path: [(i8, i8); 3],
+  middle: (i8, i8),
+  reach: Few,
+) {
+  origin = each(0, 19_999_000)
+  bends = path.map(((east, north)) => point(origin + east, north - origin))
+  survey = Survey {
+    ..peatland(80),
+    canals: [Canal { ..canal_at(0), path: copy bends }],
+    pumps: [Pump { name: "P", liters_per_minute: 7, fuel_minutes: 1_000, reach_m: 400 }],
+    hoses: [Hoses { length_m: 1, count: 400 }],
+  }
+
+  columns = point(origin + middle.0, middle.1 - origin).column().square(reach)
+  expect equip(survey, [route(survey, Job { zone: "here", method: :soak(9), columns, layers: 1 })])
+    is not none
 }

@@ -1,7 +1,8 @@
 // Orders for the patrol, and the check that it can carry them out. A Plan can only be made by
 // passing that check, so the code that searches for plans doesn't have to be trusted.
-import ./grid { Point, nearest_on_path }
+import ./grid { Column, Point }
 import ./job { Job }
+import ./means
 import ./survey { Hoses, Survey }
 
 // Hose that's laid from a canal, which is named by its position in the survey, as a pump is.
@@ -15,6 +16,10 @@ pub data Order { job: Job, pumpings: List<Pumping> }
 pub type Plan { pub readonly orders: List<Order> }
 
 pub fn Plan.checked(survey: Survey, orders: [Order]) -> Plan? {
+  // Orders pass just when the patrol can carry them out, and they pass unchanged.
+  claim (result is not none) == means.can_carry_out(survey, orders)
+  claim if result is some(plan) { plan.orders == orders }
+
   pumpings = orders.flat_map(order => order.pumpings)
   is_possible = orders.all(order => is_supplied(order))
     and pumpings.all(pumping => can_lay(survey, pumping.line) and can_pump(survey, pumping))
@@ -35,22 +40,45 @@ pub fn can_dig(survey: Survey, spoil_liters: Int) -> Bool {
 
 // The job gets just the water that it needs, from lines that reach every part of it.
 fn is_supplied(order: Order) -> Bool {
+  claim result == means.is_supplied(order)
+
   order.pumpings.sum(pumping => pumping.liters) == order.job.water_liters()
-    and order.pumpings.all(pumping => reaches(pumping.line, order.job))
+    and order.pumpings.all(
+      pumping => order.job.columns.all(column => reaches(pumping.line, column))
+    )
 }
 
-fn reaches(line: Line, job: Job) -> Bool {
-  job.columns.all(column => column.meters_to(line.intake) <= F64(line.length_m()))
+fn reaches(line: Line, column: Column) -> Bool {
+  claim result == means.reaches(line, column)
+
+  squared(column.east_m() - line.intake.east, column.north_m() - line.intake.north)
+    <= squared(line.length_m(), 0)
 }
 
-// An intake is given in whole meters, so it may be up to a meter from the canal's middle.
+fn squared(east: i128, north: i128) -> i128 { east * east + north * north }
+
 fn can_lay(survey: Survey, line: Line) -> Bool {
+  claim result == means.can_lay(survey, line)
+
   canal = survey.canals.get(line.canal) else return false
-  intake = line.intake.position()
-  (nearest_on_path(canal.path, intake) - intake).length() <= 1.0
+  (any i in 1..canal.path.size { is_beside(line.intake, canal.path[i - 1], canal.path[i]) })
     and line.hoses.all(
       laid => pieces(line.hoses, laid.length_m) <= pieces(survey.hoses, laid.length_m)
     )
+}
+
+// Whether the point is within a meter of the stretch from `start` to `end`.
+fn is_beside(point: Point, start: Point, end: Point) -> Bool {
+  claim result == means.is_beside(point, start, end)
+
+  proof means.nearest_point_decides(point, start, end)
+  (east, north) = (point.east - start.east, point.north - start.north)
+  (run_east, run_north) = (end.east - start.east, end.north - start.north)
+  run_squared = squared(run_east, run_north)
+  along = east * run_east + north * run_north
+  if along <= 0 { return squared(east, north) <= 1 }
+  if along >= run_squared { return squared(east - run_east, north - run_north) <= 1 }
+  squared(east * run_north - north * run_east, 0) <= run_squared
 }
 
 fn pieces(hoses: [Hoses], length_m: Int) -> Int {
@@ -59,6 +87,8 @@ fn pieces(hoses: [Hoses], length_m: Int) -> Int {
 
 // Friction takes half of a pump's flow at its full reach, and it delivers nothing beyond that.
 fn can_pump(survey: Survey, pumping: Pumping) -> Bool {
+  claim result == means.can_pump(survey, pumping)
+
   pump = survey.pumps.get(pumping.pump) else return false
   length_m = pumping.line.length_m()
   without_friction = i128(pumping.minutes) * pump.liters_per_minute
@@ -69,6 +99,8 @@ fn can_pump(survey: Survey, pumping: Pumping) -> Bool {
 }
 
 fn has_fuel_and_water(survey: Survey, pumpings: [Pumping]) -> Bool {
+  claim result == means.has_fuel_and_water(survey, pumpings)
+
   for i, pump in survey.pumps {
     minutes = pumpings.sum(pumping => if pumping.pump == i { pumping.minutes } else { 0 })
     if minutes > pump.fuel_minutes { return false }

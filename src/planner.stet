@@ -1,6 +1,7 @@
 // Shares the patrol's water and digging among the sites, by choosing one tactic for each. The
 // search is greedy, so it finds a good plan and not always the best.
 import ./dispatch { Routed }
+import ./means
 import ./plan { Plan }
 import ./survey { Survey }
 import ./trial { Tactic, Trial, worthwhile_tonnes }
@@ -21,6 +22,8 @@ type Ranking = by_value | by_gain
 type Search { survey: read Survey, menus: List<List<Tactic>> }
 
 pub fn best_plan(survey: Survey, trials: [Trial], approach: Approach) -> Plan {
+  claim means.can_carry_out(survey, result.orders)
+
   equip(survey, choose(survey, trials, approach)) else panic("only choices that fit are kept")
 }
 
