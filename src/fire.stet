@@ -37,8 +37,21 @@ pub type Fire { pub readonly cells: Map<Place, Cell> }
       if before.water > 0 { @cells.get(place) is some(cell) and not cell.is_smoldering }
     }
   }
+  // No scar is lost, so a fire can always be traced from its hot spot.
+  claim every method {
+    every place, before in old @cells {
+      if before.is_scarred { @cells.get(place) is some(cell) and cell.is_scarred }
+    }
+  }
 
 pub fn Fire.new(hot_spots: [HotSpot]) -> Fire {
+  // Just the cells that the patrol found burning are alight.
+  claim every place: Place {
+    result.cells.has(place) == any spot in hot_spots { spot.holds(place) }
+  }
+
+  claim every _, cell in result.cells { cell.is_smoldering }
+
   var cells = Map<Place, Cell>()
   for spot in hot_spots {
     for place in spot.places() { cells[place] = Cell.alight() }
@@ -48,6 +61,13 @@ pub fn Fire.new(hot_spots: [HotSpot]) -> Fire {
 }
 
 pub fn Fire.carry_out(edit self, job: Job, ground: Ground) {
+  // Soaking and digging never light a cell.
+  claim every place, cell in @cells {
+    if cell.is_smoldering {
+      (old @cells).get(place) is some(before) and before.is_smoldering
+    }
+  }
+
   for column in job.columns {
     match job.method {
       :soak(liters) =>

@@ -82,9 +82,25 @@ pub fn nearest_on_path(path: [Point], target: Position) -> Position {
 
 // This column, and those up to `reach` columns away along both axes.
 pub fn Column.square(self, reach: Int) -> List<Column> {
+  claim every other: Column {
+    result.has(other) == ((other.x - @x).abs() <= reach and (other.y - @y).abs() <= reach)
+  }
+
   var columns = List<Column>()
-  for dy in -reach..=reach {
-    for dx in -reach..=reach { columns.push(Column { x: @x + dx, y: @y + dy }) }
+  for y in @y - reach..@y + reach + 1 {
+    invariant every other: Column {
+      columns.has(other) == ((other.x - @x).abs() <= reach and @y - reach <= other.y < y)
+    }
+
+    for x in @x - reach..@x + reach + 1 {
+      invariant every other: Column {
+        columns.has(other)
+          == (((other.x - @x).abs() <= reach and @y - reach <= other.y < y)
+            or (other.y == y and @x - reach <= other.x < x))
+      }
+
+      columns.push(Column { x, y })
+    }
   }
 
   columns

@@ -89,11 +89,47 @@ fn refuse_repeats(list: LogLine, values: [Text]) {
   }
 }
 
-// The columns that it burns in, which always include the one at its middle.
+// A column is 2 m square. It's in the hot spot if it holds the middle, or its own middle is within
+// the radius.
+pub spec fn HotSpot.covers(self, column: Column) -> Bool {
+  east = 2 * column.x - @at.east
+  north = 2 * column.y - @at.north
+  (0 <= east <= 1 and 0 <= north <= 1) or east * east + north * north <= @radius_m * @radius_m
+}
+
+// A layer is 25 cm thick, and counts if any of it lies between the two depths.
+pub spec fn HotSpot.holds(self, place: Place) -> Bool {
+  @covers(place.column) and 25 * place.layer < @to_cm and @from_cm < 25 * (place.layer + 1)
+}
+
 pub fn HotSpot.columns(self) -> List<Column> {
+  claim every column: Column { result.has(column) == @covers(column) }
+
   middle = @at.column()
+  prove every column: Column {
+    if @covers(column) {
+      (column.x - middle.x).abs() <= @radius_m / 2 + 1
+        and (column.y - middle.y).abs() <= @radius_m / 2 + 1
+    }
+  } by {
+    legs_are_shorter(2 * column.x - @at.east, 2 * column.y - @at.north, @radius_m)
+  }
+
   middle.square(@radius_m / column_width_m + 1)
-    .filter(column => column == middle or column.meters_to(@at) <= F64(@radius_m))
+    .filter(column => column == middle or @is_within_radius(column))
+}
+
+proof fn legs_are_shorter(east: Int, north: Int, radius: Int) {
+  require radius >= 0
+  claim if east * east + north * north <= radius * radius {
+    east.abs() <= radius and north.abs() <= radius
+  }
+}
+
+fn HotSpot.is_within_radius(self, column: Column) -> Bool {
+  east = column.east_m() - @at.east
+  north = column.north_m() - @at.north
+  east * east + north * north <= @radius_m * @radius_m
 }
 
 // A layer that's only partly alight counts as alight.
@@ -101,9 +137,25 @@ pub fn HotSpot.top_layer(self) -> Int { @from_cm / layer_cm }
 pub fn HotSpot.bottom_layer(self) -> Int { (@to_cm - 1) / layer_cm }
 
 pub fn HotSpot.places(self) -> List<Place> {
+  claim every place: Place { result.has(place) == @holds(place) }
+
+  columns = @columns()
   var places = List<Place>()
-  for column in @columns() {
-    for layer in @top_layer()..=@bottom_layer() { places.push(Place { column, layer }) }
+  for i, column in columns {
+    invariant every place: Place {
+      places.has(place)
+        == (columns[..i].has(place.column) and @top_layer() <= place.layer <= @bottom_layer())
+    }
+
+    for layer in @top_layer()..@bottom_layer() + 1 {
+      invariant every place: Place {
+        places.has(place)
+          == ((columns[..i].has(place.column) and @top_layer() <= place.layer <= @bottom_layer())
+            or (place.column == column and @top_layer() <= place.layer < layer))
+      }
+
+      places.push(Place { column, layer })
+    }
   }
 
   places
