@@ -1,6 +1,7 @@
 // Decides whether a fire may be called out.
 import ./cell { Cell }
 import ./grid { Direction, Place }
+import ./survey { HotSpot }
 
 spec fn is_scarred(cells: Map<Place, Cell>, place: Place) -> Bool {
   cells.get(place) is some(cell) and cell.is_scarred
@@ -20,6 +21,22 @@ spec fn is_trail(cells: Map<Place, Cell>, origins: [Place], trail: [Place]) -> B
     and origins.has(trail[0])
     and (every i in 0..trail.size { is_scarred(cells, trail[i]) })
     and (every i in 1..trail.size { share_a_face(trail[i - 1], trail[i]) })
+}
+
+// No cell smolders that's joined to the hot spot by cells that burn or have burned.
+pub spec fn is_cold(cells: Map<Place, Cell>, spot: HotSpot) -> Bool {
+  every trail: [Place] {
+    if trail.size > 0 and spot.holds(trail[0]) and is_trail(cells, [trail[0]], trail) {
+      not smolders(cells, trail[trail.size - 1])
+    }
+  }
+}
+
+pub fn is_spot_out(cells: Map<Place, Cell>, spot: HotSpot) -> Bool {
+  claim if result { is_cold(cells, spot) }
+  claim result or any place: Place { smolders(cells, place) }
+
+  is_out(cells, spot.places())
 }
 
 spec fn has_neighbors(scar: Set<Place>, cells: Map<Place, Cell>, place: Place) -> Bool {

@@ -1,13 +1,14 @@
 // Everything that the patrol is told, before it's put into words or drawn.
 import time { Date }
 import ./forecast { Days, Ensemble, Forecast, Runs }
+import ./job { Job }
 import ./means
 import ./noise { Noise }
 import ./plan { Plan }
 import ./planner { Approach }
 import ./recheck { Recheck }
 import ./site
-import ./survey { Survey }
+import ./survey { HotSpot, Survey }
 import ./trial { Trial }
 
 // Without an approach, the briefing is for the best one.
@@ -23,12 +24,36 @@ pub type Briefing {
 }
   // Plans use only the pumps, hose lengths, fuel, canal water and digging that the patrol has.
   claim every assessment in @assessments { means.can_carry_out(@survey, assessment.plan.orders) }
+  // Each plan's forecast calls a fire out only if it's out when that plan is carried out.
+  claim every assessment in @assessments {
+    assessment.forecast.is_true_to(@request.ensemble(@survey), @survey.hot_spots, assessment.jobs())
+  }
+
+pub spec fn Assessment.jobs(self) -> [Job] { @plan.orders.map(order => order.job) }
+
+// Under this plan, in every run, on this day and each later one, no cell smolders that's connected
+// to the hot spot.
+pub spec fn Briefing.is_out_from(self, day: Int, spot: HotSpot, assessment: Assessment) -> Bool {
+  @request.ensemble(@survey).is_out_from(day, spot, @survey.hot_spots, assessment.jobs())
+}
+
+// The guesses at the ground on which plans are judged.
+pub fn Request.ensemble(self, survey: Survey) -> Ensemble {
+  claim result.runs == @runs and result.days == @days and identical(result.survey, survey)
+
+  Ensemble { survey, noise: Noise { seed: @seed }.fork(0), runs: @runs, days: @days }
+}
 
 pub fn Briefing.new(survey: Survey, request: Request) -> Briefing {
+  claim identical(result.survey, survey) and result.request == request
+
   // Plans are chosen on some grounds and judged on others, so that luck doesn't flatter them.
-  noise = Noise { seed: request.seed }
-  judging = Ensemble { survey, noise: noise.fork(0), runs: request.runs, days: request.days }
-  choosing = Ensemble { ..judging, noise: noise.fork(1), runs: request.runs.ceil_div(2) }
+  judging = request.ensemble(survey)
+  choosing = Ensemble {
+    ..judging,
+    noise: Noise { seed: request.seed }.fork(1),
+    runs: request.runs.ceil_div(2),
+  }
 
   trials = site.group(survey.hot_spots).map(found => Trial.new(choosing, found))
   assessments = Approach.all.map(approach => {

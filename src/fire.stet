@@ -60,6 +60,18 @@ pub fn Fire.new(hot_spots: [HotSpot]) -> Fire {
   Fire { cells }
 }
 
+// The fire as the patrol leaves it. The jobs are all done on the day of the survey.
+pub fn Fire.after_work(hot_spots: [HotSpot], jobs: [Job], ground: Ground) -> Fire {
+  var fire = Fire.new(hot_spots)
+  for job in jobs { fire.carry_out(job, ground) }
+  fire
+}
+
+pub fn Fire.a_day_later(take self, ground: Ground) -> Fire {
+  for _ in 0..steps_per_day { @step(ground) }
+  self
+}
+
 pub fn Fire.carry_out(edit self, job: Job, ground: Ground) {
   // Soaking and digging never light a cell.
   claim every place, cell in @cells {

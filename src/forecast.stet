@@ -1,7 +1,7 @@
 // Burns the same hot spots through many guesses at the ground, and gathers what happened.
 import parallel
 import ./all_clear
-import ./fire { Fire, steps_per_day }
+import ./fire { Fire }
 import ./grid { Column, column_area_m2 }
 import ./ground { Ground }
 import ./job { Job }
@@ -44,8 +44,35 @@ pub type Forecast {
   pub readonly histories: Map<Column, List<History>>,
 }
 
-// The jobs are all done on the day of the survey.
+// The hot spot's fire is out in every run, on this day and on each later one of the forecast.
+pub spec fn Ensemble.is_out_from(
+  self,
+  day: Int,
+  spot: HotSpot,
+  hot_spots: [HotSpot],
+  jobs: [Job],
+) -> Bool {
+  0 <= day <= @days and every run in 0..@runs {
+    stays_out(Ground.new(@survey, @noise, run), hot_spots, jobs, spot, day, @days)
+  }
+}
+
+// No fire is given a day on which it's out, unless its cells bear that out.
+pub spec fn Forecast.is_true_to(
+  self,
+  ensemble: Ensemble,
+  hot_spots: [HotSpot],
+  jobs: [Job],
+) -> Bool {
+  @out_since.size == hot_spots.size and every i, spot in hot_spots {
+    (if @out_day(i) is some(day) { ensemble.is_out_from(day, spot, hot_spots, jobs) })
+      and (if @calls_out(i) { ensemble.is_out_from(ensemble.days, spot, hot_spots, jobs) })
+  }
+}
+
 pub fn Ensemble.forecast(self, hot_spots: [HotSpot], jobs: [Job]) -> Forecast {
+  claim result.is_true_to(self, hot_spots, jobs)
+
   outcomes =
     parallel.filled_by(@runs, run => burn(Ground.new(@survey, @noise, run), hot_spots, jobs, @days))
   var histories = Map<Column, List<History>>()
@@ -63,14 +90,53 @@ pub fn Ensemble.forecast(self, hot_spots: [HotSpot], jobs: [Job]) -> Forecast {
   }
 }
 
-fn burn(ground: Ground, hot_spots: [HotSpot], jobs: [Job], days: Days) -> Outcome {
-  var fire = Fire.new(hot_spots)
-  for job in jobs { fire.carry_out(job, ground) }
+// The fire at the end of a day of one run. It's none only if the program would have crashed.
+pub spec fn fire_on(day: Int, ground: Ground, hot_spots: [HotSpot], jobs: [Job]) -> Fire? {
+  if day <= 0 { return first_fire(ground, hot_spots, jobs) }
+  next_fire(try fire_on(day - 1, ground, hot_spots, jobs), ground)
+}
 
+// To a proof, an optional result is none if the call doesn't return.
+fn first_fire(ground: Ground, hot_spots: [HotSpot], jobs: [Job]) -> Fire? {
+  Fire.after_work(hot_spots, jobs, ground)
+}
+
+fn next_fire(fire: Fire, ground: Ground) -> Fire? { fire.a_day_later(ground) }
+
+pub spec fn stays_out(
+  ground: Ground,
+  hot_spots: [HotSpot],
+  jobs: [Job],
+  spot: HotSpot,
+  first_day: Int,
+  last_day: Int,
+) -> Bool {
+  every day in first_day..=last_day {
+    fire_on(day, ground, hot_spots, jobs) is some(fire) and all_clear.is_cold(fire.cells, spot)
+  }
+}
+
+fn burn(ground: Ground, hot_spots: [HotSpot], jobs: [Job], days: Days) -> Outcome {
+  claim result.out_since.size == hot_spots.size
+  claim every i, spot in hot_spots {
+    if result.out_since[i] is some(since) {
+      0 <= since <= days and stays_out(ground, hot_spots, jobs, spot, since, days)
+    }
+  }
+
+  var fire = Fire.after_work(hot_spots, jobs, ground)
   var outcome = Outcome { out_since: List.filled(hot_spots.size, none) }
   outcome.observe(0, fire, hot_spots)
-  for day in 1..=days {
-    for _ in 0..steps_per_day { fire.step(ground) }
+  for day in 1..days + 1 {
+    invariant fire_on(day - 1, ground, hot_spots, jobs) is some(known) and identical(known, fire)
+    invariant outcome.out_since.size == hot_spots.size
+    invariant every i, spot in hot_spots {
+      if outcome.out_since[i] is some(since) {
+        0 <= since < day and stays_out(ground, hot_spots, jobs, spot, since, day - 1)
+      }
+    }
+
+    fire = fire.a_day_later(ground)
     outcome.observe(day, fire, hot_spots)
   }
 
@@ -80,6 +146,14 @@ fn burn(ground: Ground, hot_spots: [HotSpot], jobs: [Job], days: Days) -> Outcom
 
 // A cell smolders for more than a day, so looking once a day misses none.
 fn Outcome.observe(edit self, day: Int, fire: Fire, hot_spots: [HotSpot]) {
+  require @out_since.size == hot_spots.size
+  claim @out_since.size == hot_spots.size
+  claim every i, spot in hot_spots {
+    if @out_since[i] is some(since) {
+      all_clear.is_cold(fire.cells, spot) and since == ((old @out_since)[i] else day)
+    }
+  }
+
   for place, cell in fire.cells {
     if not cell.is_smoldering { continue }
     edit history = @histories.get_or_insert(place.column, History {})
@@ -90,7 +164,7 @@ fn Outcome.observe(edit self, day: Int, fire: Fire, hot_spots: [HotSpot]) {
 
   // A fire that was out is alive again if another one burns its way into the scar.
   for i, spot in hot_spots {
-    if not all_clear.is_out(fire.cells, spot.places()) {
+    if not all_clear.is_spot_out(fire.cells, spot) {
       @out_since[i] = none
     } else if @out_since[i] is none {
       @out_since[i] = day
@@ -133,9 +207,19 @@ pub fn Forecast.out_day(self, spot: Size) -> Int? {
     every since in @out_since[spot] { since is some(day) and day <= called }
   }
 
+  claim if result is some(called) { called == 0 or @out_since[spot].has(called) }
+
   var latest = 0
   for since in @out_since[spot] { latest = max(latest, try since) }
   latest
 }
 
-pub fn Forecast.fires_out(self) -> Int { @out_since.count(runs => not runs.has(none)) }
+pub spec fn Forecast.calls_out(self, spot: Int) -> Bool {
+  @out_since.get(spot) is some(runs) and not runs.has(none)
+}
+
+pub fn Forecast.fires_out(self) -> Int {
+  claim result == range_list(0, @out_since.size).count(spot => @calls_out(spot))
+
+  @out_since.count(runs => not runs.has(none))
+}

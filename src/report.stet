@@ -1,6 +1,6 @@
 // Puts a briefing into words for the terminal.
 import unicode
-import ./briefing { Briefing }
+import ./briefing { Assessment, Briefing }
 import ./grid { Bounds, Column, column_area_m2, column_width_m }
 import ./job { trench_width_cm }
 import ./plan { Order, Pumping }
@@ -43,12 +43,41 @@ fn comparison(briefing: Briefing) -> Text {
       tonnes(forecast.mean_tonnes()),
       tonnes(forecast.worst_tonnes()),
       "{forecast.mean_breakout_m2().ceil()} m²",
-      "{forecast.fires_out()} of {briefing.survey.hot_spots.size}",
+      fires_out(briefing, assessment),
     ])
   }
 
   "PLANS COMPARED\n"
     + unicode.format_table(rows, [:left, :right, :right, :right, :right, :right, :right])
+}
+
+fn fires_out(briefing: Briefing, assessment: Assessment) -> Text {
+  proved require any known in briefing.assessments { identical(known, assessment) }
+
+  // The count is never more than the fires that are out on the last day.
+  spec hot_spots = briefing.survey.hot_spots
+  claim any count: Int {
+    result == "{count} of {hot_spots.size}"
+      and count <= range_list(0, hot_spots.size)
+        .count(i => briefing.is_out_from(briefing.request.days, hot_spots[i], assessment))
+  }
+
+  forecast = assessment.forecast
+  prove forecast.is_true_to(
+    briefing.request.ensemble(briefing.survey),
+    hot_spots,
+    assessment.jobs(),
+  )
+  prove every i in 0..hot_spots.size {
+    if forecast.calls_out(i) {
+      briefing.is_out_from(briefing.request.days, hot_spots[i], assessment)
+    }
+  }
+
+  out = forecast.fires_out()
+  prove out <= range_list(0, hot_spots.size)
+    .count(i => briefing.is_out_from(briefing.request.days, hot_spots[i], assessment))
+  "{out} of {briefing.survey.hot_spots.size}"
 }
 
 fn water_ranking(briefing: Briefing) -> Text {
@@ -121,19 +150,29 @@ fn pumping_lines(survey: Survey, pumping: Pumping) -> Text {
 }
 
 fn fires(briefing: Briefing) -> Text {
-  forecast = briefing.chosen().forecast
-  var rows = List<List<Text>>()
-  for i, spot in briefing.survey.hot_spots {
-    status = if forecast.out_day(i) is some(day) {
-      "out in every run by {briefing.date_of(day)} (day {day})"
-    } else {
-      "NOT OUT: still smolders on day {briefing.request.days} in {forecast.runs_alive(i)} of {forecast.runs()} runs"
-    }
+  rows = List.filled_by(briefing.survey.hot_spots.size, spot => fire_row(briefing, spot))
+  "FIRES, if those orders are carried out\n" + unicode.format_table(rows, [])
+}
 
-    rows.push([spot.name, status])
+fn fire_row(briefing: Briefing, index: Size) -> List<Text> {
+  require index < briefing.survey.hot_spots.size
+
+  // A fire is never called out while any connected buried cell still smolders.
+  spec hot_spot = briefing.survey.hot_spots[index]
+  claim result.size == 2 and result[0] == hot_spot.name
+  claim result[1].starts_with("NOT OUT") or any day: Int {
+    briefing.is_out_from(day, hot_spot, briefing.chosen())
+      and result[1] == "out in every run by {briefing.date_of(day)} (day {day})"
   }
 
-  "FIRES, if those orders are carried out\n" + unicode.format_table(rows, [])
+  forecast = briefing.chosen().forecast
+  status = if forecast.out_day(index) is some(day) {
+    "out in every run by {briefing.date_of(day)} (day {day})"
+  } else {
+    "NOT OUT: still smolders on day {briefing.request.days} in {forecast.runs_alive(index)} of {forecast.runs()} runs"
+  }
+
+  [briefing.survey.hot_spots[index].name, status]
 }
 
 fn rechecks(briefing: Briefing) -> Text {
