@@ -1,10 +1,12 @@
 // A slow model of a forecast, which keeps every day's fire in every run, and answers each question
 // by looking at the cells. It shares the fire's steps with the forecast, but none of its records.
 import ./fire { Fire }
+import ./fixtures { place }
 import ./forecast { Ensemble }
-import ./grid { Column }
+import ./grid { Column, Place }
 import ./ground { Ground }
 import ./job { Job }
+import ./survey { HotSpot }
 
 // For each run, and then each day from 0.
 pub data Replay { runs: List<List<Fire>> }
@@ -47,7 +49,7 @@ pub fn Replay.burning_depth_cm(self, column: Column) -> Int? {
 }
 
 fn has_surfaced(fire: Fire, column: Column) -> Bool {
-  fire.cells.get(grid.Place { column, layer: 0 }) is some(cell)
+  fire.cells.get(Place { column, layer: 0 }) is some(cell)
     and (cell.is_smoldering or cell.burned > 0)
 }
 
@@ -67,4 +69,48 @@ pub fn Replay.most_runs_with_embers(self, day: Int) -> Int {
   }
 
   counts.values().max() else 0
+}
+
+pub fn Replay.burned_tonnes(self) -> List<F64> {
+  @runs.map(days => F64(days[days.size - 1].cells.values().sum(cell => Int(cell.burned))) / 1e6)
+}
+
+// The breakouts of all the runs together.
+pub fn Replay.breakouts(self) -> Int {
+  @runs.sum(days => {
+    last = days[days.size - 1]
+    last.cells.count(
+      (at, _) => at.layer == 0
+        and has_surfaced(last, at.column)
+        and not has_surfaced(days[0], at.column)
+    )
+  })
+}
+
+// Works from the embers back to the hot spot, where the program works outward from it.
+fn is_alive(fire: Fire, spot: HotSpot) -> Bool {
+  var reached =
+    Set.of(fire.cells.filter_map((at, cell) => if cell.is_smoldering { at } else { none }))
+  var pending = reached.keys()
+  while pending.pop() is some(at) {
+    Column { x, y } = at.column
+    for step in [-1, 1] {
+      for next in [
+        place(x + step, y, at.layer),
+        place(x, y + step, at.layer),
+        place(x, y, at.layer + step),
+      ] {
+        if fire.cells.get(next) is some(cell) and cell.is_scarred and not reached.has(next) {
+          reached.add(next)
+          pending.push(next)
+        }
+      }
+    }
+  }
+
+  spot.places().any(at => reached.has(at))
+}
+
+pub fn Replay.runs_alive(self, spot: HotSpot, day: Int) -> Int {
+  @runs.count(days => is_alive(days[day], spot))
 }

@@ -1,0 +1,122 @@
+import ./briefing { Request }
+import ./fixtures { buried_spot, equipped_patrol, point }
+import ./replay { Replay }
+import ./survey { HotSpot }
+
+type Percent = Int where 60 <= it <= 260
+type East = Int where 0 <= it <= 16
+type Depth = Int where 0 <= it <= 60
+type Liters = Int where 0 <= it <= 9_000
+
+// Two fires that may meet, in peat that may be too wet for them, with water for one, both or
+// neither.
+data Scene { seed: u64, percent: Percent, east: East, from_cm: Depth, liters: Liters }
+
+const days = 8
+const runs = 3
+
+fn briefing_of(scene: Scene) -> Briefing {
+  var survey = equipped_patrol(scene.liters, 10)
+  survey.moisture_samples[0].percent = scene.percent
+  survey.hot_spots.push(HotSpot {
+    ..buried_spot("B", 0),
+    at: point(scene.east, 1),
+    radius_m: 1,
+    from_cm: scene.from_cm,
+    to_cm: scene.from_cm + 20,
+  })
+
+  Briefing.new(survey, Request { days, runs, seed: scene.seed })
+}
+
+fn replay_of(briefing: Briefing, assessment: Assessment) -> Replay {
+  Replay(briefing.request.ensemble(briefing.survey), assessment.plan.jobs())
+}
+
+// The lines below a heading, each with its words one space apart.
+fn section(report: Str, heading: Str) -> List<Text> {
+  part = report.split_text("\n\n").first_where(each_part => each_part.starts_with(heading))
+    else panic("the report has this heading")
+  part.lines()[1..].map(line => line.words().list().join(" "))
+}
+
+fn date(day: Int) -> Str {
+  [
+    "2026-09-28", "2026-09-29", "2026-09-30", "2026-10-01", "2026-10-02", "2026-10-03",
+    "2026-10-04", "2026-10-05", "2026-10-06",
+  ][day]
+}
+
+fn expect_comparison(briefing: Briefing, rows: [Text]) {
+  for i, assessment in briefing.assessments {
+    replay = replay_of(briefing, assessment)
+    burned = replay.burned_tonnes()
+    out = briefing.survey.hot_spots.count(spot => replay.runs_alive(spot, days) == 0)
+    [.., mean, "t", worst, "t", area, "m²", count, "of", "2"] =
+      rows[i + 1].words().list() else panic("a row has its columns")
+
+    expect rows[i + 1].starts_with(assessment.approach.title)
+    expect mean.to_float() is some(shown) and (shown - burned.sum() / F64(runs)).abs() < 0.0501
+    expect worst.to_float() is some(shown)
+      and burned.max() is some(most)
+      and (shown - most).abs() < 0.0501
+    expect area.to_int() == (4 * replay.breakouts()).ceil_div(runs)
+    expect count.to_int() == out
+  }
+}
+
+fn expected_status(replay: Replay, spot: HotSpot) -> Text {
+  alive = List.filled_by(days + 1, day => replay.runs_alive(spot, day))
+  if alive[days] > 0 {
+    return "NOT OUT: still smolders on day 8 in {alive[days]} of 3 runs"
+  }
+
+  day = alive.find_last_where(count => count > 0).map(last => last + 1) else 0
+  "out in every run by {date(day)} (day {day})"
+}
+
+fn expect_recheck(replay: Replay, row: Str) {
+  [_, printed_date, _, east, north, count, "of", "3", ..] =
+    row.words().list() else panic("a row has its columns")
+  (last_visit, day) = [(0, 3), (3, 7), (7, 8)].first_where(visit => date(visit.1) == printed_date)
+    else panic("it's a day for a visit")
+  (some(east_m), some(north_m)) = (east.to_int(), north.to_int()) else panic("they're numbers")
+  column = point(east_m, north_m).column()
+  with_embers = replay.runs_with_embers(column, day)
+  if row.ends_with("look for a new breakout") {
+    expect count.to_int() == replay.runs_with_breakout(column, last_visit, day)
+  } else if with_embers > 0 {
+    expect replay.burning_depth_cm(column) is some(depth_cm)
+      and row.ends_with(" {with_embers} of 3 probe to {depth_cm} cm for embers")
+  } else {
+    expect count == "0" and row.ends_with("to be sure it's cold")
+  }
+}
+
+fn expect_true_report(scene: Scene) -> Text {
+  briefing = briefing_of(scene)
+  report = write(briefing)
+  expect_comparison(briefing, section(report, "PLANS COMPARED"))
+
+  replay = replay_of(briefing, briefing.chosen())
+  expect section(report, "FIRES")
+    == briefing.survey.hot_spots.map(spot => "{spot.name} {expected_status(replay, spot)}")
+
+  rows = section(report, "SPOTS TO CHECK AGAIN")
+  expect rows.size >= 8
+  for row in rows[1..rows.size - 1] { expect_recheck(replay, row) }
+  report
+}
+
+test "the report's numbers and words agree with the cells of every run" (scene: Scene) {
+  set_time_limit(120s)
+  _ = expect_true_report(scene)
+}
+
+test "a fire that dies in some runs is reported with the number in which it doesn't" {
+  report = expect_true_report(Scene { seed: 1, percent: 155, east: 16, from_cm: 30, liters: 0 })
+  expect section(report, "FIRES") == [
+    "A out in every run by 2026-10-02 (day 4)",
+    "B NOT OUT: still smolders on day 8 in 1 of 3 runs",
+  ]
+}
