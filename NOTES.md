@@ -29,6 +29,8 @@
 - A job covers all or half of a fire, or of a ring around it. Nothing smaller is ordered.
 - A hot spot burns as it was entered, even if a probe, a sample or a canal in that cell disagrees.
 - Measurements of the same cell are averaged, and moisture over 900% counts as 900%.
+- A canal overrules a probe or a sample that lies in it, and a probe overrules a sample from below
+  its depth in the same column.
 - A breakout is fire that reaches a surface which was cold when the patrol left. A map calls it
   likely if it happens in at least half of the runs, and possible if it does in any.
 - Rechecks fall on day 3, every seventh day and the last day. Every hot spot gets one each time,
