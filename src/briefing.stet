@@ -44,7 +44,8 @@ pub fn Request.ensemble(self, survey: Survey) -> Ensemble {
   Ensemble { survey, noise: Noise { seed: @seed }.fork(0), runs: @runs, days: @days }
 }
 
-pub fn Briefing.new(survey: Survey, request: Request) -> Briefing {
+// It can't read a clock or fresh random numbers, so the survey and the request decide everything.
+pub fn Briefing.new(survey: Survey, request: Request) -> Briefing uses nothing {
   claim identical(result.survey, survey) and result.request == request
 
   // Plans are chosen on some grounds and judged on others, so that luck doesn't flatter them.

@@ -1,6 +1,6 @@
 // Steps a fire through the grid. Only the cells that something has touched are stored, so a run
 // costs as much as its fire is large, however wide the survey.
-import ./cell { Cell, Exposure, Heat }
+import ./cell { Cell, Exposure, Heat, full_fuel }
 import ./grid { Column, Direction, Place }
 import ./ground { Ground }
 import ./job { Job }
@@ -16,6 +16,9 @@ table exposure(layer: Int) -> Exposure {
   2..=3 => Exposure { burn_rate: 5_000, heat_loss: 1_200 }
   else  => Exposure { burn_rate: 3_000, heat_loss: 600 }
 }
+
+// A cell smolders for more than a day. A forecast looks once a day, and would miss a faster one.
+claim every layer: Int { exposure(layer).burn_rate * steps_per_day < full_fuel }
 
 // The heat that a kilogram of burning peat gives to the neighbor on each side.
 table heat_per_kg(direction: Direction) -> Int {

@@ -8,7 +8,7 @@ import ./survey { Survey }
 import ./text_map
 import ./trial { Trial }
 
-pub fn write(briefing: Briefing) -> Text {
+pub fn write(briefing: Briefing) -> Text uses nothing {
   [
     heading(briefing),
     comparison(briefing),

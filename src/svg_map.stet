@@ -37,7 +37,7 @@ fn Frame.x(self, east: F64) -> F64 { F64(@width / 2) + @pixels(east - @middle.x)
 fn Frame.y(self, north: F64) -> F64 { F64(@height / 2) - @pixels(north - @middle.y) }
 fn Frame.at(self, position: Position) -> (F64, F64) { (@x(position.x), @y(position.y)) }
 
-pub fn draw(briefing: Briefing) -> Text {
+pub fn draw(briefing: Briefing) -> Text uses nothing {
   survey = briefing.survey
   bounds = extent(briefing)
   frame = Frame(bounds, map_width, map_height)
