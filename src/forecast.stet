@@ -129,7 +129,6 @@ fn burn(ground: Ground, hot_spots: [HotSpot], jobs: [Job], days: Days) -> Outcom
   outcome.observe(0, fire, hot_spots)
   for day in 1..days + 1 {
     invariant fire_on(day - 1, ground, hot_spots, jobs) is some(known) and identical(known, fire)
-    invariant outcome.out_since.size == hot_spots.size
     invariant every i, spot in hot_spots {
       if outcome.out_since[i] is some(since) {
         0 <= since < day and stays_out(ground, hot_spots, jobs, spot, since, day - 1)

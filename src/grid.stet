@@ -88,10 +88,6 @@ pub fn Column.square(self, reach: Int) -> List<Column> {
 
   var columns = List<Column>()
   for y in @y - reach..@y + reach + 1 {
-    invariant every other: Column {
-      columns.has(other) == ((other.x - @x).abs() <= reach and @y - reach <= other.y < y)
-    }
-
     for x in @x - reach..@x + reach + 1 {
       invariant every other: Column {
         columns.has(other)

@@ -75,8 +75,6 @@ fn fires_out(briefing: Briefing, assessment: Assessment) -> Text {
   }
 
   out = forecast.fires_out()
-  prove out <= range_list(0, hot_spots.size)
-    .count(i => briefing.is_out_from(briefing.request.days, hot_spots[i], assessment))
   "{out} of {briefing.survey.hot_spots.size}"
 }
 

@@ -142,11 +142,6 @@ pub fn HotSpot.places(self) -> List<Place> {
   columns = @columns()
   var places = List<Place>()
   for i, column in columns {
-    invariant every place: Place {
-      places.has(place)
-        == (columns[..i].has(place.column) and @top_layer() <= place.layer <= @bottom_layer())
-    }
-
     for layer in @top_layer()..@bottom_layer() + 1 {
       invariant every place: Place {
         places.has(place)

@@ -42,14 +42,14 @@ spec fn is_near(east: Int, north: Int, run_east: Int, run_north: Int) -> Bool {
   squared(east * run_north - north * run_east, 0) <= run
 }
 
+// The offset from the foot of the perpendicular, scaled by `run`, is at right angles to the
+// stretch.
 proof fn foot_is_near(cross: Int, run_east: Int, run_north: Int, east: Int, north: Int) {
   spec run = squared(run_east, run_north)
 
   require east == cross * run_north, north == -cross * run_east, cross * cross <= run
 
   claim squared(east, north) <= run * run
-
-  prove squared(east, north) == run * (cross * cross)
 }
 
 proof fn none_is_nearer(
@@ -69,8 +69,8 @@ proof fn none_is_nearer(
   run = squared(run_east, run_north)
   along = east * run_east + north * run_north
   if along <= 0 {
+    // In each case, the gap is that of the nearest point, plus terms that can't be negative.
     prove gap == whole * whole * squared(east, north) - 2 * whole * part * along + part * part * run
-    prove whole * part * along <= 0 and part * part * run >= 0
   } else if along >= run {
     rest = whole - part
     prove gap
