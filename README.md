@@ -68,17 +68,38 @@ a better plan may exist.
 
 ## How sure it is
 
-**Proved,** for every input:
+All of this is about the model's cells, and not about the real ground.
+
+**Proved,** for every input on which the program finishes:
 - Burned peat never becomes fuel again. No step, soaking or digging adds fuel to a cell.
-- A cell that begins a step with any water in it doesn't ignite in that step.
-- The test for whether a fire is out never says yes while a cell still smolders that's joined to
-  the hot spot by cells that burn or have burned, at any depth.
-- A fire gets a day on which it's out only if it has one in every run, and that day is no earlier
-  than any run's. Making the test each day, and printing the answer, are only tested.
+- A cell that begins a step with any water in it doesn't ignite in that step. Soaking and digging
+  never light one.
+- A fire begins in just the cells that the hot spots cover, and no cell's scar is ever lost.
+- A fire's row says "out in every run by" a day only if, with the chosen plan carried out, in every
+  run, at the end of that day and each later one of the forecast, no cell smolders that's joined to
+  the hot spot by cells that burn or have burned, at any depth. Otherwise it says "NOT OUT".
+- Each plan's "Fires out" is no more than the fires that are out in that sense on the last day.
 
-**Checked on every plan as the program runs:** it uses only the pumps, hose pieces, fuel, canal
-water and digging that the survey lists, and each line reaches all of its job. A script also audits
-the printed orders for generated surveys.
+The last two stop at the text of the row or the count. Putting those in their tables, turning a day
+into a date, and that a cold fire does get called out on its first cold day, are only tested. They
+take each day's fire as the simulation gives it, so they don't show that it spreads rightly.
 
-**Only tested:** how heat spreads, that measurements are kept, that a seed repeats its report, the
-choice of plans, the maps and the rechecks.
+**Checked on every plan as the program runs, by a check that's proved:**
+- The plan uses only the survey's pumps, and no more fuel, canal water or digging than it lists.
+- No line has more pieces of any length of hose than the patrol owns, or is beyond its pump's reach.
+- Each line starts within a meter of its canal's middle, and reaches the middle of every column of
+  its job.
+- Each job gets just its water, and no pump delivers more than its flow through that line allows.
+
+src/means.stet states those rules in exact arithmetic, with none of the program's helpers. It's
+proved that the check accepts just the orders that keep them, and that every plan in a report keeps
+them for that report's survey. If the search came up with a bad plan, the program would crash and
+print no report. That it doesn't is only tested. So is the wording of the orders, which
+test/audit.py reads back and checks against the same rules, for the sample and generated surveys.
+
+**Only tested:**
+- Each recheck's count of runs, its words and its depth for embers, and the report's tonnes,
+  breakouts and counts of runs. These are compared with a replay that keeps every day's cells.
+- That a seed repeats its report. The compiler also checks that the forecast, the report and the
+  maps use no clock, file or fresh randomness.
+- How heat spreads, that measurements are kept, the choice of plans, and the maps.
