@@ -1,6 +1,7 @@
 // These tests run the real main on a simulated machine.
 import server/scenarios { CommandResult, read_file, run_command, start_command }
-import ./fixtures { equipped_patrol, peatland, sample_json }
+import ./fixtures { equipped_patrol, peatland, point, sample_json }
+import ./survey { HotSpot }
 
 fn with_tool(scene: fn()) {
   wet = json.encode(peatland(600))
@@ -109,5 +110,17 @@ test "a dry canal is given as the reason for not soaking" with scenarios {
     report = run_command("- --days 3 --runs 1", input: json.encode(equipped_patrol(0, 0))).stdout
     expect report.contains("too little water, fuel or hose")
       and report.contains("No soaking or digging.")
+  })
+}
+
+test "a hot spot isn't called out while one that overlaps it smolders below" with scenarios {
+  hot_spots: List<HotSpot> = [
+    HotSpot { name: "A", at: point(0, 0), radius_m: 1, from_cm: 0, to_cm: 25 },
+    HotSpot { name: "B", at: point(1, 1), radius_m: 1, from_cm: 0, to_cm: 75 },
+  ]
+  with_tool(() => {
+    input = json.encode(Survey { ..peatland(600), hot_spots })
+    report = run_command("- --days 3 --runs 2", input: input).stdout
+    expect report.contains("B  NOT OUT") and report.contains("A  NOT OUT")
   })
 }
