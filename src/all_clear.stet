@@ -11,8 +11,12 @@ spec fn smolders(cells: Map<Place, Cell>, place: Place) -> Bool {
   cells.get(place) is some(cell) and cell.is_smoldering
 }
 
-spec fn share_a_face(a: Place, b: Place) -> Bool {
-  (a.column.x - b.column.x).abs() + (a.column.y - b.column.y).abs() + (a.layer - b.layer).abs() == 1
+// An edge or a corner is enough, since hot spots that overlap on the ground may share no more.
+spec fn touch(a: Place, b: Place) -> Bool {
+  a != b
+    and (a.column.x - b.column.x).abs() <= 1
+    and (a.column.y - b.column.y).abs() <= 1
+    and (a.layer - b.layer).abs() <= 1
 }
 
 // A chain of cells from one of `origins`, each of which burns or has burned.
@@ -20,7 +24,7 @@ spec fn is_trail(cells: Map<Place, Cell>, origins: [Place], trail: [Place]) -> B
   trail.size > 0
     and origins.has(trail[0])
     and (every i in 0..trail.size { is_scarred(cells, trail[i]) })
-    and (every i in 1..trail.size { share_a_face(trail[i - 1], trail[i]) })
+    and (every i in 1..trail.size { touch(trail[i - 1], trail[i]) })
 }
 
 // No cell smolders that's joined to the hot spot by cells that burn or have burned.
@@ -41,7 +45,7 @@ pub fn is_spot_out(cells: Map<Place, Cell>, spot: HotSpot) -> Bool {
 
 spec fn has_neighbors(scar: Set<Place>, cells: Map<Place, Cell>, place: Place) -> Bool {
   every other: Place {
-    if share_a_face(place, other) and is_scarred(cells, other) { scar.has(other) }
+    if touch(place, other) and is_scarred(cells, other) { scar.has(other) }
   }
 }
 
@@ -79,7 +83,7 @@ pub fn is_out(cells: Map<Place, Cell>, origins: [Place]) -> Bool {
 
 fn scarred_neighbors(cells: Map<Place, Cell>, place: Place) -> List<Place> {
   claim every other: Place {
-    if share_a_face(place, other) and is_scarred(cells, other) { result.has(other) }
+    if touch(place, other) and is_scarred(cells, other) { result.has(other) }
   }
 
   Direction.all
