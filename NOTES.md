@@ -1,9 +1,10 @@
 # Notes
 
 ## Open questions
-- **What does "connected" mean for a fire?** Here it means joined face to face through cells that
-  burn or have burned. Two fires whose scars touch are one. Unburned peat between two scars doesn't
-  join them, or no fire on a peat dome could be out until all of them were.
+- **What does "connected" mean for a fire?** Here it means joined through cells that burn or have
+  burned. Two fires whose scars touch, even at a corner, are one, and so are hot spots that overlap.
+  Unburned peat between two scars doesn't join them, or no fire on a peat dome could be out until
+  all of them were. So a fire can be called out with another's embers just one cell away.
 - **Which rates should the model use?** The spec gives none. Ours are round numbers that give a
   plausible fire, and nobody has fitted them to a real one.
 - **What is "the most good"?** Here it's the least peat burned by the end of the forecast, averaged

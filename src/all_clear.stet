@@ -1,6 +1,6 @@
 // Decides whether a fire may be called out.
 import ./cell { Cell }
-import ./grid { Direction, Place }
+import ./grid { Place }
 import ./survey { HotSpot }
 
 spec fn is_scarred(cells: Map<Place, Cell>, place: Place) -> Bool {
@@ -86,9 +86,7 @@ fn scarred_neighbors(cells: Map<Place, Cell>, place: Place) -> List<Place> {
     if touch(place, other) and is_scarred(cells, other) { result.has(other) }
   }
 
-  Direction.all
-    .map(direction => place.next(direction))
-    .filter(neighbor => cells.get(neighbor) is some(cell) and cell.is_scarred)
+  place.block().filter(neighbor => cells.get(neighbor) is some(cell) and cell.is_scarred)
 }
 
 proof fn trail_stays_inside(

@@ -107,6 +107,20 @@ pub fn Place.next(self, direction: Direction) -> Place {
   Place { column, layer: @layer + direction.layers }
 }
 
+// This place, and the 26 that share a face, an edge or a corner with it.
+pub fn Place.block(self) -> List<Place> {
+  claim every other: Place {
+    result.has(other) == (@column.square(1).has(other.column) and (other.layer - @layer).abs() <= 1)
+  }
+
+  var places = List<Place>()
+  for column in @column.square(1) {
+    for layer in @layer - 1..@layer + 2 { places.push(Place { column, layer }) }
+  }
+
+  places
+}
+
 // A rectangle of columns, which includes its edges.
 pub data Bounds { west: Int, east: Int, south: Int, north: Int }
 

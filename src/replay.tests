@@ -94,16 +94,11 @@ fn is_alive(fire: Fire, spot: HotSpot) -> Bool {
   var pending = reached.keys()
   while pending.pop() is some(at) {
     Column { x, y } = at.column
-    for step in [-1, 1] {
-      for next in [
-        place(x + step, y, at.layer),
-        place(x, y + step, at.layer),
-        place(x, y, at.layer + step),
-      ] {
-        if fire.cells.get(next) is some(cell) and cell.is_scarred and not reached.has(next) {
-          reached.add(next)
-          pending.push(next)
-        }
+    for i in 0..27 {
+      next = place(x + i % 3 - 1, y + i / 3 % 3 - 1, at.layer + i / 9 - 1)
+      if fire.cells.get(next) is some(cell) and cell.is_scarred and not reached.has(next) {
+        reached.add(next)
+        pending.push(next)
       }
     }
   }
