@@ -124,3 +124,12 @@ test "a hot spot isn't called out while one that overlaps it smolders below" wit
     expect report.contains("B  NOT OUT") and report.contains("A  NOT OUT")
   })
 }
+
+test "a survey that's read from standard input isn't replaced by the map" with scenarios {
+  with_tool(() => {
+    survey = json.encode(peatland(600))
+    expect run_command("- --map wet.json", input: survey)
+      == CommandResult { exit_code: 2, stderr: "peat-patrol: --map would overwrite the survey\n" }
+    expect read_file("wet.json") == survey
+  })
+}
