@@ -57,6 +57,9 @@ fn refuse_to_overwrite(survey: Path, map: Path) {
 }
 
 fn run(options: Options) {
+  // However the survey arrives, the map isn't saved without looking at what it would replace.
+  claim before io.save_or_print(_, _) { refuse_to_overwrite returned _ }
+
   if options.map is some(map) and options.survey.path() is some(path) {
     refuse_to_overwrite(path, map.path())
   }

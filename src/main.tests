@@ -1,5 +1,5 @@
 // These tests run the real main on a simulated machine.
-import server/scenarios { CommandResult, read_file, run_command, start_command }
+import server/scenarios { CommandResult, read_file, run_command, start_command, write_file }
 import ./fixtures { equipped_patrol, peatland, point, sample_json }
 import ./survey { HotSpot }
 
@@ -131,5 +131,17 @@ test "a survey that's read from standard input isn't replaced by the map" with s
     expect run_command("- --map wet.json", input: survey)
       == CommandResult { exit_code: 2, stderr: "peat-patrol: --map would overwrite the survey\n" }
     expect read_file("wet.json") == survey
+  })
+}
+
+test "the survey is kept, however it's read and however the map is named" with scenarios {
+  source = each("wet.json", "./wet.json", "-")
+  map = each("wet.json", "./wet.json", "old.svg", "new.svg")
+  with_tool(() => {
+    survey = json.encode(peatland(600))
+    write_file("old.svg", "x".repeat(survey.size))
+    result = run_command("{source} --days 1 --runs 1 --map {map}", input: survey)
+    expect read_file("wet.json") == survey
+    expect result.exit_code == if map.ends_with("wet.json") { 2 } else { 0 }
   })
 }
