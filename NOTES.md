@@ -42,3 +42,4 @@
 - Of plans that tie, the first in the table is best.
 - A survey is refused for an unknown field, a repeated name or hose length, or a number far beyond
   any real peatland's. A forecast is for at most 365 days and 10,000 runs.
+- `--map` replaces any file but one that holds the survey being read, or an exact copy of it.

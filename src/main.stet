@@ -30,11 +30,13 @@ const bad_survey: u8 = 1
 const cannot_start: u8 = 2
 const output_lost: u8 = 3
 
-fn read_survey(path: Path?) -> Survey {
-  source = io.reader_or_stdin(path).read_all() catch e {
+fn read_source(path: Path?) -> List<u8> {
+  io.reader_or_stdin(path).read_all() catch e {
     fail Failure { exit_code: cannot_start, message: "{e}" }
   }
+}
 
+fn parse_survey(source: [u8]) -> Survey {
   Survey.parse(source) catch e {
     line = match e {
       json.Error { offset: some(offset), .. } =>
@@ -46,10 +48,16 @@ fn read_survey(path: Path?) -> Survey {
   }
 }
 
-fn refuse_to_overwrite(survey: Path, map: Path) {
-  is_same = io.is_same_file(survey, map) catch e {
-    fail Failure { exit_code: cannot_start, message: "{e}" }
-  }
+// This goes by contents, since a survey that's piped in has no name.
+fn holds(path: Path, contents: [u8]) -> Bool {
+  io.stat(path) is some(stat)
+    and stat.kind is :file
+    and stat.size == contents.size
+    and io.read(path) == contents
+}
+
+fn refuse_to_overwrite(source: [u8], map: Path) {
+  is_same = holds(map, source) catch e { fail Failure { exit_code: cannot_start, message: "{e}" } }
 
   if is_same {
     fail Failure { exit_code: cannot_start, message: "--map would overwrite the survey" }
@@ -60,11 +68,10 @@ fn run(options: Options) {
   // However the survey arrives, the map isn't saved without looking at what it would replace.
   claim before io.save_or_print(_, _) { refuse_to_overwrite returned _ }
 
-  if options.map is some(map) and options.survey.path() is some(path) {
-    refuse_to_overwrite(path, map.path())
-  }
+  source = read_source(options.survey.path())
+  survey = parse_survey(source)
+  if options.map is some(map) { refuse_to_overwrite(source, map.path()) }
 
-  survey = read_survey(options.survey.path())
   request = Request {
     days: options.days,
     runs: options.runs,
