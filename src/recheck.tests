@@ -114,3 +114,13 @@ test "a hot spot that lies inside a wider one isn't said to be cold while it smo
   survey = Survey { ..peatland(600), hot_spots: [wide, buried_spot("Inside", 2)] }
   expect checked_rechecks(ensemble_of(survey, 1), []).all(recheck => recheck.concern == :embers(50))
 }
+
+test "a fire that burned its way down isn't confirmed cold at the depth where it began" {
+  var survey = peatland(60)
+  survey.hot_spots[0].from_cm = 0
+  survey.hot_spots[0].to_cm = 25
+  trench = try Site { hot_spots: survey.hot_spots }.jobs(5, digging_m3: 0)
+    .first_where(job => job.method is :trench and job.spoil_liters() == 30_000)
+  last = try checked_rechecks(ensemble_of(survey, 14), [trench]).last()
+  expect last.concern == :should_be_cold(75)
+}
