@@ -66,7 +66,11 @@ fn checked_rechecks(ensemble: Ensemble, jobs: [Job]) -> List<Recheck> {
         expect recheck.runs == replay.runs_with_breakout(column, last_visit, day)
         expect recheck.runs > 0
       }
-      :should_be_cold(_) => { expect recheck.runs == 0 and with_embers == 0 }
+      :should_be_cold(depth_cm) => {
+        expect recheck.runs == 0 and with_embers == 0
+        expect depth_cm
+          == max(hot_spots[recheck.hot_spot].to_cm, replay.burning_depth_cm(column) else 0)
+      }
     }
   }
 

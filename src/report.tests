@@ -89,7 +89,10 @@ fn expect_recheck(replay: Replay, row: Str) {
     expect replay.burning_depth_cm(column) is some(depth_cm)
       and row.ends_with(" {with_embers} of 3 probe to {depth_cm} cm for embers")
   } else {
-    expect count == "0" and row.ends_with("to be sure it's cold")
+    [.., "probe", "to", depth, "cm", "to", "be", "sure", "it's", "cold"] =
+      row.words().list() else panic("it's a probe of cold ground")
+    expect count == "0"
+    expect depth.to_int() is some(depth_cm) and depth_cm >= (replay.burning_depth_cm(column) else 0)
   }
 }
 
