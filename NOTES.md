@@ -38,7 +38,7 @@
   even if its fire should be out.
 - A recheck counts the runs in which its column smolders on that day, or has broken out since the
   visit before. It probes as deep as that column burns on any day, and says "cold" only of a column
-  that smolders in no run that day.
+  that smolders in no run that day. A probe for cold also goes as deep as the hot spot was entered.
 - Of plans that tie, the first in the table is best.
 - A survey is refused for an unknown field, a repeated name or hose length, or a number far beyond
   any real peatland's. A forecast is for at most 365 days and 10,000 runs.

@@ -56,14 +56,20 @@ type Beat { index: Size, spot: HotSpot, histories: Map<Column, List<History>> = 
 
 fn Beat.probe(self, day: Int) -> Recheck {
   (column, runs) = @likeliest(history => history.smolders_on(day)) else {
-    concern = Concern.should_be_cold(@spot.to_cm)
-    return Recheck { day, hot_spot: @index, column: @spot.at.column(), concern, runs: 0 }
+    middle = @spot.at.column()
+    concern = Concern.should_be_cold(max(@spot.to_cm, @burned_depth_cm(middle)))
+    return Recheck { day, hot_spot: @index, column: middle, concern, runs: 0 }
   }
 
-  histories = @histories.get(column) else panic("the column is one of this beat's")
+  Recheck { day, hot_spot: @index, column, concern: :embers(@burned_depth_cm(column)), runs }
+}
+
+// How far down the column burns in its deepest run.
+fn Beat.burned_depth_cm(self, column: Column) -> Int {
+  histories = @histories.get(column) else return 0
   deepest =
     histories.map(history => history.deepest_layer).max() else panic("it burned in some run")
-  Recheck { day, hot_spot: @index, column, concern: :embers((deepest + 1) * layer_cm), runs }
+  (deepest + 1) * layer_cm
 }
 
 fn Beat.lookout(self, last_visit: Int, day: Int) -> Recheck? {
