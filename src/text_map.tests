@@ -33,3 +33,15 @@ test "fires that are far apart still fit a terminal, and no breakout is lost" {
   rows = map_of(survey).lines().filter(line => line.contains("|"))
   expect rows.all(row => row.size <= 80) and rows.sum(row => row.count("X")) == 2
 }
+
+test "trenches don't hide the breakouts inside them" {
+  survey = Survey {
+    ..peatland(20),
+    hot_spots: [buried_spot("A", 0), buried_spot("B", 1_500)],
+    digging_m3: 100,
+  }
+
+  briefing = Briefing.new(survey, Request { days: 5, runs: 2, seed: 1, approach: :trench })
+  expect briefing.chosen().plan.orders.size == 2
+  expect draw(briefing).lines().any(line => line.contains("|") and line.contains("X"))
+}
