@@ -34,6 +34,8 @@
   its depth in the same column.
 - A breakout is fire that reaches a surface which was cold when the patrol left. A map calls it
   likely if it happens in at least half of the runs, and possible if it does in any.
+- A character of the report's map stands for two columns or more. A breakout in any of them hides
+  work, and work hides hot spots and buried fire. `--map` draws each column.
 - Rechecks fall on day 3, every seventh day and the last day. Every hot spot gets one each time,
   even if its fire should be out.
 - A recheck counts the runs in which its column smolders on that day, or has broken out since the

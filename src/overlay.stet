@@ -4,16 +4,16 @@ import ./forecast { History }
 import ./grid { Column }
 import ./survey { Survey }
 
-// Where two marks fall together, the later one in this table is shown.
+// Where two marks fall together, the later one in this table is shown. Nothing hides a breakout.
 pub table Mark      | symbol: Char | meaning: Str {
   canal             | '~'          | "canal"
   buried_possible   | '.'          | "buried fire possible"
   buried_likely     | ':'          | "buried fire likely"
   hot_spot          | '@'          | "hot spot"
   soaked            | 'w'          | "soaked"
+  trench            | '#'          | "trench"
   breakout_possible | 'x'          | "breakout possible"
   breakout_likely   | 'X'          | "breakout likely"
-  trench            | '#'          | "trench"
 }
 
 pub type Overlay { pub readonly marks: Map<Column, Mark> = Map() }
