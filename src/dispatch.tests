@@ -2,6 +2,7 @@ import ./fixtures { canal_at, peatland, point }
 import ./survey { Canal }
 
 type Few = Int where 0 <= it <= 4
+type Step = Int where -3 <= it <= 3
 type Small = Int where 1 <= it <= 90
 
 fn soaking(survey: Survey, east: Int, liters: Size) -> Routed {
@@ -113,4 +114,32 @@ test "a line from a canal with any bends passes the check" (
   columns = point(origin + middle.0, middle.1 - origin).column().square(reach)
   expect equip(survey, [route(survey, Job { zone: "here", method: :soak(9), columns, layers: 1 })])
     is not none
+}
+
+test "a line is found if the hose would reach the job from any place on the canal" (
+  step: (Step, Step),
+  before: Small,
+  after: Small,
+  bend: (i8, i8),
+  targets: [(i8, i8); 3],
+) {
+  origin = each(0, 19_999_000)
+  intake = point(origin, -origin)
+  path: List<Point> = [
+    point(origin + bend.0, bend.1 - origin),
+    point(origin - before * step.0, -before * step.1 - origin),
+    point(origin + after * step.0, after * step.1 - origin),
+  ]
+
+  columns = targets.map(((east, north)) => point(origin + east, north - origin).column())
+  hose_m = max(try columns.map(column => column.whole_meters_to(intake)).max(), 1)
+  survey = Survey {
+    ..peatland(80),
+    canals: [Canal { ..canal_at(0), path }],
+    pumps: [Pump { name: "P", liters_per_minute: 7, fuel_minutes: 1_000, reach_m: hose_m }],
+    hoses: [Hoses { length_m: 1, count: hose_m }],
+  }
+
+  job = Job { zone: "here", method: :soak(9), columns: copy columns, layers: 1 }
+  expect equip(survey, [route(survey, job)]) is not none
 }
