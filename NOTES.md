@@ -22,8 +22,8 @@
 - There's no rain, wind, flying ember or change in the water table. Peat dries only by a fire's heat.
 - All work counts as done on the day of the survey, however long it would take.
 - Pumps run one at a time, so each line may use any of the hoses. A line runs straight from the
-  middle of a canal, and a pump's flow falls evenly to half at its full reach. Its time is rounded
-  up to whole minutes.
+  middle of a canal, at the place where the least hose reaches the whole job. A pump's flow falls
+  evenly to half at its full reach, and its time is rounded up to whole minutes.
 - From half to all of the water that's poured soaks in, from the top down.
 - A trench is 50 cm wide and never crosses a hot spot. Fire can pass under a trench or a canal.
 - Hot spots within 10 m of each other are one site. A site gets at most one soaking and one trench.

@@ -1,5 +1,5 @@
 // Finds the pumps, hoses and canals with which to do a list of jobs.
-import ./grid { Point, nearest_on_path }
+import ./grid { Column, Point, nearest_on_path }
 import ./job { Job }
 import ./means
 import ./plan { Line, Order, Plan, Pumping }
@@ -14,14 +14,27 @@ pub fn route(survey: Survey, job: Job) -> Routed {
 
   reach_m = survey.pumps.map(pump => Int(pump.reach_m)).max() else 0
   for canal, source in survey.canals {
-    intake = Point.nearest(nearest_on_path(source.path, grid.middle_of(job.columns)))
-    farthest_m = job.columns.map(column => column.whole_meters_to(intake)).max()
-      else panic("a job has columns")
-    hoses = couple(survey.hoses, max(farthest_m, 1), reach_m) else continue
+    intake = best_intake(source.path, job.columns, reach_m)
+    hoses = couple(survey.hoses, max(farthest_m(job.columns, intake), 1), reach_m) else continue
     lines.push(Line { canal, intake, hoses })
   }
 
   Routed { job, lines: lines.sorted_by(line => line.length_m()) }
+}
+
+// The place on a canal from which the least hose reaches every column. That's opposite their middle
+// unless they're lopsided. Places beyond the pumps' reach aren't searched.
+fn best_intake(path: [Point], columns: [Column], reach_m: Int) -> Point {
+  middle = grid.middle_of(columns)
+  opposite = Point.nearest(nearest_on_path(path, middle))
+
+  // A line that reaches every column also reaches their middle.
+  others = grid.points_on_path(path, middle, min(farthest_m(columns, opposite), reach_m))
+  ([opposite] + others).min_by(intake => farthest_m(columns, intake)) else panic("there's one")
+}
+
+fn farthest_m(columns: [Column], intake: Point) -> Int {
+  columns.map(column => column.whole_meters_to(intake)).max() else panic("a job has columns")
 }
 
 // The shortest line from `least_m` to `most_m` long that whole pieces can make.

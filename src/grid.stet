@@ -69,15 +69,37 @@ pub fn nearest_on_path(path: [Point], target: Position) -> Position {
 
   var nearest = path[0].position()
   for i in 1..path.size {
-    if path[i] == path[i - 1] { continue }
     start = path[i - 1].position()
     stretch = path[i].position() - start
-    along = ((target - start).dot(stretch) / stretch.dot(stretch)).clamp(0.0, 1.0)
-    candidate = start + stretch * along
+    candidate = start + stretch * share_along(start, stretch, target)
     if (candidate - target).length() < (nearest - target).length() { nearest = candidate }
   }
 
   nearest
+}
+
+// The points at each meter east or north along a path, as far as they're within `reach_m` of
+// `target`.
+pub fn points_on_path(path: [Point], target: Position, reach_m: Int) -> List<Point> {
+  var points = List<Point>()
+  for i in 1..path.size {
+    start = path[i - 1].position()
+    stretch = path[i].position() - start
+    steps = max(whole(max(stretch.x.abs(), stretch.y.abs())), 1)
+    nearest = whole(F64(steps) * share_along(start, stretch, target))
+    for step in max(nearest - reach_m, 0)..=min(nearest + reach_m, steps) {
+      point = Point.nearest(start + stretch * (F64(step) / F64(steps)))
+      if (point.position() - target).length() <= F64(reach_m) { points.push(point) }
+    }
+  }
+
+  points
+}
+
+// How far along a stretch it comes closest to `target`, from 0 to 1.
+fn share_along(start: Position, stretch: Position, target: Position) -> F64 {
+  squared = stretch.dot(stretch)
+  if squared == 0.0 { 0.0 } else { ((target - start).dot(stretch) / squared).clamp(0.0, 1.0) }
 }
 
 // This column, and those up to `reach` columns away along both axes.
