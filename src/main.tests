@@ -145,3 +145,12 @@ test "the survey is kept, however it's read and however the map is named" with s
     expect result.exit_code == if map.ends_with("wet.json") { 2 } else { 0 }
   })
 }
+
+test "a patrol with plenty of water isn't told that it has too little" with scenarios {
+  var survey = equipped_patrol(50_000, 0)
+  survey.hot_spots = [HotSpot { name: "A", at: point(0, 0), radius_m: 1, from_cm: 100, to_cm: 125 }]
+  with_tool(() => {
+    report = run_command("- --days 2 --runs 1", input: json.encode(survey)).stdout
+    expect report.contains("No soaking or digging.") and not report.contains("too little water")
+  })
+}
