@@ -6,6 +6,8 @@ import ./survey { HotSpot }
 type Percent = Int where 60 <= it <= 260
 type East = Int where 0 <= it <= 16
 type Depth = Int where 0 <= it <= 60
+type Deep = Int where 0 <= it <= 200
+type Few = Int where 1 <= it <= 3
 type Liters = Int where 0 <= it <= 9_000
 
 // Two fires that may meet, in peat that may be too wet for them, with water for one, both or
@@ -122,4 +124,20 @@ test "a fire that dies in some runs is reported with the number in which it does
     "A out in every run by 2026-10-02 (day 4)",
     "B NOT OUT: still smolders on day 8 in 1 of 3 runs",
   ]
+}
+
+test "equipment is never blamed when it would douse the whole fire" (
+  seed: u64,
+  percent: Percent,
+  from_cm: Deep,
+  radius_m: Few,
+  forecast_days: Few,
+) {
+  var survey = equipped_patrol(100_000, 0)
+  survey.moisture_samples[0].percent = percent
+  survey.hot_spots = [HotSpot { name: "A", at: point(0, 0), radius_m, from_cm, to_cm: from_cm + 1 }]
+  briefing = Briefing.new(survey, Request { days: forecast_days, runs: 1, seed })
+  [_, row] = section(write(briefing), "WHERE WATER") else panic("there's one site")
+  expect not row.contains("hose")
+  expect row.ends_with("the fire at A") == (briefing.chosen().plan.orders.size > 0)
 }
