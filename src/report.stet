@@ -6,7 +6,7 @@ import ./job { trench_width_cm }
 import ./plan { Order, Pumping }
 import ./survey { Survey }
 import ./text_map
-import ./trial { Trial }
+import ./trial { Trial, worthwhile_tonnes }
 
 pub fn write(briefing: Briefing) -> Text uses nothing {
   [
@@ -93,9 +93,7 @@ fn water_ranking(briefing: Briefing) -> Text {
       ])
     } else {
       row.grow_by(3, "-")
-      row.push(
-        if trial.is_in_reach { "too little water, fuel or hose" } else { "no hose line covers it" }
-      )
+      row.push(why_no_soaking(trial))
     }
 
     rows.push(row)
@@ -103,6 +101,12 @@ fn water_ranking(briefing: Briefing) -> Text {
 
   "WHERE WATER DOES THE MOST GOOD, from trials of each site alone\n"
     + unicode.format_table(rows, [:left, :right, :right, :right, :right])
+}
+
+// A full dousing saves all that's at stake. So if that's worth having, the equipment fell short.
+fn why_no_soaking(trial: Trial) -> Str {
+  if trial.untreated_tonnes < worthwhile_tonnes { return "too little burns in this forecast" }
+  if trial.is_in_reach { "too little water, fuel or hose" } else { "no hose line covers it" }
 }
 
 fn tonnes_per_kiloliter(trial: Trial) -> F64 {
