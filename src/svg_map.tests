@@ -15,3 +15,9 @@ test "names are escaped, and a breakout is drawn only if there is one" {
   expect sheet.contains("&lt;b&gt; &amp; co: Watch only")
   expect sheet.contains("fill='{breakout_color}' opacity") == (percent == 20)
 }
+
+test "a name can't put a character in the map that XML forbids" {
+  forbidden = each("\u{FFFE}", "\u{FFFF}")
+  survey = Survey { ..peatland(600), name: "Block {forbidden}" }
+  expect not draw(Briefing.new(survey, Request { days: 1, runs: 1, seed: 1 })).contains(forbidden)
+}
