@@ -57,7 +57,7 @@ pub fn draw(briefing: Briefing) -> Text uses nothing {
     </svg>
 
     """
-  sheet.text()
+  sheet.xml()
 }
 
 // Every plan's map shows the same ground, so that they can be compared by eye.
