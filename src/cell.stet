@@ -62,6 +62,9 @@ pub fn Cell.step(edit self, gain: Heat, exposure: Exposure) {
   claim @fuel + @burned == old @fuel + old @burned
   claim if not old @is_smoldering { @burned == old @burned }
 
+  // Peat dries only as far as heat boils its water off.
+  claim old @water - @water + @heat <= old @heat + gain
+
   // A fire doesn't go out by itself while it has fuel.
   claim if old @is_smoldering { @is_smoldering == (@fuel > 0) }
 
@@ -88,6 +91,7 @@ pub fn Cell.step(edit self, gain: Heat, exposure: Exposure) {
 // Pours water on the cell, and returns what trickles through it.
 pub fn Cell.soak(edit self, milliliters: Size) -> Size {
   claim result + @water <= milliliters + old @water
+  claim @water >= old @water
   claim @is_smoldering == (old @is_smoldering and milliliters < quenching_water)
 
   if @fuel == 0 { return milliliters }

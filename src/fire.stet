@@ -65,12 +65,33 @@ pub fn Fire.new(hot_spots: [HotSpot]) -> Fire {
 
 // The fire as the patrol leaves it. The jobs are all done on the day of the survey.
 pub fn Fire.after_work(hot_spots: [HotSpot], jobs: [Job], ground: Ground) -> Fire {
+  // Every hot spot leaves its scar, even if it's doused, and nothing else smolders yet.
+  claim every place: Place {
+    if any spot in hot_spots { spot.holds(place) } {
+      result.cells.get(place) is some(cell) and cell.is_scarred
+    }
+  }
+
+  claim every place, cell in result.cells {
+    if cell.is_smoldering {
+      any spot in hot_spots { spot.holds(place) }
+    }
+  }
+
   var fire = Fire.new(hot_spots)
   for job in jobs { fire.carry_out(job, ground) }
   fire
 }
 
 pub fn Fire.a_day_later(take self, ground: Ground) -> Fire {
+  // Fire's own claims only cover methods that edit it, and this is what a forecast calls.
+  claim every place, before in (old self).cells {
+    result.cells.get(place) is some(cell)
+      and cell.fuel <= before.fuel
+      and cell.burned >= before.burned
+      and (cell.is_scarred or not before.is_scarred)
+  }
+
   for _ in 0..steps_per_day { @step(ground) }
   self
 }
