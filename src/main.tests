@@ -1,7 +1,7 @@
 // These tests run the real main on a simulated machine.
 import server/scenarios { CommandResult, read_file, run_command, start_command, write_file }
-import ./fixtures { equipped_patrol, peatland, point, sample_json }
-import ./survey { HotSpot }
+import ./fixtures { buried_spot, canal_at, equipped_patrol, peatland, point, sample_json }
+import ./survey { Hoses, HotSpot }
 
 fn with_tool(scene: fn()) {
   wet = json.encode(peatland(600))
@@ -152,5 +152,21 @@ test "a patrol with plenty of water isn't told that it has too little" with scen
   with_tool(() => {
     report = run_command("- --days 2 --runs 1", input: json.encode(survey)).stdout
     expect report.contains("No soaking or digging.") and not report.contains("too little water")
+  })
+}
+
+test "a row of hot spots along a bank is doused, though no one line covers them all"
+    with scenarios {
+  survey = Survey {
+    ..equipped_patrol(0, 0),
+    hot_spots: List.filled_by(8, i => HotSpot { ..buried_spot("S{i}", 0), at: point(0, 12 * i) }),
+    canals: [canal_at(-10)],
+    hoses: [Hoses { length_m: 20, count: 1 }],
+  }
+
+  with_tool(() => {
+    report = run_command("- --days 3 --runs 2", input: json.encode(survey)).stdout
+    expect report.contains("Soak (best)") and report.contains("8 of 8")
+    expect report.contains("each hot spot in turn") and report.contains("8. Soak the fire at S7")
   })
 }
