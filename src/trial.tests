@@ -1,5 +1,9 @@
 import ./fixtures { buried_spot, canal_at, ensemble_of, equipped_patrol, point }
-import ./survey { Hoses, HotSpot, Survey }
+import ./survey { Hoses, HotSpot, Pump, Survey }
+
+type Gap = Int where 0 <= it <= 10
+type Radius = Int where 0 <= it <= 3
+type Depth = Int where 0 <= it <= 200
 
 fn trial_of(survey: Survey) -> Trial {
   Trial.new(ensemble_of(survey, 5), Site { hot_spots: survey.hot_spots })
@@ -38,4 +42,29 @@ test "a lopsided fire is doused from the place on the canal that reaches it" {
   })
 
   expect (try trial.best_soaking()).jobs[0].job.zone == "the fire at A + B"
+}
+
+test "hot spots that the patrol could douse one by one are doused however close they lie" (
+  shapes: [(Gap, Radius, Depth); 3],
+) {
+  set_time_limit(120s)
+  var hot_spots = List<HotSpot>(), north = 0, liters = 0
+  for i, (gap_m, radius_m, from_cm) in shapes {
+    north += gap_m + radius_m
+    spot = HotSpot { name: "S{i}", at: point(0, north), radius_m, from_cm, to_cm: from_cm + 1 }
+    hot_spots.push(spot)
+
+    // Twice what soaks each layer and quenches the one that smolders, since half may be lost.
+    liters += 2 * spot.columns().size * (200 * (from_cm / 25 + 1) + 150)
+  }
+
+  trial = trial_of(Survey {
+    ..equipped_patrol(0, 0),
+    hot_spots,
+    canals: [canal_at(-10, water_liters: liters)],
+    pumps: [Pump { name: "P", liters_per_minute: 1_000, fuel_minutes: 1_000, reach_m: 15 }],
+    hoses: [Hoses { length_m: 15, count: 1 }],
+  })
+
+  expect (try trial.best_soaking()).saved_tonnes == trial.untreated_tonnes
 }
