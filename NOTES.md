@@ -27,7 +27,8 @@
 - From half to all of the water that's poured soaks in, from the top down.
 - A trench is 50 cm wide and never crosses a hot spot. Fire can pass under a trench or a canal.
 - Hot spots within 10 m of each other are one site. A site gets at most one soaking and one trench.
-- A job covers all or half of a fire, or of a ring around it. Nothing smaller is ordered.
+- A job covers all or half of a site's fire, or of a ring around it. Or the soaking douses every hot
+  spot of the site in turn, each with its own line and depth. Nothing smaller is ordered.
 - Work that saves less than 50 kg of peat within the forecast isn't ordered.
 - A hot spot burns as it was entered, even if a probe, a sample or a canal in that cell disagrees.
 - Measurements of the same cell are averaged, and moisture over 900% counts as 900%.

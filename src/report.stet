@@ -89,7 +89,7 @@ fn water_ranking(briefing: Briefing) -> Text {
         tonnes(soaking.saved_tonnes),
         liters(soaking.water_liters()),
         tonnes(tonnes_per_kiloliter(trial)),
-        soaking.jobs[0].job.zone,
+        if soaking.jobs is [only] { only.job.zone } else { "each hot spot in turn" },
       ])
     } else {
       row.grow_by(3, "-")

@@ -69,6 +69,17 @@ pub fn Site.jobs(self, burned_layers: Size, digging_m3: Size) -> List<Job> {
   jobs
 }
 
+// For each dose, a job for every hot spot. Each then has its own depth and its own intake, so these
+// may be possible where one job for the whole site isn't.
+pub fn Site.separate_dousings(self) -> List<List<Job>> {
+  if @hot_spots.size == 1 { return [] }
+  dousing_doses.map(dose => @hot_spots.map(spot => {
+    layers = spot.bottom_layer() + 1
+    liters = liters_to_soak(layers, layers - spot.top_layer()) * dose / 100
+    Job { zone: "the fire at {spot.name}", method: :soak(liters), columns: spot.columns(), layers }
+  }))
+}
+
 fn liters_to_soak(layers: Int, smoldering_layers: Int) -> Int {
   (layers * soaked + smoldering_layers * quenching_water) / 1000
 }

@@ -6,7 +6,8 @@ import ./site { Site }
 // Work that saves less than half a cell isn't worth ordering.
 pub const worthwhile_tonnes = 0.05
 
-// One way to fight a site: a soaking, a trench, or one of each.
+// One way to fight a site: a soaking, a trench, or one of each. A soaking is one job, or one for
+// each hot spot.
 pub data Tactic { jobs: List<Routed> = [], saved_tonnes: F64 = 0.0 }
 
 pub fn Tactic.water_liters(self) -> Int { @jobs.sum(routed => routed.job.water_liters()) }
@@ -24,13 +25,16 @@ pub fn Trial.new(ensemble: Ensemble, site: Site) -> Trial {
   untreated = ensemble.forecast(site.hot_spots, [])
   jobs = site.jobs(untreated.burned_layers(), ensemble.survey.digging_m3)
     .map(job => dispatch.route(ensemble.survey, job))
+  dousings = site.separate_dousings()
+    .map(dousing => dousing.map(job => dispatch.route(ensemble.survey, job)))
+  options = jobs.map(routed => List.filled(1, routed)) + dousings
   var trial = Trial {
     site,
     untreated_tonnes: untreated.mean_tonnes(),
-    is_in_reach: jobs.any(routed => routed.lines.size > 0),
+    is_in_reach: options.any(option => option.any(routed => routed.lines.size > 0)),
   }
 
-  for job in jobs { trial.attempt(ensemble, [job], to_beat: 0.0) }
+  for option in options { trial.attempt(ensemble, option, to_beat: 0.0) }
 
   // A trench may hold what the best soaking misses.
   soaking = trial.best_soaking() else return trial

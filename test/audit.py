@@ -132,7 +132,7 @@ def audit_orders(survey, report):
         easts, norths = zip(*columns)
         assert extent == (f"from east {min(easts)} to {max(easts)}, "
                           f"and north {min(norths)} to {max(norths)}")
-        worked.append((verb, ZONE.fullmatch(zone)[3]))
+        worked.append([(verb, name) for name in ZONE.fullmatch(zone)[3].split(" + ")])
 
         if verb == "Trench":
             meters, wide_cm, deep_cm = map(int, TRENCH.fullmatch(amounts).groups())
@@ -158,7 +158,8 @@ def audit_orders(survey, report):
 
     assert len(worked) == len(re.findall(r"^\d+\. ", report, re.M)), "an order wasn't read"
     assert pumpings == report.count(" of hose\n"), "a pumping wasn't read"
-    assert len(set(worked)) == len(worked), "a site is soaked or trenched twice"
+    treated = sum(worked, [])
+    assert len(set(treated)) == len(treated), "a hot spot is soaked or trenched twice"
     assert all(run_minutes[name] <= pump["fuel_minutes"] for name, pump in pumps.items())
     assert all(drawn_liters[name] <= canal["water_liters"] for name, canal in canals.items())
     assert dug_cm3 <= survey["digging_m3"] * 10**6
