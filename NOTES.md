@@ -9,6 +9,10 @@
   plausible fire, and nobody has fitted them to a real one.
 - **What is "the most good"?** Here it's the least peat burned by the end of the forecast, averaged
   over the runs. No ground counts for more than any other.
+- **Should a patrol that can't douse a whole site douse some of its hot spots?** Today it's offered
+  all of a site, half of its ground, a ring, or nothing. With 6,000 L, a wide shallow hot spot and a
+  small deep one 10 m from it get no water and burn 121 t. Dousing just the first would leave about
+  1 t. Trying such choices would take many more trials, and leave live fire beside the soaked ground.
 
 ## Rules that must always hold
 1. Burned peat never becomes fuel again.
@@ -31,7 +35,8 @@
   spot of the site in turn, each with its own line and depth. Nothing smaller is ordered.
 - Work that saves less than 50 kg of peat within the forecast isn't ordered.
 - A hot spot burns as it was entered, even if a probe, a sample or a canal in that cell disagrees.
-- Measurements of the same cell are averaged, and moisture over 900% counts as 900%.
+- Measurements of the same cell are averaged. A cell holds at most 900% moisture, though a wetter
+  sample counts in full toward the guesses around it.
 - A canal overrules a probe or a sample that lies in it, and a probe overrules a sample from below
   its depth in the same column.
 - A breakout is fire that reaches a surface which was cold when the patrol left. A map calls it

@@ -64,20 +64,22 @@ src/fire.stet and src/ground.stet.
 
 Each run guesses the depth and moisture between the measurements, and how much hosed water is lost
 down cracks. Plans are chosen on one set of guesses and judged on another. The search is greedy, so
-a better plan may exist.
+a better plan may exist. It doesn't try dousing just some hot spots of a close group, other than by
+halves.
 
 ## How sure it is
 
 All of this is about the model's cells, and not about the real ground.
 
 **Proved,** for every input on which the program finishes:
-- Burned peat never becomes fuel again. No step, soaking or digging adds fuel to a cell.
+- Burned peat never becomes fuel again. No step, day, soaking or digging adds fuel to a cell.
 - A cell that begins a step with any water in it doesn't ignite in that step. Soaking and digging
-  never light one.
+  never light one. A cell's own step boils off no more water than its heat allows.
 - A fire begins in just the cells that the hot spots cover, and no cell's scar is ever lost.
 - A fire's row says "out in every run by" a day only if, with the chosen plan carried out, in every
   run, at the end of that day and each later one of the forecast, no cell smolders that's joined to
-  the hot spot by cells that burn or have burned, at any depth. Otherwise it says "NOT OUT".
+  the hot spot by cells that burn or have burned, at any depth, even corner to corner. Otherwise it
+  says "NOT OUT".
 - Each plan's "Fires out" is no more than the fires that are out in that sense on the last day.
 
 The last two stop at the text of the row or the count. Putting those in their tables, turning a day
@@ -98,8 +100,12 @@ print no report. That it doesn't is only tested. So is the wording of the orders
 test/audit.py reads back and checks against the same rules, for the sample and generated surveys.
 
 **Only tested:**
-- Each recheck's count of runs, its words and its depth for embers, and the report's tonnes,
-  breakouts and counts of runs. These are compared with a replay that keeps every day's cells.
+- Each recheck's count of runs, its words and its depth, the report's tonnes, breakouts and counts
+  of runs, and that its map shows every breakout. These are compared with a replay that keeps every
+  day's cells.
+- That hot spots which overlap on the ground are joined on the grid.
+- That a line is found if the hose reaches a job from any whole-meter point on a canal's middle.
+- That `--map` never replaces the survey. It's proved that the check for this always comes first.
 - That a seed repeats its report. The compiler also checks that the forecast, the report and the
   maps use no clock, file or fresh randomness.
-- How heat spreads, that measurements are kept, the choice of plans, and the maps.
+- How heat spreads, that measurements are kept, the choice of plans, and the rest of the maps.
