@@ -12,7 +12,7 @@
 - **Should a patrol that can't douse a whole site douse some of its hot spots?** Today it's offered
   all of a site, half of its ground, a ring, or nothing. With 6,000 L, a wide shallow hot spot and a
   small deep one 10 m from it get no water and burn 121 t. Dousing just the first would leave about
-  1 t. Trying such choices would take many more trials, and leave live fire beside the soaked ground.
+  1 t. Such choices take many more trials, and they leave live fire by the soaked ground.
 
 ## Rules that must always hold
 1. Burned peat never becomes fuel again.
