@@ -1,14 +1,6 @@
 # Notes
 
 ## Open questions
-- **What does "connected" mean for a fire?** Here it means joined through cells that burn or have
-  burned. Two fires whose scars touch, even at a corner, are one, and so are hot spots that overlap.
-  Unburned peat between two scars doesn't join them, or no fire on a peat dome could be out until
-  all of them were. So a fire can be called out with another's embers just one cell away.
-- **Which rates should the model use?** The spec gives none. Ours are round numbers that give a
-  plausible fire, and nobody has fitted them to a real one.
-- **What is "the most good"?** Here it's the least peat burned by the end of the forecast, averaged
-  over the runs. No ground counts for more than any other.
 - **Should a patrol that can't douse a whole site douse some of its hot spots?** Today it's offered
   all of a site, half of its ground, a ring, or nothing. With 6,000 L, a wide shallow hot spot and a
   small deep one 10 m from it get no water and burn 121 t. Dousing just the first would leave about
@@ -23,6 +15,12 @@
 6. The same survey and seed always give the same report.
 
 ## Other rules
+- "Connected" means joined through cells that burn or have burned, even at a corner. Unburned peat
+  doesn't join two fires, so one can be called out with another's embers just one cell away.
+- The model's rates are round numbers that give a plausible fire. They stay as they are, with
+  README.md's warning that they're unfitted.
+- "The most good" is the least peat burned by the end of the forecast, averaged over the runs. No
+  ground counts for more than any other.
 - There's no rain, wind, flying ember or change in the water table. Peat dries only by a fire's heat.
 - All work counts as done on the day of the survey, however long it would take.
 - Pumps run one at a time, so each line may use any of the hoses. A line runs straight from the
