@@ -49,3 +49,22 @@ pub fn equipped_patrol(water_liters: Int, digging_m3: Int) -> Survey {
     digging_m3,
   }
 }
+
+pub fn hot_spot(name: Str, at: Point, radius_m: Int, from_cm: Int, to_cm: Int) -> HotSpot {
+  HotSpot { name: "{name}", at, radius_m, from_cm, to_cm }
+}
+
+// Deep, dry peat, with a canal 10 m west of the origin, a pump and 60 m of hose.
+pub fn by_the_canal(name: Str, water_liters: Int, hot_spots: [HotSpot]) -> Survey {
+  path: List<Point> = [point(-10, -50), point(-10, 50)]
+  Survey {
+    name: "{name}",
+    date: Date { year: 2026, month: 9, day: 14 },
+    peat_depths: [PeatDepth { at: point(10, 0), depth_cm: 250 }],
+    moisture_samples: [MoistureSample { at: point(10, 0), depth_cm: 10, percent: 80 }],
+    hot_spots: copy hot_spots,
+    canals: [Canal { name: "Canal", path, width_m: 2, depth_cm: 150, water_liters }],
+    pumps: [Pump { name: "Pump", liters_per_minute: 300, fuel_minutes: 300, reach_m: 200 }],
+    hoses: [Hoses { length_m: 20, count: 3 }],
+  }
+}

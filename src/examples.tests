@@ -1,0 +1,252 @@
+// Whole reports that the owner has asked for.
+import ./briefing { Briefing, Request }
+import ./fixtures { by_the_canal, hot_spot, point }
+import ./forecast { Days, Runs }
+import ./report
+import ./survey { Survey }
+
+fn report_on(survey: Survey, days: Days, runs: Runs) -> Text {
+  report.write(Briefing.new(survey, Request { days, runs, seed: 1 }))
+}
+
+test "a wide hot spot is doused, though there's no water for the deep one beside it" {
+  survey = by_the_canal("Pair", 6_000, [
+    hot_spot("Wide", point(10, 0), radius_m: 4, from_cm: 0, to_cm: 25),
+    hot_spot("Deep", point(24, 0), radius_m: 0, from_cm: 150, to_cm: 200),
+  ])
+
+  expect report_on(survey, days: 14, runs: 4) == """
+    Pair, surveyed on 2026-09-14
+    14-day forecast with no rain, from 4 runs with seed 1
+
+    PLANS COMPARED
+    Plan               Water  Digging  Peat burned  Worst run  Breakouts  Fires out
+    Watch only           0 L   0.0 m³       99.0 t    123.0 t    1198 m²     0 of 2
+    Soak (best)      4,550 L   0.0 m³        3.8 t      6.3 t       0 m²     1 of 2
+    Trench               0 L   0.0 m³       99.0 t    123.0 t    1198 m²     0 of 2
+    Soak and trench  4,550 L   0.0 m³        3.8 t      6.3 t       0 m²     1 of 2
+
+    WHERE WATER DOES THE MOST GOOD, from trials of each site alone
+    Site         At stake   Saves    Water  Per 1,000 L  Best soaking
+    Wide + Deep    75.0 t  74.3 t  4,550 L       16.3 t  the fire at Wide
+
+    ORDERS FOR 2026-09-14: Soak
+    1. Soak the fire at Wide: 4,550 L over 52 m², down to 25 cm.
+       Lies from east 6 to 14, and north -4 to 4.
+       Pump: 4,550 L in 17 min, through 2 x 20 m of hose
+         from Canal at east -10, north 0.
+
+    FIRES, if those orders are carried out
+    Wide  out in every run by 2026-09-14 (day 0)
+    Deep  NOT OUT: still smolders on day 14 in 4 of 4 runs
+
+    MAP TO DAY 14, in meters east and north
+     14  |                       |
+     10  |                       |
+      6  |                       |
+      2  |      www  ::::::      |
+     -2  |     wwwww :::@::.     |
+     -6  |       w    ::::.      |
+    -10  |                       |
+    -14  |                       |
+          ^-4       ^16       ^36
+    ~ canal              . buried fire possible  : buried fire likely
+    @ hot spot           w soaked                # trench
+    x breakout possible  X breakout likely
+
+    SPOTS TO CHECK AGAIN
+    No.  Date        Near  East  North    Runs  What to do
+      1  2026-09-17  Wide    10      0  0 of 4  probe to 25 cm to be sure it's cold
+      2  2026-09-17  Deep    24      0  4 of 4  probe to 200 cm for embers
+      3  2026-09-21  Wide    10      0  0 of 4  probe to 25 cm to be sure it's cold
+      4  2026-09-21  Deep    24      0  4 of 4  probe to 200 cm for embers
+      5  2026-09-28  Wide    18     -2  2 of 4  probe to 175 cm for embers
+      6  2026-09-28  Deep    22      0  4 of 4  probe to 200 cm for embers
+    This is a forecast. Only probing on the ground can show that a fire is out.
+
+    """
+}
+
+test "two hot spots of three are doused in turn" {
+  survey = by_the_canal("Row of three", 7_000, [
+    hot_spot("Bara", point(6, 0), radius_m: 2, from_cm: 0, to_cm: 25),
+    hot_spot("Dalam", point(16, 0), radius_m: 2, from_cm: 150, to_cm: 225),
+    hot_spot("Api", point(26, 0), radius_m: 2, from_cm: 25, to_cm: 50),
+  ])
+
+  expect report_on(survey, days: 7, runs: 2) == """
+    Row of three, surveyed on 2026-09-14
+    7-day forecast with no rain, from 2 runs with seed 1
+
+    PLANS COMPARED
+    Plan               Water  Digging  Peat burned  Worst run  Breakouts  Fires out
+    Watch only           0 L   0.0 m³       26.0 t     29.9 t     352 m²     0 of 3
+    Soak (best)      6,750 L   0.0 m³        2.7 t      2.7 t       0 m²     2 of 3
+    Trench               0 L   0.0 m³       26.0 t     29.9 t     352 m²     0 of 3
+    Soak and trench  6,750 L   0.0 m³        2.7 t      2.7 t       0 m²     2 of 3
+
+    WHERE WATER DOES THE MOST GOOD, from trials of each site alone
+    Site                At stake   Saves    Water  Per 1,000 L  Best soaking
+    Bara + Dalam + Api    24.2 t  22.1 t  4,500 L        4.9 t  Bara + Api in turn
+
+    ORDERS FOR 2026-09-14: Soak
+    1. Soak the fire at Bara: 2,625 L over 20 m², down to 25 cm.
+       Lies from east 4 to 8, and north -2 to 2.
+       Pump: 2,625 L in 10 min, through 1 x 20 m of hose
+         from Canal at east -10, north 0.
+    2. Soak the fire at Api: 4,125 L over 20 m², down to 50 cm.
+       Lies from east 24 to 28, and north -2 to 2.
+       Pump: 4,125 L in 16 min, through 2 x 20 m of hose
+         from Canal at east -10, north 0.
+    Run one pump at a time, since the lines share hoses.
+
+    FIRES, if those orders are carried out
+    Bara   out in every run by 2026-09-14 (day 0)
+    Dalam  NOT OUT: still smolders on day 7 in 2 of 2 runs
+    Api    out in every run by 2026-09-14 (day 0)
+
+    MAP TO DAY 7, in meters east and north
+     10  |                       |
+      6  |                       |
+      2  |      w  ::@:   w      |
+     -2  |     www :@@@  www     |
+     -6  |          :::          |
+    -10  |                       |
+    -14  |                       |
+          ^-6       ^14       ^34
+    ~ canal              . buried fire possible  : buried fire likely
+    @ hot spot           w soaked                # trench
+    x breakout possible  X breakout likely
+
+    SPOTS TO CHECK AGAIN
+    No.  Date        Near   East  North    Runs  What to do
+      1  2026-09-17  Bara      6      0  0 of 2  probe to 25 cm to be sure it's cold
+      2  2026-09-17  Dalam    18     -2  2 of 2  probe to 225 cm for embers
+      3  2026-09-17  Api      26      0  0 of 2  probe to 50 cm to be sure it's cold
+      4  2026-09-21  Bara      6      0  0 of 2  probe to 25 cm to be sure it's cold
+      5  2026-09-21  Dalam    18     -2  2 of 2  probe to 225 cm for embers
+      6  2026-09-21  Api      26      0  0 of 2  probe to 50 cm to be sure it's cold
+    This is a forecast. Only probing on the ground can show that a fire is out.
+
+    """
+}
+
+test "a doused hot spot isn't called out while its scar joins one that's left" {
+  survey = by_the_canal("Touching", 5_000, [
+    hot_spot("Wide", point(10, 0), radius_m: 3, from_cm: 0, to_cm: 25),
+    hot_spot("Deep", point(14, 0), radius_m: 2, from_cm: 25, to_cm: 150),
+  ])
+
+  expect report_on(survey, days: 7, runs: 2) == """
+    Touching, surveyed on 2026-09-14
+    7-day forecast with no rain, from 2 runs with seed 1
+
+    PLANS COMPARED
+    Plan               Water  Digging  Peat burned  Worst run  Breakouts  Fires out
+    Watch only           0 L   0.0 m³       26.4 t     27.5 t     334 m²     0 of 2
+    Soak (best)      4,725 L   0.0 m³       17.3 t     17.8 t       0 m²     0 of 2
+    Trench               0 L   0.0 m³       26.4 t     27.5 t     334 m²     0 of 2
+    Soak and trench  4,725 L   0.0 m³       17.3 t     17.8 t       0 m²     0 of 2
+
+    WHERE WATER DOES THE MOST GOOD, from trials of each site alone
+    Site         At stake  Saves    Water  Per 1,000 L  Best soaking
+    Wide + Deep    21.2 t  7.9 t  3,150 L        2.5 t  the fire at Wide
+
+    ORDERS FOR 2026-09-14: Soak
+    1. Soak the fire at Wide: 4,725 L over 36 m², down to 25 cm.
+       Lies from east 8 to 12, and north -2 to 2.
+       Pump: 4,725 L in 18 min, through 2 x 20 m of hose
+         from Canal at east -10, north 0.
+
+    FIRES, if those orders are carried out
+    Wide  NOT OUT: still smolders on day 7 in 2 of 2 runs
+    Deep  NOT OUT: still smolders on day 7 in 2 of 2 runs
+
+    MAP TO DAY 7, in meters east and north
+     20  |                     |
+     16  |                     |
+     12  |                     |
+      8  |       ::::::::      |
+      4  |      ::::::::::     |
+      0  |     ::www@@::::     |
+     -4  |     ::www@:::::     |
+     -8  |      :::::::::      |
+    -12  |       ::::::        |
+    -16  |                     |
+    -20  |                     |
+          ^-6       ^14       ^34
+    ~ canal              . buried fire possible  : buried fire likely
+    @ hot spot           w soaked                # trench
+    x breakout possible  X breakout likely
+
+    SPOTS TO CHECK AGAIN
+    No.  Date        Near  East  North    Runs  What to do
+      1  2026-09-17  Wide    12     -4  2 of 2  probe to 150 cm for embers
+      2  2026-09-17  Deep    18     -2  2 of 2  probe to 150 cm for embers
+      3  2026-09-21  Wide    14    -10  2 of 2  probe to 75 cm for embers
+      4  2026-09-21  Deep    18    -10  2 of 2  probe to 50 cm for embers
+    This is a forecast. Only probing on the ground can show that a fire is out.
+
+    """
+}
+
+test "with water for both hot spots, each is doused in turn" {
+  survey = by_the_canal("Pair", 7_500, [
+    hot_spot("Wide", point(10, 0), radius_m: 4, from_cm: 0, to_cm: 25),
+    hot_spot("Deep", point(24, 0), radius_m: 0, from_cm: 150, to_cm: 200),
+  ])
+
+  expect report_on(survey, days: 7, runs: 2) == """
+    Pair, surveyed on 2026-09-14
+    7-day forecast with no rain, from 2 runs with seed 1
+
+    PLANS COMPARED
+    Plan               Water  Digging  Peat burned  Worst run  Breakouts  Fires out
+    Watch only           0 L   0.0 m³       17.1 t     17.2 t     276 m²     0 of 2
+    Soak (best)      6,450 L   0.0 m³        0.0 t      0.0 t       0 m²     2 of 2
+    Trench               0 L   0.0 m³       17.1 t     17.2 t     276 m²     0 of 2
+    Soak and trench  6,450 L   0.0 m³        0.0 t      0.0 t       0 m²     2 of 2
+
+    WHERE WATER DOES THE MOST GOOD, from trials of each site alone
+    Site         At stake   Saves    Water  Per 1,000 L  Best soaking
+    Wide + Deep    11.0 t  11.0 t  6,450 L        1.7 t  each hot spot in turn
+
+    ORDERS FOR 2026-09-14: Soak
+    1. Soak the fire at Wide: 4,550 L over 52 m², down to 25 cm.
+       Lies from east 6 to 14, and north -4 to 4.
+       Pump: 4,550 L in 17 min, through 2 x 20 m of hose
+         from Canal at east -10, north 0.
+    2. Soak the fire at Deep: 1,900 L over 4 m², down to 200 cm.
+       Lies from east 24 to 24, and north 0 to 0.
+       Pump: 1,900 L in 8 min, through 2 x 20 m of hose
+         from Canal at east -10, north 0.
+    Run one pump at a time, since the lines share hoses.
+
+    FIRES, if those orders are carried out
+    Wide  out in every run by 2026-09-14 (day 0)
+    Deep  out in every run by 2026-09-14 (day 0)
+
+    MAP TO DAY 7, in meters east and north
+     14  |                    |
+     10  |                    |
+      6  |                    |
+      2  |      www           |
+     -2  |     wwwww    w     |
+     -6  |       w            |
+    -10  |                    |
+    -14  |                    |
+          ^-4       ^16
+    ~ canal              . buried fire possible  : buried fire likely
+    @ hot spot           w soaked                # trench
+    x breakout possible  X breakout likely
+
+    SPOTS TO CHECK AGAIN
+    No.  Date        Near  East  North    Runs  What to do
+      1  2026-09-17  Wide    10      0  0 of 2  probe to 25 cm to be sure it's cold
+      2  2026-09-17  Deep    24      0  0 of 2  probe to 200 cm to be sure it's cold
+      3  2026-09-21  Wide    10      0  0 of 2  probe to 25 cm to be sure it's cold
+      4  2026-09-21  Deep    24      0  0 of 2  probe to 200 cm to be sure it's cold
+    This is a forecast. Only probing on the ground can show that a fire is out.
+
+    """
+}
