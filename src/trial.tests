@@ -1,9 +1,12 @@
 import ./fixtures { buried_spot, canal_at, ensemble_of, equipped_patrol, point }
+import ./job { Job }
 import ./survey { Hoses, HotSpot, Pump, Survey }
 
 type Gap = Int where 0 <= it <= 10
 type Radius = Int where 0 <= it <= 3
 type Depth = Int where 0 <= it <= 200
+type Count = Int where 2 <= it <= 4
+type Dose = Int where 0 <= it <= 2
 
 fn trial_of(survey: Survey) -> Trial {
   Trial.new(ensemble_of(survey, 5), Site { hot_spots: survey.hot_spots })
@@ -48,16 +51,10 @@ test "hot spots that the patrol could douse one by one are doused however close 
   shapes: [(Gap, Radius, Depth); 3],
 ) {
   set_time_limit(120s)
-  var hot_spots = List<HotSpot>(), north = 0, liters = 0
-  for i, (gap_m, radius_m, from_cm) in shapes {
-    north += gap_m + radius_m
-    spot = HotSpot { name: "S{i}", at: point(0, north), radius_m, from_cm, to_cm: from_cm + 1 }
-    hot_spots.push(spot)
+  hot_spots = row_of(shapes)
 
-    // Twice what soaks each layer and quenches the one that smolders, since half may be lost.
-    liters += 2 * spot.columns().size * (200 * (from_cm / 25 + 1) + 150)
-  }
-
+  // A double dose, since half may be lost.
+  liters = hot_spots.sum(spot => dousing_of(spot, 2).water_liters())
   trial = trial_of(Survey {
     ..equipped_patrol(0, 0),
     hot_spots,
@@ -67,4 +64,55 @@ test "hot spots that the patrol could douse one by one are doused however close 
   })
 
   expect (try trial.best_soaking()).saved_tonnes == trial.untreated_tonnes
+}
+
+// Hot spots along a bank, each of which smolders in one layer.
+fn row_of(shapes: [(Gap, Radius, Depth)]) -> List<HotSpot> {
+  var hot_spots = List<HotSpot>(), north = 0
+  for i, (gap_m, radius_m, from_cm) in shapes {
+    north += gap_m + radius_m
+    spot = HotSpot { name: "S{i}", at: point(0, north), radius_m, from_cm, to_cm: from_cm + 1 }
+    hot_spots.push(spot)
+  }
+
+  hot_spots
+}
+
+// A full dose soaks each layer and quenches the one that smolders.
+fn dousing_of(spot: HotSpot, dose: Dose) -> Job {
+  layers = spot.from_cm / 25 + 1
+  liters = (200 * layers + 150) * [100, 150, 200][dose] / 100
+  Job { zone: "here", method: :soak(liters), columns: spot.columns(), layers }
+}
+
+// The patrol has just the water for these dousings, and fuel to spare.
+fn expect_no_worse_than(dousings: [Job], hot_spots: [HotSpot]) {
+  survey = Survey {
+    ..equipped_patrol(dousings.sum(job => job.water_liters()), 0),
+    hot_spots: copy hot_spots,
+    pumps: [Pump { name: "P", liters_per_minute: 1_000, fuel_minutes: 1_000, reach_m: 100 }],
+  }
+
+  ensemble = Ensemble { ..ensemble_of(survey, 3), runs: 1 }
+  trial = Trial.new(ensemble, Site { hot_spots: survey.hot_spots })
+  saved_tonnes = trial.untreated_tonnes - ensemble.forecast(hot_spots, dousings).mean_tonnes()
+  if saved_tonnes >= 0.05 {
+    expect (try trial.best_soaking()).saved_tonnes >= saved_tonnes
+  }
+}
+
+test "no choice among up to four hot spots saves more than the best soaking" (
+  shapes: [(Gap, Radius, Depth); 4],
+  count: Count,
+  is_doused: [Bool; 4],
+  dose: Dose,
+) {
+  set_time_limit(120s)
+  hot_spots = row_of(shapes[..count])
+  var dousings = List<Job>()
+  for i, spot in hot_spots {
+    if is_doused[i] { dousings.push(dousing_of(spot, dose)) }
+  }
+
+  expect_no_worse_than(dousings, hot_spots)
 }
