@@ -1,16 +1,15 @@
 # Notes
 
 ## Open questions
-- **Should a patrol that can't douse a whole site douse some of its hot spots?** Today it's offered
-  all of a site, half of its ground, a ring, or nothing. With 6,000 L, a wide shallow hot spot and a
-  small deep one 10 m from it get no water and burn 121 t. Dousing just the first would leave about
-  1 t. Such choices take many more trials, and they leave live fire by the soaked ground.
+None.
 
 ## Rules that must always hold
 1. Burned peat never becomes fuel again.
 2. A cell must dry before it can ignite.
-3. A plan uses only the pumps, hose lengths, fuel, canal water and digging that the patrol has.
-4. A fire is never called out while any connected buried cell still smolders.
+3. A plan uses only the pumps, hose lengths, fuel, canal water and digging that the patrol has,
+   whether it douses all of a site or part of one.
+4. A fire is never called out while any connected buried cell still smolders. So a doused hot spot
+   isn't, while its scar joins one that was left smoldering.
 5. What the patrol measured is kept as measured. Only the unmeasured ground varies.
 6. The same survey and seed always give the same report.
 
@@ -29,8 +28,12 @@
 - From half to all of the water that's poured soaks in, from the top down.
 - A trench is 50 cm wide and never crosses a hot spot. Fire can pass under a trench or a canal.
 - Hot spots within 10 m of each other are one site. A site gets at most one soaking and one trench.
-- A job covers all or half of a site's fire, or of a ring around it. Or the soaking douses every hot
-  spot of the site in turn, each with its own line and depth. Nothing smaller is ordered.
+- A job covers all or half of a site's fire, or of a ring around it. Or the soaking douses some or all
+  of the site's hot spots in turn. Each is its own order, with its own line and depth, and they
+  share one dose. A ring is for the whole site, whichever of them are doused.
+- "Best soaking" reads "the fire at Wide" for one hot spot, "Bara + Api in turn" for several, and
+  "each hot spot in turn" for all. Of soakings that tie, one that's for the whole site or half of it
+  comes first.
 - Work that saves less than 50 kg of peat within the forecast isn't ordered.
 - A hot spot burns as it was entered, even if a probe, a sample or a canal in that cell disagrees.
 - Measurements of the same cell are averaged. A cell holds at most 900% moisture, though a wetter

@@ -64,8 +64,10 @@ src/fire.stet and src/ground.stet.
 
 Each run guesses the depth and moisture between the measurements, and how much hosed water is lost
 down cracks. Plans are chosen on one set of guesses and judged on another. The search is greedy, so
-a better plan may exist. It doesn't try dousing just some hot spots of a close group, other than by
-halves.
+a better plan may exist.
+
+Hot spots within 10 m of each other are one site. A soaking may douse some of them in turn and leave
+the rest. At a site of up to four, every choice of them is tried, at each of three doses.
 
 ## How sure it is
 

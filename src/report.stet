@@ -4,9 +4,10 @@ import ./briefing { Assessment, Briefing }
 import ./grid { Bounds, Column, column_area_m2, column_width_m }
 import ./job { trench_width_cm }
 import ./plan { Order, Pumping }
+import ./site { Site }
 import ./survey { Survey }
 import ./text_map
-import ./trial { Trial, worthwhile_tonnes }
+import ./trial { Tactic, Trial, worthwhile_tonnes }
 
 pub fn write(briefing: Briefing) -> Text uses nothing {
   [
@@ -89,7 +90,7 @@ fn water_ranking(briefing: Briefing) -> Text {
         tonnes(soaking.saved_tonnes),
         liters(soaking.water_liters()),
         tonnes(tonnes_per_kiloliter(trial)),
-        if soaking.jobs is [only] { only.job.zone } else { "each hot spot in turn" },
+        soaking_name(trial.site, soaking),
       ])
     } else {
       row.grow_by(3, "-")
@@ -101,6 +102,13 @@ fn water_ranking(briefing: Briefing) -> Text {
 
   "WHERE WATER DOES THE MOST GOOD, from trials of each site alone\n"
     + unicode.format_table(rows, [:left, :right, :right, :right, :right])
+}
+
+fn soaking_name(site: Site, soaking: Tactic) -> Text {
+  if soaking.jobs is [only] { return only.job.zone }
+  if soaking.doused.size == site.hot_spots.size { return "each hot spot in turn" }
+  names = soaking.doused.map(spot => "{site.hot_spots[spot].name}")
+  "{names.join(" + ")} in turn"
 }
 
 // A full dousing saves all that's at stake. So if that's worth having, the equipment fell short.

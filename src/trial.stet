@@ -6,9 +6,15 @@ import ./site { Site }
 // Work that saves less than half a cell isn't worth ordering.
 pub const worthwhile_tonnes = 0.05
 
+// At a site with more hot spots than this, there are too many choices of them to try each.
+const few_hot_spots = 4
+
+// Some of a site's hot spots, by their positions in it, from first to last.
+pub type Choice = List<Size>
+
 // One way to fight a site: a soaking, a trench, or one of each. A soaking is one job, or one for
-// each hot spot.
-pub data Tactic { jobs: List<Routed> = [], saved_tonnes: F64 = 0.0 }
+// each hot spot in `doused`.
+pub data Tactic { jobs: List<Routed> = [], doused: Choice = [], saved_tonnes: F64 = 0.0 }
 
 pub fn Tactic.water_liters(self) -> Int { @jobs.sum(routed => routed.job.water_liters()) }
 pub fn Tactic.spoil_liters(self) -> Int { @jobs.sum(routed => routed.job.spoil_liters()) }
@@ -27,28 +33,63 @@ pub fn Trial.new(ensemble: Ensemble, site: Site) -> Trial {
     .map(job => dispatch.route(ensemble.survey, job))
   dousings = site.separate_dousings()
     .map(dousing => dousing.map(job => dispatch.route(ensemble.survey, job)))
-  options = jobs.map(routed => List.filled(1, routed)) + dousings
   var trial = Trial {
     site,
     untreated_tonnes: untreated.mean_tonnes(),
-    is_in_reach: options.any(option => option.any(routed => routed.lines.size > 0)),
+    is_in_reach: ([jobs] + dousings).any(option => option.any(routed => routed.lines.size > 0)),
   }
 
-  for option in options { trial.attempt(ensemble, option, to_beat: 0.0) }
+  for routed in jobs {
+    trial.attempt(ensemble, Tactic { jobs: [routed] }, to_beat: 0.0)
+  }
+
+  count = site.hot_spots.size
+  trial.attempt_dousings(ensemble, dousings, [List.filled_by(count, spot => spot)])
+  if count <= few_hot_spots {
+    trial.attempt_dousings(ensemble, dousings, partial_choices(count))
+  }
 
   // A trench may hold what the best soaking misses.
   soaking = trial.best_soaking() else return trial
   for trench in jobs.filter(routed => routed.job.method is :trench) {
-    trial.attempt(ensemble, soaking.jobs + [trench], to_beat: soaking.saved_tonnes)
+    both = Tactic { ..soaking, jobs: soaking.jobs + [trench] }
+    trial.attempt(ensemble, both, to_beat: soaking.saved_tonnes)
   }
 
   trial
 }
 
-fn Trial.attempt(edit self, ensemble: Ensemble, take jobs: List<Routed>, to_beat: F64) {
-  plan = dispatch.equip(ensemble.survey, jobs) else return
+fn Trial.attempt(edit self, ensemble: Ensemble, take tactic: Tactic, to_beat: F64) {
+  plan = dispatch.equip(ensemble.survey, tactic.jobs) else return
   saved_tonnes = @untreated_tonnes - ensemble.forecast(@site.hot_spots, plan.jobs()).mean_tonnes()
-  if saved_tonnes >= to_beat + worthwhile_tonnes { @tactics.push(Tactic { jobs, saved_tonnes }) }
+  if saved_tonnes >= to_beat + worthwhile_tonnes {
+    @tactics.push(Tactic { ..tactic, saved_tonnes })
+  }
+}
+
+// For each dose, `dousings` has a job for every hot spot.
+fn Trial.attempt_dousings(
+  edit self,
+  ensemble: Ensemble,
+  dousings: [List<Routed>],
+  choices: [Choice],
+) {
+  for doused in choices {
+    for dousing in dousings {
+      @attempt(ensemble, Tactic { jobs: doused.map(spot => dousing[spot]), doused }, to_beat: 0.0)
+    }
+  }
+}
+
+// Every way to choose some of `count` hot spots and leave some.
+fn partial_choices(count: Size) -> List<Choice> {
+  var choices: List<Choice> = [[]]
+  for spot in 0..count {
+    with_spot = choices.map(choice => choice + [spot])
+    choices.append(with_spot)
+  }
+
+  choices.filter(choice => 0 < choice.size < count)
 }
 
 pub fn Trial.best_soaking(self) -> Tactic? {
