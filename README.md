@@ -31,7 +31,8 @@ The first report begins with this table:
 | `--map FILE` | | Also draws every plan's map as SVG, with the rechecks numbered |
 
 The sample takes about 2 seconds on four cores. The time grows with the runs, the size of the fires,
-and steeply with the days: 60 days take about a minute.
+and steeply with the days: 60 days take about a minute. A site of 20 small hot spots takes 5 to 15
+seconds, and one of 100 about a minute.
 
 It exits with 1 for a mistake in the survey, 2 for a wrong option or a file that can't be read, and
 3 if output was lost.
@@ -68,6 +69,10 @@ a better plan may exist.
 
 Hot spots within 10 m of each other are one site. A soaking may douse some of them in turn and leave
 the rest. At a site of up to four, every choice of them is tried, at each of three doses.
+
+At a larger site, each hot spot is tried alone, and they're ranked by the most peat that each saved
+per liter. For each dose, the search goes down that ranking, and adds every hot spot that the
+equipment still allows. Each group on the way is tried at all three doses, as is the whole site.
 
 ## How sure it is
 

@@ -1,6 +1,7 @@
 import ./fixtures { buried_spot, ensemble_of, equipped_patrol, point }
 import ./job { Job }
 import ./site { Site }
+import ./survey { HotSpot }
 
 // A site whose tactics are made up, from pairs of liters and tonnes saved.
 fn offering(survey: Survey, name: Str, soakings: [(Size, F64)]) -> Trial {
@@ -41,4 +42,20 @@ test "each approach keeps to its methods, and both together fight both fires" {
   expect trenching.water_liters() == 0 and trenching.spoil_liters() > 0
   expect best_plan(survey, trials, :both).jobs().map(job => job.zone)
     == ["a ring around Far", "the fire at Near"]
+}
+
+// There's just the water for the five deep hot spots.
+test "a large site gives up some of its water to a site that has more use for it" {
+  var survey = equipped_patrol(18_750, 0)
+  survey.hot_spots = List.filled_by(5, i => HotSpot {
+    ..buried_spot("S{i}", 0),
+    at: point(0, 12 * i),
+    from_cm: 50,
+    to_cm: 75,
+  })
+
+  survey.hot_spots.push(buried_spot("Other", 40))
+  trials = site.group(survey.hot_spots).map(found => Trial.new(ensemble_of(survey, 5), found))
+  zones = best_plan(survey, trials, :soak).jobs().map(job => job.zone)
+  expect zones == ["the fire at S0", "the fire at S3", "the fire at S4", "the fire at Other"]
 }

@@ -119,7 +119,7 @@ fn why_no_soaking(trial: Trial) -> Str {
 
 fn tonnes_per_kiloliter(trial: Trial) -> F64 {
   soaking = trial.best_soaking() else return 0.0
-  soaking.saved_tonnes * 1000.0 / F64(soaking.water_liters())
+  soaking.tonnes_per_kiloliter()
 }
 
 fn orders(briefing: Briefing) -> Text {

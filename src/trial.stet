@@ -2,6 +2,7 @@
 import ./dispatch { Routed }
 import ./forecast { Ensemble }
 import ./site { Site }
+import ./survey { Survey }
 
 // Work that saves less than half a cell isn't worth ordering.
 pub const worthwhile_tonnes = 0.05
@@ -18,6 +19,8 @@ pub data Tactic { jobs: List<Routed> = [], doused: Choice = [], saved_tonnes: F6
 
 pub fn Tactic.water_liters(self) -> Int { @jobs.sum(routed => routed.job.water_liters()) }
 pub fn Tactic.spoil_liters(self) -> Int { @jobs.sum(routed => routed.job.spoil_liters()) }
+
+pub fn Tactic.tonnes_per_kiloliter(self) -> F64 { @saved_tonnes * 1000.0 / F64(@water_liters()) }
 
 pub data Trial {
   site: Site,
@@ -47,6 +50,9 @@ pub fn Trial.new(ensemble: Ensemble, site: Site) -> Trial {
   trial.attempt_dousings(ensemble, dousings, [List.filled_by(count, spot => spot)])
   if count <= few_hot_spots {
     trial.attempt_dousings(ensemble, dousings, partial_choices(count))
+  } else {
+    trial.attempt_dousings(ensemble, dousings, List.filled_by(count, spot => [spot]))
+    trial.attempt_dousings(ensemble, dousings, trial.promising_choices(ensemble.survey, dousings))
   }
 
   // A trench may hold what the best soaking misses.
@@ -90,6 +96,32 @@ fn partial_choices(count: Size) -> List<Choice> {
   }
 
   choices.filter(choice => 0 < choice.size < count)
+}
+
+// Takes the hot spots by what each saved alone for its water, and passes over any that the
+// equipment can't add. The smaller choices on the way are kept, since another site may need the
+// water.
+fn Trial.promising_choices(self, survey: Survey, dousings: [List<Routed>]) -> List<Choice> {
+  count = @site.hot_spots.size
+  ranking = List.filled_by(count, spot => spot).sorted_by(spot => -@value_alone(spot))
+  var choices = Set<Choice>()
+  for dousing in dousings {
+    var doused: Choice = []
+    for next in ranking {
+      more = (doused + [next]).sorted()
+      if dispatch.equip(survey, more.map(spot => dousing[spot])) is none { continue }
+      choices.add(more)
+      doused = more
+    }
+  }
+
+  choices.keys().filter(choice => 1 < choice.size < count)
+}
+
+// One that's no help alone comes last, but may still help beside the others.
+fn Trial.value_alone(self, spot: Size) -> F64 {
+  alone = @tactics.filter(tactic => tactic.doused == [spot])
+  alone.map(tactic => tactic.tonnes_per_kiloliter()).max() else 0.0
 }
 
 pub fn Trial.best_soaking(self) -> Tactic? {

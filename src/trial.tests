@@ -6,6 +6,7 @@ type Gap = Int where 0 <= it <= 10
 type Radius = Int where 0 <= it <= 3
 type Depth = Int where 0 <= it <= 200
 type Count = Int where 2 <= it <= 4
+type Spot = Int where 0 <= it <= 4
 type Dose = Int where 0 <= it <= 2
 
 fn trial_of(survey: Survey) -> Trial {
@@ -115,4 +116,28 @@ test "no choice among up to four hot spots saves more than the best soaking" (
   }
 
   expect_no_worse_than(dousings, hot_spots)
+}
+
+test "no one hot spot of a larger site saves more than the best soaking" (
+  shapes: [(Gap, Radius, Depth); 5],
+  spot: Spot,
+  dose: Dose,
+) {
+  set_time_limit(120s)
+  hot_spots = row_of(shapes)
+  expect_no_worse_than([dousing_of(hot_spots[spot], dose)], hot_spots)
+}
+
+// The shallow ones save more for their water, wherever they come in the survey.
+test "at a larger site, the water goes to the hot spots where it does the most good" {
+  deep = each([0, 1], [0, 4], [2, 3], [3, 4])
+  hot_spots = row_of(List.filled_by(5, i => (10, 2, if deep.has(i) { 150 } else { 25 })))
+  shallow = hot_spots.filter(spot => spot.from_cm == 25)
+  expect_no_worse_than(shallow.map(spot => dousing_of(spot, 2)), hot_spots)
+}
+
+test "at a larger site, hot spots beyond the hoses don't keep the others from being doused" {
+  hot_spots = List.filled_by(6, i => buried_spot("S{i}", 96 - 12 * i))
+  trial = trial_of(Survey { ..equipped_patrol(50_000, 0), hot_spots })
+  expect (try trial.best_soaking()).doused == [2, 3, 4, 5]
 }
