@@ -170,3 +170,22 @@ test "a row of hot spots along a bank is doused, though no one line covers them 
     expect report.contains("each hot spot in turn") and report.contains("8. Soak the fire at S7")
   })
 }
+
+// Both canals reach the first hot spot, and only one reaches the second.
+test "hot spots that are doused in turn are listed in the survey's order" with scenarios {
+  survey = Survey {
+    ..equipped_patrol(0, 0),
+    hot_spots: [
+      HotSpot { ..buried_spot("Shallow", 0), from_cm: 0, to_cm: 25 },
+      HotSpot { ..buried_spot("Deep", 12), from_cm: 50, to_cm: 75 },
+    ],
+    canals: [canal_at(-15), canal_at(10)],
+    hoses: [Hoses { length_m: 20, count: 1 }],
+  }
+
+  with_tool(() => {
+    report = run_command("- --days 3 --runs 2", input: json.encode(survey)).stdout
+    expect report.contains("1. Soak the fire at Shallow:")
+      and report.contains("2. Soak the fire at Deep:")
+  })
+}
