@@ -1,7 +1,9 @@
-import ./fixtures { buried_spot, ensemble_of, equipped_patrol, point }
+import ./fixtures { buried_spot, canal_at, ensemble_of, equipped_patrol, point }
 import ./job { Job }
 import ./site { Site }
-import ./survey { HotSpot }
+import ./survey { Hoses, HotSpot }
+
+type East = Int where -80 <= it <= 80
 
 // A site whose tactics are made up, from pairs of liters and tonnes saved.
 fn offering(survey: Survey, name: Str, soakings: [(Size, F64)]) -> Trial {
@@ -58,4 +60,21 @@ test "a large site gives up some of its water to a site that has more use for it
   trials = site.group(survey.hot_spots).map(found => Trial.new(ensemble_of(survey, 5), found))
   zones = best_plan(survey, trials, :soak).jobs().map(job => job.zone)
   expect zones == ["the fire at S0", "the fire at S3", "the fire at S4", "the fire at Other"]
+}
+
+// The first canal reaches every hot spot.
+test "a site's dousings are in the survey's order, whichever canals reach them" (
+  canals: [East; 3],
+  is_reversed: Bool,
+) {
+  var survey = equipped_patrol(50_000, 0)
+  survey.hoses = [Hoses { length_m: 20, count: 3 }]
+  survey.canals.extend(canals.map(east => canal_at(east)))
+  survey.hot_spots =
+    List.filled_by(3, i => buried_spot("S{i}", if is_reversed { 24 - 12 * i } else { 12 * i }))
+
+  trial = Trial.new(ensemble_of(survey, 2), Site { hot_spots: survey.hot_spots })
+  in_turn = Trial { ..trial, tactics: trial.tactics.filter(tactic => tactic.jobs.size == 3) }
+  expect best_plan(survey, [in_turn], :soak).jobs().map(job => job.zone)
+    == ["the fire at S0", "the fire at S1", "the fire at S2"]
 }
