@@ -29,8 +29,9 @@ None.
 - A trench is 50 cm wide and never crosses a hot spot. Fire can pass under a trench or a canal.
 - Hot spots within 10 m of each other are one site. A site gets at most one soaking and one trench.
 - A job covers all or half of a site's fire, or of a ring around it. Or the soaking douses some or all
-  of the site's hot spots in turn. Each is its own order, with its own line and depth, and they
-  share one dose. A ring is for the whole site, whichever of them are doused.
+  of the site's hot spots in turn. Each is its own order, with its own line and depth, in the
+  survey's order, and they share one dose. Another site's orders may come between them. A ring is
+  for the whole site, whichever of them are doused.
 - "Best soaking" reads "the fire at Wide" for one hot spot, "Bara + Api in turn" for several, and
   "each hot spot in turn" for all. Of soakings that tie, one that's for the whole site or half of it
   comes first.

@@ -57,11 +57,12 @@ fn couple(stock: [Hoses], least_m: Int, most_m: Int) -> List<Hoses>? {
   lines.get(try lines.keys().filter(length_m => length_m >= least_m).min())
 }
 
-// Returns none if the equipment runs out.
-pub fn equip(survey: Survey, jobs: [Routed]) -> Plan? {
+// Takes the jobs for each site, and returns none if the equipment runs out.
+pub fn equip(survey: Survey, sites: [List<Routed>]) -> Plan? {
   claim if result is some(equipped) { means.can_carry_out(survey, equipped.orders) }
 
-  if not plan.can_dig(survey, jobs.sum(routed => routed.job.spoil_liters())) { return none }
+  spoil_liters = sites.sum(jobs => jobs.sum(routed => routed.job.spoil_liters()))
+  if not plan.can_dig(survey, spoil_liters) { return none }
 
   var stores = Stores {
     fuel_minutes: survey.pumps.map(pump => Int(pump.fuel_minutes)),
@@ -69,9 +70,21 @@ pub fn equip(survey: Survey, jobs: [Routed]) -> Plan? {
   }
 
   // A job with fewer canals to choose from gets to choose first.
-  var orders = List<Order>()
-  for routed in jobs.sorted_by(each => each.lines.size) {
-    orders.push(Order { job: routed.job, pumpings: try stores.supply(survey, routed) })
+  var turns = List<(Size, Size)>()
+  for site, jobs in sites { turns.append(List.filled_by(jobs.size, i => (site, i))) }
+  turns.sort_by(((site, i)) => sites[site][i].lines.size)
+
+  var pumpings = sites.map(jobs => List.filled(jobs.size, List<Pumping>()))
+  for (site, i) in turns {
+    pumpings[site][i] = try stores.supply(survey, sites[site][i])
+  }
+
+  // The sites take the same turns in the orders, but each one's jobs stay as they were listed.
+  var orders = List<Order>(), listed = List.filled(sites.size, 0)
+  for (site, _) in turns {
+    i = listed[site]
+    orders.push(Order { job: sites[site][i].job, pumpings: pumpings[site][i] })
+    listed[site] += 1
   }
 
   Plan.checked(survey, orders) else panic("a plan was given equipment that the patrol doesn't have")

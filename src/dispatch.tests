@@ -47,7 +47,7 @@ test "hoses make the shortest line that trying every mix would" (
 
 test "a large job moves on to the next pump and the next canal" {
   survey = two_pumps_and_two_canals()
-  equipped = try equip(survey, [soaking(survey, 0, 4_000)])
+  equipped = try equip(survey, [[soaking(survey, 0, 4_000)]])
   expect equipped.orders[0].pumpings.map(
     run => "{run.pump} {run.line.canal} {run.minutes} {run.liters}"
   ) == ["1 1 20 1000", "0 1 12 1000", "0 0 25 2000"]
@@ -55,22 +55,24 @@ test "a large job moves on to the next pump and the next canal" {
 
 test "a job that's beyond the hoses or the fuel gets no plan" {
   survey = two_pumps_and_two_canals()
-  expect equip(survey, [soaking(survey, 50, 10)]) is not none
-  expect equip(survey, [soaking(survey, 52, 10)]) is none
-  expect equip(survey, [soaking(survey, 0, 4_240)]) is not none
-  expect equip(survey, [soaking(survey, 0, 4_241)]) is none
+  expect equip(survey, [[soaking(survey, 50, 10)]]) is not none
+  expect equip(survey, [[soaking(survey, 52, 10)]]) is none
+  expect equip(survey, [[soaking(survey, 0, 4_240)]]) is not none
+  expect equip(survey, [[soaking(survey, 0, 4_241)]]) is none
 }
 
 test "a flow isn't rounded up, which would promise more water than the fuel can pump" {
   var survey = two_pumps_and_two_canals()
   survey.pumps = [Pump { name: "P", liters_per_minute: 25, fuel_minutes: 100, reach_m: 20 }]
-  expect equip(survey, [soaking(survey, 0, 1_250)]) is not none
-  expect equip(survey, [soaking(survey, 0, 1_251)]) is none
+  expect equip(survey, [[soaking(survey, 0, 1_250)]]) is not none
+  expect equip(survey, [[soaking(survey, 0, 1_251)]]) is none
 }
 
 test "a canal is kept for the job that has no other" {
   survey = two_pumps_and_two_canals()
-  expect equip(survey, [soaking(survey, 0, 2_000), soaking(survey, 20, 2_000)]) is not none
+  (near, far) = (soaking(survey, 0, 2_000), soaking(survey, 20, 2_000))
+  expect equip(survey, [[near], [far]]) is not none
+  expect (try equip(survey, [[near, far]])).jobs() == [near.job, far.job]
 }
 
 // Besides what this expects, `equip` panics if its plan fails the check.
@@ -92,7 +94,8 @@ test "any equipment gives a possible plan, or none" (
     hoses: [Hoses { length_m: hose_m, count: 4 }],
   }
 
-  equipped = equip(survey, jobs.map(((east, liters)) => soaking(survey, east, liters))) else return
+  equipped =
+    equip(survey, [jobs.map(((east, liters)) => soaking(survey, east, liters))]) else return
   expect equipped.orders.size == 3 and equipped.water_liters() == jobs.sum(job => Int(job.1))
 }
 
@@ -112,8 +115,9 @@ test "a line from a canal with any bends passes the check" (
   }
 
   columns = point(origin + middle.0, middle.1 - origin).column().square(reach)
-  expect equip(survey, [route(survey, Job { zone: "here", method: :soak(9), columns, layers: 1 })])
-    is not none
+  expect equip(survey, [
+    [route(survey, Job { zone: "here", method: :soak(9), columns, layers: 1 })],
+  ]) is not none
 }
 
 test "a line is found if the hose would reach the job from any place on the canal" (
@@ -141,5 +145,5 @@ test "a line is found if the hose would reach the job from any place on the cana
   }
 
   job = Job { zone: "here", method: :soak(9), columns: copy columns, layers: 1 }
-  expect equip(survey, [route(survey, job)]) is not none
+  expect equip(survey, [[route(survey, job)]]) is not none
 }

@@ -1,6 +1,6 @@
 // Shares the patrol's water and digging among the sites, by choosing one tactic for each. The
 // search is greedy, so it finds a good plan and not always the best.
-import ./dispatch { Routed }
+import ./dispatch
 import ./means
 import ./plan { Plan }
 import ./survey { Survey }
@@ -48,7 +48,7 @@ fn Approach.allows(self, tactic: Tactic) -> Bool {
 }
 
 fn equip(survey: Survey, chosen: [Tactic]) -> Plan? {
-  dispatch.equip(survey, chosen.flat_map(tactic => tactic.jobs))
+  dispatch.equip(survey, chosen.map(tactic => tactic.jobs))
 }
 
 data Upgrade { site: Size, choice: Size, score: F64 }
@@ -98,12 +98,8 @@ fn share(part: Int, whole: F64) -> F64 {
 }
 
 fn Search.can_switch(self, chosen: [Tactic], site: Size, tactic: Tactic) -> Bool {
-  var jobs = List<Routed>()
-  for i, current in chosen {
-    jobs.extend(if i == site { tactic.jobs } else { current.jobs })
-  }
-
-  dispatch.equip(@survey, jobs) is not none
+  sites = List.filled_by(chosen.size, i => if i == site { tactic.jobs } else { chosen[i].jobs })
+  dispatch.equip(@survey, sites) is not none
 }
 
 // A dose that was just enough in the trials may not be on the real ground, so water that's left

@@ -58,7 +58,7 @@ pub fn Trial.new(ensemble: Ensemble, site: Site) -> Trial {
   // A trench may hold what the best soaking misses.
   soaking = trial.best_soaking() else return trial
   for trench in jobs.filter(routed => routed.job.method is :trench) {
-    both = Tactic { ..soaking, jobs: soaking.jobs + [trench] }
+    both = Tactic { ..soaking, jobs: [trench] + soaking.jobs }
     trial.attempt(ensemble, both, to_beat: soaking.saved_tonnes)
   }
 
@@ -66,7 +66,7 @@ pub fn Trial.new(ensemble: Ensemble, site: Site) -> Trial {
 }
 
 fn Trial.attempt(edit self, ensemble: Ensemble, take tactic: Tactic, to_beat: F64) {
-  plan = dispatch.equip(ensemble.survey, tactic.jobs) else return
+  plan = dispatch.equip(ensemble.survey, [tactic.jobs]) else return
   saved_tonnes = @untreated_tonnes - ensemble.forecast(@site.hot_spots, plan.jobs()).mean_tonnes()
   if saved_tonnes >= to_beat + worthwhile_tonnes {
     @tactics.push(Tactic { ..tactic, saved_tonnes })
@@ -109,7 +109,7 @@ fn Trial.promising_choices(self, survey: Survey, dousings: [List<Routed>]) -> Li
     var doused: Choice = []
     for next in ranking {
       more = (doused + [next]).sorted()
-      if dispatch.equip(survey, more.map(spot => dousing[spot])) is none { continue }
+      if dispatch.equip(survey, [more.map(spot => dousing[spot])]) is none { continue }
       choices.add(more)
       doused = more
     }
