@@ -166,15 +166,64 @@ def audit_orders(survey, report):
     return pumpings
 
 
-def audit(survey, *options):
+def run(survey, *options):
+    """Returns the report, and the number of pumpings in it."""
     report = subprocess.run([os.environ["PROGRAM"], "-", "--map", "map.svg", *options], check=True,
                             input=json.dumps(survey), stdout=subprocess.PIPE, encoding="utf-8").stdout
     xml.etree.ElementTree.parse("map.svg")
     try:
-        return audit_orders(survey, report)
+        return report, audit_orders(survey, report)
     except AssertionError:
         print(json.dumps(survey), " ".join(options), report, sep="\n")
         raise
+
+
+def audit(survey, *options):
+    return run(survey, *options)[1]
+
+
+def make_site(rng, hot_spots):
+    """A row of hot spots that are one site, with canals that each reach some, and little water."""
+    places = rng.sample(range(0, 10 * hot_spots, 10), hot_spots)
+    origin = {"east": 0, "north": 0}
+    return {
+        "name": "One site", "date": "2026-09-14",
+        "peat_depths": [{"at": origin, "depth_cm": 250}],
+        "moisture_samples": [{"at": origin, "depth_cm": 10, "percent": 80}],
+        "hot_spots": [{"name": f"Spot {i}", "at": {"east": east, "north": 0},
+                       "radius_m": rng.randint(0, 3), "from_cm": 25, "to_cm": rng.randint(26, 150)}
+                      for i, east in enumerate(places)],
+        "canals": [{"name": f"Canal {i}", "width_m": 2, "depth_cm": 150,
+                    "path": [{"east": east, "north": -10}, {"east": east + 5, "north": -10}],
+                    "water_liters": rng.randint(0, 2000 * hot_spots)}
+                   for i, east in enumerate(rng.sample(places, 2))],
+        "pumps": [{"name": "Pump", "liters_per_minute": 300, "reach_m": 200,
+                   "fuel_minutes": rng.randint(5, 15) * hot_spots}],
+        "hoses": [{"length_m": 10, "count": rng.randint(2, hot_spots + 1)}],
+        "digging_m3": rng.choice([0, 100]),
+    }
+
+
+def audit_site(survey, *options):
+    """Returns the number of hot spots that were doused by orders of their own."""
+    report, _ = run(survey, *options)
+    spots = named(survey["hot_spots"])
+    doused, doses = [], set()
+    for verb, zone, amounts, _, _ in ORDER.findall(report):
+        _, shape, site = ZONE.fullmatch(zone).groups()
+        if site == " + ".join(spots):
+            continue
+        assert (verb, zone) == ("Soak", f"the fire at {site}"), f"{zone} isn't for the whole site"
+        liters, area = map(number, SOAKING.fullmatch(amounts).groups())
+        layers = -(-spots[site]["to_cm"] // 25)
+        assert amounts.endswith(f"down to {25 * layers} cm"), f"{site} lacks its own depth"
+        full_dose = 200 * layers + 150 * (layers - spots[site]["from_cm"] // 25)
+        doses.add(liters / (area // 4 * full_dose))
+        doused.append(site)
+
+    assert doused == [name for name in spots if name in doused], "they're out of the survey's order"
+    assert doses in [set(), {1}, {1.5}, {2}], "they don't share one dose"
+    return len(doused)
 
 
 ordered = 0
@@ -189,6 +238,16 @@ sample_survey = json.loads((pathlib.Path(__file__).parent / "../surveys/block-c.
 for hoses in [sample_survey["hoses"], [{"length_m": 1, "count": 120}]]:
     for plan in ["soak", "both"]:
         assert audit({**sample_survey, "hoses": hoses}, "--plan", plan, "--days", "7", "--runs", "2") >= 3
+
+# Sites that the patrol can only douse a part of, up to one of 20.
+partly_doused = collections.Counter()
+for seed in range(60):
+    rng = random.Random(seed)
+    count = rng.randint(2, 7)
+    doused = audit_site(make_site(rng, count), "--days", "4", "--runs", "2", "--seed", str(seed))
+    partly_doused[count > 4] += 1 < doused < count
+assert min(partly_doused.values()) >= 5, f"too few were partly doused: {partly_doused}"
+assert 1 < audit_site(make_site(random.Random(1), 20), "--days", "7", "--runs", "4") < 20
 
 # A whole block: 30 hot spots over a square kilometer.
 large = make_survey(random.Random(1), hot_spots=30, span_m=1000)
