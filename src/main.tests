@@ -1,6 +1,8 @@
 // These tests run the real main on a simulated machine.
 import server/scenarios { CommandResult, read_file, run_command, start_command, write_file }
-import ./fixtures { buried_spot, canal_at, equipped_patrol, peatland, point, sample_json }
+import ./fixtures {
+  buried_spot, by_the_canal, canal_at, equipped_patrol, hot_spot, peatland, point, sample_json,
+}
 import ./survey { Hoses, HotSpot }
 
 fn with_tool(scene: fn()) {
@@ -187,5 +189,23 @@ test "hot spots that are doused in turn are listed in the survey's order" with s
     report = run_command("- --days 3 --runs 2", input: json.encode(survey)).stdout
     expect report.contains("1. Soak the fire at Shallow:")
       and report.contains("2. Soak the fire at Deep:")
+  })
+}
+
+test "a map with no folder doesn't cost the report" with scenarios {
+  survey = by_the_canal("No folder", 9_000, [
+    hot_spot("Galam", point(10, 0), radius_m: 2, from_cm: 25, to_cm: 50),
+  ])
+
+  with_tool(() => {
+    input = json.encode(survey)
+    result = run_command("- --days 3 --runs 2 --map missing/map.svg", input: input)
+    expect result == CommandResult {
+      exit_code: 3,
+      stdout: run_command("- --days 3 --runs 2", input: input).stdout,
+      stderr: "peat-patrol: the map wasn't saved: \"missing/map.svg\": no such file or folder\n",
+    }
+
+    expect result.stdout.contains("1. Soak the fire at Galam: 5,500 L over 20 m², down to 50 cm.")
   })
 }
