@@ -68,6 +68,13 @@ fn run(options: Options) {
   // However the survey arrives, the map isn't saved without looking at what it would replace.
   claim before io.save_or_print(_, _) { refuse_to_overwrite returned _ }
 
+  // Once there's a forecast, nothing keeps its report from being sent.
+  claim after Briefing.new returned _ { io.with_stdout called or io.write_stdout called }
+
+  // An exit code of 0 means that the report, and any map that was asked for, was written.
+  claim if succeeds { io.with_stdout returned _ }
+  claim if succeeds and options.map is not none { io.save_or_print returned _ }
+
   source = read_source(options.survey.path())
   survey = parse_survey(source)
   if options.map is some(map) { refuse_to_overwrite(source, map.path()) }

@@ -209,3 +209,22 @@ test "a map with no folder doesn't cost the report" with scenarios {
     expect result.stdout.contains("1. Soak the fire at Galam: 5,500 L over 20 m², down to 50 cm.")
   })
 }
+
+test "whatever keeps the map from being saved, the whole report is printed" with scenarios {
+  map = each("missing/a/b.svg", "wet.json/map.svg", ".", "m".repeat(300), "on-a-full-disk.svg")
+  with_tool(() => {
+    report = run_command("dry.json --days 2 --runs 1").stdout
+    if map == "on-a-full-disk.svg" { scenarios.set_disk_fault(:full) }
+    result = run_command("dry.json --days 2 --runs 1 --map {map}")
+    expect result.stdout == report and result.exit_code == 3
+    expect result.stderr.starts_with("peat-patrol: the map wasn't saved: ")
+  })
+}
+
+test "a map that wasn't saved is reported even if the report's reader has gone" with scenarios {
+  with_tool(() => {
+    process = start_command("wet.json --map missing/map.svg")
+    process.close_output()
+    expect process.wait_for_exit(1m) == 3 and process.stderr().contains("the map wasn't saved")
+  })
+}
