@@ -12,6 +12,7 @@ None.
    isn't, while its scar joins one that was left smoldering.
 5. What the patrol measured is kept as measured. Only the unmeasured ground varies.
 6. The same survey and seed always give the same report.
+7. An exit code of 0 means that the whole report, and any map that was asked for, was written.
 
 ## Other rules
 - "Connected" means joined through cells that burn or have burned, even at a corner. Unburned peat

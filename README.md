@@ -35,7 +35,8 @@ and steeply with the days: 60 days take about a minute. A site of 20 small hot s
 seconds, and one of 100 about a minute.
 
 It exits with 1 for a mistake in the survey, 2 for a wrong option or a file that can't be read, and
-3 if output was lost.
+3 if output was lost. If the map can't be saved, the whole report is still printed, then a message
+says so, and it exits with 3.
 
 ## The survey
 

@@ -57,9 +57,7 @@ fn holds(path: Path, contents: [u8]) -> Bool {
 }
 
 fn refuse_to_overwrite(source: [u8], map: Path) {
-  is_same = holds(map, source) catch e { fail Failure { exit_code: cannot_start, message: "{e}" } }
-
-  if is_same {
+  if holds(map, source) {
     fail Failure { exit_code: cannot_start, message: "--map would overwrite the survey" }
   }
 }
@@ -77,7 +75,12 @@ fn run(options: Options) {
 
   source = read_source(options.survey.path())
   survey = parse_survey(source)
-  if options.map is some(map) { refuse_to_overwrite(source, map.path()) }
+
+  // A map that can't be checked or saved is given up, and the report is still printed.
+  var map_error: io.Error? = none
+  if options.map is some(map) {
+    refuse_to_overwrite(source, map.path()) catch io.Error(e) { map_error = e }
+  }
 
   request = Request {
     days: options.days,
@@ -89,13 +92,19 @@ fn run(options: Options) {
   briefing = Briefing.new(survey, request)
 
   // The map comes first, so that it's saved even if the report's reader goes away.
-  if options.map is some(map) {
-    io.save_or_print(map.path(), add => add(svg_map.draw(briefing))) catch e {
-      fail Failure { exit_code: output_lost, message: "the map wasn't saved: {e}" }
-    }
+  if options.map is some(map) and map_error is none {
+    io.save_or_print(map.path(), add => add(svg_map.draw(briefing))) catch e { map_error = e }
   }
 
-  io.with_stdout(add => add(report.write(briefing))) catch e {
+  text = report.write(briefing)
+  if map_error is some(reason) {
+    // Unlike with_stdout, this lets the message be given even if the report's reader has gone.
+    var message = "the map wasn't saved: {reason}"
+    io.write_stdout(text) catch e { message.add(", and the report is incomplete: {e}") }
+    fail Failure { exit_code: output_lost, message }
+  }
+
+  io.with_stdout(add => add(text)) catch e {
     fail Failure { exit_code: output_lost, message: "the report is incomplete: {e}" }
   }
 }
