@@ -39,3 +39,7 @@ expect_text err 'no such file or folder'
 
 expect_exit 0 "$PROGRAM" --help
 expect_text out usage
+
+# The report goes to the file out, which the map mustn't replace.
+expect_exit 2 "$PROGRAM" survey.json --map out
+expect_text err '--map would overwrite the report'
