@@ -54,4 +54,7 @@ None.
 - Of plans that tie, the first in the table is best.
 - A survey is refused for an unknown field, a repeated name or hose length, or a number far beyond
   any real peatland's. A forecast is for at most 365 days and 10,000 runs.
-- `--map` replaces any file but one that holds the survey being read, or an exact copy of it.
+- `--map` replaces any file but one that holds the survey being read, or an exact copy of it, and the
+  one that the report is going to. Those are refused before the forecast, with exit code 2.
+- If `--map` names a symbolic link to the report's file, as /dev/stdout is, the map is printed there
+  ahead of the report.

@@ -34,9 +34,10 @@ The sample takes about 2 seconds on four cores. The time grows with the runs, th
 and steeply with the days: 60 days take about a minute. A site of 20 small hot spots takes 5 to 15
 seconds, and one of 100 about a minute.
 
-It exits with 1 for a mistake in the survey, 2 for a wrong option or a file that can't be read, and
-3 if output was lost. If the map can't be saved, the whole report is still printed, then a message
-says so, and it exits with 3.
+It exits with 1 for a mistake in the survey, 2 for a wrong option or a survey that can't be read,
+and 3 if output was lost. If the map can't be saved, the whole report is still printed, then a
+message says so, and it exits with 3. A map that would replace the survey or the report, as in
+`--map f > f`, is a wrong option. The command can't see where a pipe leads, as in `--map f | tee f`.
 
 ## The survey
 

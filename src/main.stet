@@ -56,10 +56,27 @@ fn holds(path: Path, contents: [u8]) -> Bool {
     and io.read(path) == contents
 }
 
+fn is_report_file(file: io.Stat?) -> Bool {
+  file is some(stat)
+    and stat.kind is :file
+    and io.stat("/dev/stdout") is some(output)
+    and stat.is_same_file(output)
+}
+
 fn refuse_to_overwrite(source: [u8], map: Path) {
   if holds(map, source) {
     fail Failure { exit_code: cannot_start, message: "--map would overwrite the survey" }
   }
+
+  // A link to the report's file, such as /dev/stdout, replaces nothing.
+  if is_report_file(io.stat_no_follow(map)) {
+    fail Failure { exit_code: cannot_start, message: "--map would overwrite the report" }
+  }
+}
+
+fn save_map(map: Path, svg: Str) {
+  // If it leads to the report's file it's printed, or one could be written on top of the other.
+  io.save_or_print(if is_report_file(io.stat(map)) { none } else { map }, add => add(svg))
 }
 
 fn run(options: Options) {
@@ -93,7 +110,7 @@ fn run(options: Options) {
 
   // The map comes first, so that it's saved even if the report's reader goes away.
   if options.map is some(map) and map_error is none {
-    io.save_or_print(map.path(), add => add(svg_map.draw(briefing))) catch e { map_error = e }
+    save_map(map.path(), svg_map.draw(briefing)) catch e { map_error = e }
   }
 
   text = report.write(briefing)
