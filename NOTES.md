@@ -33,6 +33,8 @@ None.
   of the site's hot spots in turn. Each is its own order, with its own line and depth, in the
   survey's order, and they share one dose. Another site's orders may come between them. A ring is
   for the whole site, whichever of them are doused.
+- "Where water does the most good" lists the most peat saved per liter first, and sites with no
+  soaking last.
 - "Best soaking" reads "the fire at Wide" for one hot spot, "Bara + Api in turn" for several, and
   "each hot spot in turn" for all. Of soakings that tie, one that's for the whole site or half of it
   comes first.

@@ -250,3 +250,97 @@ test "with water for both hot spots, each is doused in turn" {
 
     """
 }
+
+test "four sites are ranked by the peat that they save per liter" {
+  survey = by_the_canal("Four apart", 30_000, [
+    hot_spot("Small", point(10, -40), radius_m: 1, from_cm: 100, to_cm: 125),
+    hot_spot("Far", point(90, 0), radius_m: 2, from_cm: 25, to_cm: 50),
+    hot_spot("Large", point(10, 0), radius_m: 3, from_cm: 25, to_cm: 50),
+    hot_spot("Middle", point(10, 40), radius_m: 2, from_cm: 50, to_cm: 100),
+  ])
+
+  expect report_on(survey, days: 7, runs: 2) == """
+    Four apart, surveyed on 2026-09-14
+    7-day forecast with no rain, from 2 runs with seed 1
+
+    PLANS COMPARED
+    Plan                Water  Digging  Peat burned  Worst run  Breakouts  Fires out
+    Watch only            0 L   0.0 m³       30.8 t     31.6 t       0 m²     0 of 4
+    Soak (best)      23,200 L   0.0 m³        9.6 t     10.0 t       0 m²     3 of 4
+    Trench                0 L   0.0 m³       30.8 t     31.6 t       0 m²     0 of 4
+    Soak and trench  23,200 L   0.0 m³        9.6 t     10.0 t       0 m²     3 of 4
+
+    WHERE WATER DOES THE MOST GOOD, from trials of each site alone
+    Site    At stake   Saves    Water  Per 1,000 L  Best soaking
+    Middle    11.6 t  11.6 t  8,250 L        1.4 t  the fire at Middle
+    Large      6.6 t   6.6 t  4,950 L        1.3 t  the fire at Large
+    Small      0.5 t   0.5 t  1,150 L        0.4 t  the fire at Small
+    Far       10.2 t       -        -            -  no hose line covers it
+
+    ORDERS FOR 2026-09-14: Soak
+    1. Soak the fire at Small: 2,300 L over 4 m², down to 125 cm.
+       Lies from east 10 to 10, and north -40 to -40.
+       Pump: 2,300 L in 9 min, through 1 x 20 m of hose
+         from Canal at east -10, north -40.
+    2. Soak the fire at Large: 9,900 L over 36 m², down to 50 cm.
+       Lies from east 8 to 12, and north -2 to 2.
+       Pump: 9,900 L in 37 min, through 2 x 20 m of hose
+         from Canal at east -10, north 0.
+    3. Soak the fire at Middle: 11,000 L over 20 m², down to 100 cm.
+       Lies from east 8 to 12, and north 38 to 42.
+       Pump: 11,000 L in 41 min, through 2 x 20 m of hose
+         from Canal at east -10, north 40.
+    Run one pump at a time, since the lines share hoses.
+
+    FIRES, if those orders are carried out
+    Small   out in every run by 2026-09-14 (day 0)
+    Far     NOT OUT: still smolders on day 7 in 2 of 2 runs
+    Large   out in every run by 2026-09-14 (day 0)
+    Middle  out in every run by 2026-09-14 (day 0)
+
+    MAP TO DAY 7, in meters east and north
+     50  |                                                         |
+     46  |                                                         |
+     42  |      w                                                  |
+     38  |     www                                                 |
+     34  |                                                         |
+     30  |                                                         |
+     26  |                                                         |
+     22  |                                                         |
+     18  |                                                         |
+     14  |                                                         |
+     10  |                                             :::         |
+      6  |                                          ::::::::::     |
+      2  |     www                                 :::::@:::::     |
+     -2  |     www                                 ::::@@@::::     |
+     -6  |                                          ::::::::::     |
+    -10  |                                           ::::::::      |
+    -14  |                                                         |
+    -18  |                                                         |
+    -22  |                                                         |
+    -26  |                                                         |
+    -30  |                                                         |
+    -34  |                                                         |
+    -38  |                                                         |
+    -42  |      w                                                  |
+    -46  |                                                         |
+    -50  |                                                         |
+          ^-2       ^18       ^38       ^58       ^78       ^98
+    ~ canal              . buried fire possible  : buried fire likely
+    @ hot spot           w soaked                # trench
+    x breakout possible  X breakout likely
+
+    SPOTS TO CHECK AGAIN
+    No.  Date        Near    East  North    Runs  What to do
+      1  2026-09-17  Small     10    -40  0 of 2  probe to 125 cm to be sure it's cold
+      2  2026-09-17  Far       94     -2  2 of 2  probe to 75 cm for embers
+      3  2026-09-17  Large     10      0  0 of 2  probe to 50 cm to be sure it's cold
+      4  2026-09-17  Middle    10     40  0 of 2  probe to 100 cm to be sure it's cold
+      5  2026-09-21  Small     10    -40  0 of 2  probe to 125 cm to be sure it's cold
+      6  2026-09-21  Far       80     -2  2 of 2  probe to 50 cm for embers
+      7  2026-09-21  Large     10      0  0 of 2  probe to 50 cm to be sure it's cold
+      8  2026-09-21  Middle    10     40  0 of 2  probe to 100 cm to be sure it's cold
+    This is a forecast. Only probing on the ground can show that a fire is out.
+
+    """
+}

@@ -141,3 +141,38 @@ test "equipment is never blamed when it would douse the whole fire" (
   expect not row.contains("hose")
   expect row.ends_with("the fire at A") == (briefing.chosen().plan.orders.size > 0)
 }
+
+// The hose reaches 80 m east of the origin, so some of these sites get no soaking.
+test "sites are listed by the peat that they save per liter, and those with no soaking last" (
+  seed: u64,
+  sites: [(Bool, Few, Deep); 4],
+) {
+  set_time_limit(120s)
+  var survey = equipped_patrol(100_000, 0)
+  survey.hot_spots = List.filled_by(4, i => {
+    (is_far, radius_m, from_cm) = sites[i]
+    HotSpot {
+      name: "S{i}",
+      at: point(if is_far { 200 } else { 0 }, 30 * i),
+      radius_m,
+      from_cm,
+      to_cm: from_cm + 1,
+    }
+  })
+
+  briefing = Briefing.new(survey, Request { days: 3, runs: 1, seed })
+  names = section(write(briefing), "WHERE WATER")[1..].map(row => "{row.cut(' ').0}")
+  expect names.sorted() == ["S0", "S1", "S2", "S3"]
+
+  tonnes_per_liter = names.map(name => {
+    trial = briefing.trials.first_where(each_trial => each_trial.site.name() == name)
+      else panic("each row is a site")
+    soaking = trial.best_soaking() else return -1.0
+    soaking.saved_tonnes / F64(soaking.water_liters())
+  })
+
+  // The margin is for the rounding of two that tie.
+  for i in 1..4 {
+    expect tonnes_per_liter[i] <= tonnes_per_liter[i - 1] + 1e-15
+  }
+}
