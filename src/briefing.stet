@@ -67,6 +67,12 @@ pub fn Briefing.new(survey: Survey, request: Request) -> Briefing uses nothing {
 
 // The approach that burns the least peat, or the simplest of those that tie.
 pub fn Briefing.best(self) -> Approach {
+  // No plan burns less peat on average.
+  claim every approach: Approach {
+    not (@assessments[Int(approach)].forecast.mean_tonnes()
+      < @assessments[Int(result)].forecast.mean_tonnes())
+  }
+
   Approach.all.min_by(
     approach => (@assessments[Int(approach)].forecast.mean_tonnes(), Int(approach))
   ) else panic("there are approaches")

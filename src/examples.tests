@@ -1,6 +1,6 @@
 // Whole reports that the owner has asked for.
 import ./briefing { Briefing, Request }
-import ./fixtures { by_the_canal, hot_spot, point }
+import ./fixtures { by_the_canal, close_call, hot_spot, point }
 import ./forecast { Days, Runs }
 import ./report
 import ./survey { Survey }
@@ -340,6 +340,58 @@ test "four sites are ranked by the peat that they save per liter" {
       6  2026-09-21  Far       80     -2  2 of 2  probe to 50 cm for embers
       7  2026-09-21  Large     10      0  0 of 2  probe to 50 cm to be sure it's cold
       8  2026-09-21  Middle    10     40  0 of 2  probe to 100 cm to be sure it's cold
+    This is a forecast. Only probing on the ground can show that a fire is out.
+
+    """
+}
+
+test "the best plan burns the least on average, though another has a better worst run" {
+  expect report_on(close_call("Close call"), days: 7, runs: 4) == """
+    Close call, surveyed on 2026-09-14
+    7-day forecast with no rain, from 4 runs with seed 1
+
+    PLANS COMPARED
+    Plan               Water  Digging  Peat burned  Worst run  Breakouts  Fires out
+    Watch only           0 L   0.0 m³       18.5 t     27.5 t     214 m²     0 of 1
+    Soak (best)      2,750 L   0.0 m³        4.3 t     10.2 t      30 m²     0 of 1
+    Trench               0 L  18.0 m³        6.1 t      8.1 t      42 m²     0 of 1
+    Soak and trench  2,750 L   0.0 m³        4.3 t     10.2 t      30 m²     0 of 1
+
+    WHERE WATER DOES THE MOST GOOD, from trials of each site alone
+    Site   At stake  Saves    Water  Per 1,000 L  Best soaking
+    Galam     9.9 t  9.9 t  2,750 L        3.6 t  the fire at Galam
+
+    ORDERS FOR 2026-09-14: Soak
+    1. Soak the fire at Galam: 2,750 L over 20 m², down to 50 cm.
+       Lies from east 8 to 12, and north -2 to 2.
+       Pump: 2,750 L in 11 min, through 2 x 20 m of hose
+         from Canal at east -10, north 0.
+
+    FIRES, if those orders are carried out
+    Galam  NOT OUT: still smolders on day 7 in 2 of 4 runs
+
+    MAP TO DAY 7, in meters east and north
+     20  |~                    |
+     16  |~                    |
+     12  |~         .          |
+      8  |~     ....:::...     |
+      4  |~    ..xxx:::::.     |
+      0  |~    .xxxxww::::     |
+     -4  |~     .xXXxxxx:.     |
+     -8  |~       .xxxx..      |
+    -12  |~          .         |
+    -16  |~                    |
+    -20  |~                    |
+          ^-10      ^10       ^30
+    ~ canal              . buried fire possible  : buried fire likely
+    @ hot spot           w soaked                # trench
+    x breakout possible  X breakout likely
+
+    SPOTS TO CHECK AGAIN
+    No.  Date        Near   East  North    Runs  What to do
+      1  2026-09-17  Galam    14      2  2 of 4  probe to 100 cm for embers
+      2  2026-09-21  Galam    20      0  2 of 4  probe to 75 cm for embers
+      3  2026-09-21  Galam     6     -2  2 of 4  look for a new breakout
     This is a forecast. Only probing on the ground can show that a fire is out.
 
     """

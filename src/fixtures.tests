@@ -68,3 +68,13 @@ pub fn by_the_canal(name: Str, water_liters: Int, hot_spots: [HotSpot]) -> Surve
     hoses: [Hoses { length_m: 20, count: 3 }],
   }
 }
+
+// The water may not be enough, and the fire may pass the trench, so luck decides which does better.
+pub fn close_call(name: Str) -> Survey {
+  galam = hot_spot("Galam", point(10, 0), radius_m: 2, from_cm: 25, to_cm: 50)
+  Survey {
+    ..by_the_canal(name, 3_000, [galam]),
+    moisture_samples: [MoistureSample { at: point(30, 0), depth_cm: 10, percent: 73 }],
+    digging_m3: 20,
+  }
+}
