@@ -396,3 +396,52 @@ test "the best plan burns the least on average, though another has a better wors
 
     """
 }
+
+test "a soaking that saves everything in its trial may not on the ground where it's judged" {
+  expect report_on(close_call("One run"), days: 7, runs: 1) == """
+    One run, surveyed on 2026-09-14
+    7-day forecast with no rain, from 1 run with seed 1
+
+    PLANS COMPARED
+    Plan               Water  Digging  Peat burned  Worst run  Breakouts  Fires out
+    Watch only           0 L   0.0 m³       19.2 t     19.2 t     348 m²     0 of 1
+    Soak             2,750 L   0.0 m³        6.9 t      6.9 t      64 m²     0 of 1
+    Trench (best)        0 L  18.0 m³        6.3 t      6.3 t      84 m²     1 of 1
+    Soak and trench  2,750 L   0.0 m³        6.9 t      6.9 t      64 m²     0 of 1
+
+    WHERE WATER DOES THE MOST GOOD, from trials of each site alone
+    Site   At stake  Saves    Water  Per 1,000 L  Best soaking
+    Galam     8.0 t  8.0 t  2,750 L        2.9 t  the fire at Galam
+
+    ORDERS FOR 2026-09-14: Trench
+    1. Trench a ring around Galam: 48 m long, 50 cm wide and 75 cm deep.
+       Lies from east 4 to 16, and north -6 to 6.
+
+    FIRES, if those orders are carried out
+    Galam  out in every run by 2026-09-21 (day 7)
+
+    MAP TO DAY 7, in meters east and north
+     16  |                 |
+     12  |                 |
+      8  |                 |
+      4  |     ##XXX##     |
+      0  |     #XXXXX#     |
+     -4  |     #XXXXX#     |
+     -8  |      #####      |
+    -12  |                 |
+    -16  |                 |
+          ^-6       ^14
+    ~ canal              . buried fire possible  : buried fire likely
+    @ hot spot           w soaked                # trench
+    x breakout possible  X breakout likely
+
+    SPOTS TO CHECK AGAIN
+    No.  Date        Near   East  North    Runs  What to do
+      1  2026-09-17  Galam    14     -2  1 of 1  probe to 75 cm for embers
+      2  2026-09-17  Galam    10     -4  1 of 1  look for a new breakout
+      3  2026-09-21  Galam    10      0  0 of 1  probe to 75 cm to be sure it's cold
+      4  2026-09-21  Galam    14     -2  1 of 1  look for a new breakout
+    This is a forecast. Only probing on the ground can show that a fire is out.
+
+    """
+}
