@@ -34,6 +34,19 @@ The sample takes about 2 seconds on four cores. The time grows with the runs, th
 and steeply with the days: 60 days take about a minute. A site of 20 small hot spots takes 5 to 15
 seconds, and one of 100 about a minute.
 
+**A large hot spot is slow,** and nothing is printed until the forecast is done. The time and memory
+grow about as its area does. These are for one hot spot, with the default options on four cores:
+
+| `radius_m` | Time | Memory |
+|-:|-:|-:|
+| 40 | 2 seconds | 45 MB |
+| 80 | 6 seconds | 120 MB |
+| 160 | 30 to 40 seconds | 370 MB |
+| 500, the most that's accepted | 6 minutes | 2.8 GB |
+
+Those are with too little water or digging to fight it. Each soaking or trench that the patrol could
+afford adds another trial. For a first look, `--days 3 --runs 4` takes 2 seconds at 160 m.
+
 It exits with 1 for a mistake in the survey, 2 for a wrong option or a survey that can't be read,
 and 3 if output was lost. If the map can't be saved, the whole report is still printed, then a
 message says so, and it exits with 3. A map that would replace the survey or the report, as in
