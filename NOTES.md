@@ -29,15 +29,15 @@ None.
 - From half to all of the water that's poured soaks in, from the top down.
 - A trench is 50 cm wide and never crosses a hot spot. Fire can pass under a trench or a canal.
 - Hot spots within 10 m of each other are one site. A site gets at most one soaking and one trench.
-- A job covers all or half of a site's fire, or of a ring around it. Or the soaking douses some or all
-  of the site's hot spots in turn. Each is its own order, with its own line and depth, in the
+- A job covers all or half of a site's fire, or of a ring around it. Or the soaking douses some or
+  all of the site's hot spots in turn. Each is its own order, with its own line and depth, in the
   survey's order, and they share one dose. Another site's orders may come between them. A ring is
   for the whole site, whichever of them are doused.
 - "Where water does the most good" lists the most peat saved per liter first, and sites with no
   soaking last.
 - "Best soaking" reads "the fire at Wide" for one hot spot, "Bara + Api in turn" for several, and
-  "each hot spot in turn" for all. Of soakings that tie, one that's for the whole site or half of it
-  comes first.
+  "each hot spot in turn" for all. Of soakings that save the same with the same water, one for the
+  whole site or half of it is named.
 - Work that saves less than 50 kg of peat within the forecast isn't ordered.
 - A hot spot burns as it was entered, even if a probe, a sample or a canal in that cell disagrees.
 - Measurements of the same cell are averaged. A cell holds at most 900% moisture, though a wetter
@@ -56,7 +56,7 @@ None.
 - Of plans that tie, the first in the table is best.
 - A survey is refused for an unknown field, a repeated name or hose length, or a number far beyond
   any real peatland's. A forecast is for at most 365 days and 10,000 runs.
-- `--map` replaces any file but one that holds the survey being read, or an exact copy of it, and the
-  one that the report is going to. Those are refused before the forecast, with exit code 2.
+- `--map` replaces any file but the survey being read, an exact copy of it, or the file that the
+  report is going to. Those are refused before the forecast, with exit code 2.
 - If `--map` names a symbolic link to the report's file, as /dev/stdout is, the map is printed there
   ahead of the report.

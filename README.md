@@ -108,6 +108,13 @@ The last two stop at the text of the row or the count. Putting those in their ta
 into a date, and that a cold fire does get called out on its first cold day, are only tested. They
 take each day's fire as the simulation gives it, so they don't show that it spreads rightly.
 
+**Also proved:**
+- No plan has a lower average of peat burned than the one that's chosen as best. Working out those
+  averages, and giving that plan's orders, are only tested.
+- Once the forecast has been made, the command tries to print the report, whatever became of the
+  map. It succeeds only if that printing, and the saving of any map, met no error. That what they
+  write is whole, and the exit codes themselves, are only tested.
+
 **Checked on every plan as the program runs, by a check that's proved:**
 - The plan uses only the survey's pumps, and no more fuel, canal water or digging than it lists.
 - No line has more pieces of any length of hose than the patrol owns, or is beyond its pump's reach.
@@ -127,7 +134,11 @@ test/audit.py reads back and checks against the same rules, for the sample and g
   day's cells.
 - That hot spots which overlap on the ground are joined on the grid.
 - That a line is found if the hose reaches a job from any whole-meter point on a canal's middle.
-- That `--map` never replaces the survey. It's proved that the check for this always comes first.
+- That `--map` never replaces the survey or the report's file. It's proved that the check for this
+  always comes before the map is saved.
+- That a site's best soaking saves as much as any affordable choice of up to four hot spots, or any
+  one of a larger site's, and that the dousings share a dose and keep the survey's order.
+- The order of the sites' table, and that plans aren't judged on the guesses that chose them.
 - That a seed repeats its report. The compiler also checks that the forecast, the report and the
   maps use no clock, file or fresh randomness.
 - How heat spreads, that measurements are kept, the choice of plans, and the rest of the maps.
