@@ -1,18 +1,25 @@
 # Notes
 
 ## Open questions
-None.
+- Does "leaves the plan short" include time? It's taken to, so the pumps of the least reach also go
+  first if that alone lets the crew finish by the last day.
+- A day is read after its work, so fire that surfaces and is put out on the same day is no breakout,
+  though the peat that it burned counts. Should the crew be warned of it?
 
 ## Rules that must always hold
-1. Burned peat never becomes fuel again.
+1. Burned peat never becomes fuel again, however late the work.
 2. A cell must dry before it can ignite.
 3. A plan uses only the pumps, hose lengths, fuel, canal water and digging that the patrol has,
    whether it douses all of a site or part of one.
-4. A fire is never called out while any connected buried cell still smolders. So a doused hot spot
-   isn't, while its scar joins one that was left smoldering.
+4. A fire is never called out while any connected buried cell still smolders, however late the work.
+   So a doused hot spot isn't, while its scar joins one that was left smoldering.
 5. What the patrol measured is kept as measured. Only the unmeasured ground varies.
 6. The same survey and seed always give the same report.
 7. An exit code of 0 means that the whole report, and any map that was asked for, was written.
+8. No day asks for more pumping or digging than the crew can do, and nothing is ordered that would
+   finish after the forecast's last day.
+9. No forecast counts an order before the day that it's finished.
+10. A survey without a crew gets none of the rules for one, in its report or its map.
 
 ## Other rules
 - "Connected" means joined through cells that burn or have burned, even at a corner. Unburned peat
@@ -22,7 +29,7 @@ None.
 - "The most good" is the least peat burned by the end of the forecast, averaged over the runs. No
   ground counts for more than any other.
 - There's no rain, wind, flying ember or change in the water table. Peat dries only by a fire's heat.
-- All work counts as done on the day of the survey, however long it would take.
+- Without a crew, all work counts as done on the day of the survey, however long it would take.
 - Pumps run one at a time, so each line may use any of the hoses. A line runs straight from the
   middle of a canal, at the place where the least hose reaches the whole job. A pump's flow falls
   evenly to half at its full reach, and its time is rounded up to whole minutes.
@@ -31,8 +38,8 @@ None.
 - Hot spots within 10 m of each other are one site. A site gets at most one soaking and one trench.
 - A job covers all or half of a site's fire, or of a ring around it. Or the soaking douses some or
   all of the site's hot spots in turn. Each is its own order, with its own line and depth, in the
-  survey's order, and they share one dose. Another site's orders may come between them. A ring is
-  for the whole site, whichever of them are doused.
+  survey's order, and they share one dose and one margin. Another site's orders may be listed
+  between them. A ring is for the whole site, whichever of them are doused.
 - "Where water does the most good" lists the most peat saved per liter first, and sites with no
   soaking last.
 - "Best soaking" reads "the fire at Wide" for one hot spot, "Bara + Api in turn" for several, and
@@ -44,7 +51,7 @@ None.
   sample counts in full toward the guesses around it.
 - A canal overrules a probe or a sample that lies in it, and a probe overrules a sample from below
   its depth in the same column.
-- A breakout is fire that reaches a surface which was cold when the patrol left. A map calls it
+- A breakout is fire at a surface which was cold at the end of the survey's day. A map calls it
   likely if it happens in at least half of the runs, and possible if it does in any.
 - A character of the report's map stands for two columns or more. A breakout in any of them hides
   work, and work hides hot spots and buried fire. `--map` draws each column.
@@ -60,3 +67,31 @@ None.
   report is going to. Those are refused before the forecast, with exit code 2.
 - If `--map` names a symbolic link to the report's file, as /dev/stdout is, the map is printed there
   ahead of the report.
+
+With a crew:
+- All three of its numbers are needed, and `"crew": null` is a mistake. A crew may have 0 minutes or
+  0 m³ a day, or start after the forecast ends. That work then isn't ordered.
+- From the start day, soakings are worked one after another, and so are trenches, side by side with
+  them. An order takes its printed pump minutes or its digging. It's finished on the day that holds
+  the last of that, and the next order gets the rest of that day.
+- An order takes effect whole at the end of its finishing day, or at once for day 0, on the ground
+  as it then is. Each day's embers, breakouts and all-clears are read after that day's work.
+- Each line first takes the pump that delivers fastest through it, and then the next fastest. If
+  that leaves the plan short, the pumps of the least reach go first, as they do without a crew.
+  Either way, jobs with fewer canals to choose from choose first, and the rest as they're worked.
+- Every soaking and trench is also tried with a margin of 2 m and of 4 m, which widens the fire's
+  area on every side, corners included. Its ring and halves follow from that, but not its depths or
+  doses. A trench that would cross any site's hot spot isn't tried.
+- Each site's work is weighed on the days that it's finished, after waiting for other sites, and has
+  to save 50 kg then. A trench beside a soaking has to add 50 kg to it.
+- Sites take the same turns for soaking as for digging. Of two sites, the first in the survey goes
+  first unless the other way saves more, or as much with less water or digging.
+- Of work that saves the same, the one that needs the least water is taken. Spare water then goes
+  into heavier doses, but only if no order then finishes on a later day.
+- "Where water does the most good" tries each site as if the crew went there first. A site that's in
+  reach but gets no soaking has "too little water, fuel, hose or time".
+- "Done" is a plan's last finishing day, or "-" for no work. "ORDERS FOR" gives the start day's
+  date, and each order gives its finishing day. Orders are listed by that day, with each day's
+  trenches first, and otherwise as they're worked.
+- The name of work with a margin ends "with a 2 m margin" or "with a 4 m margin", in the orders and
+  under "Best soaking".
