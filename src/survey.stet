@@ -10,6 +10,8 @@ pub type RadiusM = Int where 0 <= it <= 500
 pub type LengthM = Int where 1 <= it <= 10_000
 pub type Quantity = Int where 0 <= it <= 1_000_000_000
 pub type Flow = Int where 1 <= it <= 1_000_000
+pub type StartDay = Int where 0 <= it <= 365
+pub type MinutesPerDay = Int where 0 <= it <= 1_440
 
 // Allows for the rounding of floats, where a column lies exactly on a bank.
 const rounding_m = 0.001
@@ -28,7 +30,7 @@ pub type MoistureSamples = List<MoistureSample> where it.size > 0, "needs at lea
 pub type HotSpots = List<HotSpot> where it.size > 0, "needs at least one hot spot"
 pub type CanalPath = List<Point> where it.size >= 2, "needs at least two points"
 
-pub data Survey is Json {
+pub data Survey {
   name: Name,
   date: SurveyDate,
   peat_depths: PeatDepths,
@@ -38,7 +40,11 @@ pub data Survey is Json {
   pumps: List<Pump> = [],
   hoses: List<Hoses> = [],
   digging_m3: Quantity = 0,
+  // Without one, all work counts as done at once.
+  crew: Crew? = none,
 }
+
+Survey is Json { null_is_none = false }
 
 pub data PeatDepth { at: Point, depth_cm: DepthCm }
 
@@ -63,6 +69,13 @@ pub data Pump { name: Name, liters_per_minute: Flow, fuel_minutes: Quantity, rea
 
 // Pieces of hose of one length.
 pub data Hoses { length_m: LengthM, count: Quantity }
+
+// When the work can begin, and how much of it a day holds. Day 0 is the survey's date.
+pub data Crew {
+  start_day: StartDay,
+  pump_minutes_per_day: MinutesPerDay,
+  digging_m3_per_day: Quantity,
+}
 
 pub data Repeated { list: LogLine, value: Text }
 

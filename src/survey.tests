@@ -18,6 +18,33 @@ test "a mistake is refused, and the message says where it is" {
   expect refusal("Galam", `Ga\u001blam`).contains("must be one line of text")
 }
 
+fn crew_refusal(crew: Str) -> Text {
+  refusal(`"digging_m3"`, `"crew": ` + crew + `, "digging_m3"`)
+}
+
+test "a crew has three whole numbers, each within its limits" {
+  most = `{"start_day": 365, "pump_minutes_per_day": 1440, "digging_m3_per_day": 1000000000}`
+  least = `{"start_day": 0, "pump_minutes_per_day": 0, "digging_m3_per_day": 0}`
+  expect crew_refusal(most) == "accepted" and crew_refusal(least) == "accepted"
+
+  (field, limit) =
+    each(("start_day", 365), ("pump_minutes_per_day", 1_440), ("digging_m3_per_day", 1_000_000_000))
+  wrong = each("{limit + 1}", "-1", "1.5", `"1"`, "null")
+  expect crew_refusal(most.replace("{limit}", wrong)).contains("crew.{field}")
+}
+
+test "anything else in a crew's place is a mistake" {
+  crew = each(
+    `{"pump_minutes_per_day": 1, "digging_m3_per_day": 1}`,
+    `{"start_day": 1, "digging_m3_per_day": 1}`,
+    `{"start_day": 1, "pump_minutes_per_day": 1}`,
+    `{"start_day": 1, "pump_minutes_per_day": 1, "digging_m3_per_day": 1, "people": 4}`,
+    "[1, 1, 1]",
+    "null",
+  )
+  expect crew_refusal(crew).contains("crew")
+}
+
 test "a name or a hose length can't be listed twice" {
   expect refusal("Pakis", "Galam") == "hot_spots lists Galam twice"
   expect refusal(`"length_m": 30`, `"length_m": 20`) == `hoses lists "20 m" twice`
