@@ -63,7 +63,7 @@ pub fn Fire.new(hot_spots: [HotSpot]) -> Fire {
   Fire { cells }
 }
 
-// The fire as the patrol leaves it. The jobs are all done on the day of the survey.
+// The fire on the day of the survey, once these jobs are done.
 pub fn Fire.after_work(hot_spots: [HotSpot], jobs: [Job], ground: Ground) -> Fire {
   // Every hot spot leaves its scar, even if it's doused, and nothing else smolders yet.
   claim every place: Place {
@@ -83,7 +83,8 @@ pub fn Fire.after_work(hot_spots: [HotSpot], jobs: [Job], ground: Ground) -> Fir
   fire
 }
 
-pub fn Fire.a_day_later(take self, ground: Ground) -> Fire {
+// The fire spreads for a day, and then these jobs are done.
+pub fn Fire.a_day_later(take self, jobs: [Job], ground: Ground) -> Fire {
   // Fire's own claims only cover methods that edit it, and this is what a forecast calls.
   claim every place, before in (old self).cells {
     result.cells.get(place) is some(cell)
@@ -93,6 +94,7 @@ pub fn Fire.a_day_later(take self, ground: Ground) -> Fire {
   }
 
   for _ in 0..steps_per_day { @step(ground) }
+  for job in jobs { @carry_out(job, ground) }
   self
 }
 

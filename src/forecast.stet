@@ -25,7 +25,7 @@ pub data History {
 
 pub fn History.smolders_on(self, day: Int) -> Bool { @smoldering_days.any(known => known == day) }
 
-// A breakout is fire that reaches a surface which was cold when the patrol left.
+// A breakout is fire that reaches a surface which was cold at the end of the survey's day.
 pub fn History.is_breakout(self) -> Bool { @surfaced_day is some(day) and day > 0 }
 
 // One run. For each hot spot, `out_since` has the day from which its fire has stayed out.
@@ -90,10 +90,12 @@ pub fn Ensemble.forecast(self, hot_spots: [HotSpot], jobs: [Job]) -> Forecast {
   }
 }
 
-// The fire at the end of a day of one run. It's none only if the program would have crashed.
+// The fire at the end of a day of one run, after the work that's finished on that day. It's none
+// only if the program would have crashed.
 pub spec fn fire_on(day: Int, ground: Ground, hot_spots: [HotSpot], jobs: [Job]) -> Fire? {
-  if day <= 0 { return first_fire(ground, hot_spots, jobs) }
-  next_fire(try fire_on(day - 1, ground, hot_spots, jobs), ground)
+  finished = jobs.filter(job => job.finish_day == day)
+  if day <= 0 { return first_fire(ground, hot_spots, finished) }
+  next_fire(try fire_on(day - 1, ground, hot_spots, jobs), finished, ground)
 }
 
 // To a proof, an optional result is none if the call doesn't return.
@@ -101,7 +103,7 @@ fn first_fire(ground: Ground, hot_spots: [HotSpot], jobs: [Job]) -> Fire? {
   Fire.after_work(hot_spots, jobs, ground)
 }
 
-fn next_fire(fire: Fire, ground: Ground) -> Fire? { fire.a_day_later(ground) }
+fn next_fire(fire: Fire, jobs: [Job], ground: Ground) -> Fire? { fire.a_day_later(jobs, ground) }
 
 pub spec fn stays_out(
   ground: Ground,
@@ -124,7 +126,7 @@ fn burn(ground: Ground, hot_spots: [HotSpot], jobs: [Job], days: Days) -> Outcom
     }
   }
 
-  var fire = Fire.after_work(hot_spots, jobs, ground)
+  var fire = Fire.after_work(hot_spots, finished_on(0, jobs), ground)
   var outcome = Outcome { out_since: List.filled(hot_spots.size, none) }
   outcome.observe(0, fire, hot_spots)
   for day in 1..days + 1 {
@@ -135,7 +137,7 @@ fn burn(ground: Ground, hot_spots: [HotSpot], jobs: [Job], days: Days) -> Outcom
       }
     }
 
-    fire = fire.a_day_later(ground)
+    fire = fire.a_day_later(finished_on(day, jobs), ground)
     outcome.observe(day, fire, hot_spots)
   }
 
@@ -143,7 +145,9 @@ fn burn(ground: Ground, hot_spots: [HotSpot], jobs: [Job], days: Days) -> Outcom
   outcome
 }
 
-// A cell smolders for more than a day, so looking once a day misses none.
+fn finished_on(day: Int, jobs: [Job]) -> List<Job> { jobs.filter(job => job.finish_day == day) }
+
+// A whole cell smolders for more than a day, so looking once a day misses none that's left to burn.
 fn Outcome.observe(edit self, day: Int, fire: Fire, hot_spots: [HotSpot]) {
   require @out_since.size == hot_spots.size
   claim @out_since.size == hot_spots.size

@@ -6,8 +6,14 @@ pub const trench_width_cm = 50
 pub type Method = soak(liters_per_column: Size) | trench
 
 // The work reaches from the surface down through `layers` layers. `zone` says in words where its
-// columns are, as in "a ring around Galam".
-pub data Job { zone: Text, method: Method, columns: List<Column>, layers: Size }
+// columns are, as in "a ring around Galam". It takes effect whole at the end of `finish_day`.
+pub data Job {
+  zone: Text,
+  method: Method,
+  columns: List<Column>,
+  layers: Size,
+  finish_day: Size = 0,
+}
 
 pub fn Job.water_liters(self) -> Int {
   if @method is :soak(liters) { liters * @columns.size } else { 0 }

@@ -16,11 +16,16 @@ pub fn Replay.new(ensemble: Ensemble, jobs: [Job]) -> Replay {
   for run in 0..ensemble.runs {
     ground = Ground.new(ensemble.survey, ensemble.noise, run)
     var fire = Fire.new(ensemble.survey.hot_spots)
-    for job in jobs { fire.carry_out(job, ground) }
+    var days = List<Fire>()
+    for day in 0..=ensemble.days {
+      if day > 0 {
+        for _ in 0..6 { fire.step(ground) }
+      }
 
-    var days: List<Fire> = [fire]
-    for _ in 0..ensemble.days {
-      for _ in 0..6 { fire.step(ground) }
+      for job in jobs {
+        if job.finish_day == day { fire.carry_out(job, ground) }
+      }
+
       days.push(fire)
     }
 
@@ -48,14 +53,15 @@ pub fn Replay.burning_depth_cm(self, column: Column) -> Int? {
   layers.max().map(layer => 25 * (layer + 1))
 }
 
-fn has_surfaced(fire: Fire, column: Column) -> Bool {
-  fire.cells.get(Place { column, layer: 0 }) is some(cell)
-    and (cell.is_smoldering or cell.burned > 0)
+// Each day is read after its work, so fire that's put out on the day that it comes up isn't seen.
+fn has_surfaced(days: [Fire], column: Column) -> Bool {
+  days.any(fire => fire.cells.get(Place { column, layer: 0 }) is some(cell) and cell.is_smoldering)
 }
 
 pub fn Replay.runs_with_breakout(self, column: Column, after_day: Int, by_day: Int) -> Int {
   @runs.count(
-    days => has_surfaced(days[by_day], column) and not has_surfaced(days[after_day], column)
+    days => has_surfaced(days[..by_day + 1], column)
+      and not has_surfaced(days[..after_day + 1], column)
   )
 }
 
@@ -81,8 +87,8 @@ pub fn Replay.breakouts(self) -> Int {
     last = days[days.size - 1]
     last.cells.count(
       (at, _) => at.layer == 0
-        and has_surfaced(last, at.column)
-        and not has_surfaced(days[0], at.column)
+        and has_surfaced(days, at.column)
+        and not has_surfaced(days[..1], at.column)
     )
   })
 }
