@@ -22,8 +22,11 @@ pub type Briefing {
   pub readonly trials: List<Trial>,
   pub readonly assessments: List<Assessment>,
 }
-  // Plans use only the pumps, hose lengths, fuel, canal water and digging that the patrol has.
-  claim every assessment in @assessments { means.can_carry_out(@survey, assessment.plan.orders) }
+  // Plans use only the pumps, hose lengths, fuel, canal water, digging and days that the patrol
+  // has.
+  claim every assessment in @assessments {
+    means.can_carry_out(@survey, assessment.plan.orders, @request.days)
+  }
   // Each plan's forecast calls a fire out only if it's out when that plan is carried out.
   claim every assessment in @assessments {
     assessment.forecast.is_true_to(@request.ensemble(@survey), @survey.hot_spots, assessment.jobs())
@@ -58,7 +61,7 @@ pub fn Briefing.new(survey: Survey, request: Request) -> Briefing uses nothing {
 
   trials = site.group(survey.hot_spots).map(found => Trial.new(choosing, found))
   assessments = Approach.all.map(approach => {
-    plan = planner.best_plan(survey, trials, approach)
+    plan = planner.best_plan(choosing, trials, approach)
     Assessment { approach, plan, forecast: judging.forecast(survey.hot_spots, plan.jobs()) }
   })
 

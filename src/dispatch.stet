@@ -3,6 +3,7 @@ import ./grid { Column, Point, nearest_on_path }
 import ./job { Job }
 import ./means
 import ./plan { Line, Order, Plan, Pumping }
+import ./schedule
 import ./survey { Hoses, Pump, Survey }
 
 // A job, and the lines that could bring it water, shortest first.
@@ -57,37 +58,60 @@ fn couple(stock: [Hoses], least_m: Int, most_m: Int) -> List<Hoses>? {
   lines.get(try lines.keys().filter(length_m => length_m >= least_m).min())
 }
 
-// Takes the jobs for each site, and returns none if the equipment runs out.
-pub fn equip(survey: Survey, sites: [List<Routed>]) -> Plan? {
-  claim if result is some(equipped) { means.can_carry_out(survey, equipped.orders) }
+// Takes the jobs for each site, in the order that a crew would work them. Returns none if the
+// equipment or the time runs out.
+pub fn equip(survey: Survey, sites: [List<Routed>], last_day: Size) -> Plan? {
+  claim if result is some(equipped) { means.can_carry_out(survey, equipped.orders, last_day) }
 
+  assigned = try assign(survey, sites, last_day)
+  orders = if survey.crew is none { in_turns(sites, assigned) } else { schedule.listed(assigned) }
+  Plan.checked(survey, orders, last_day)
+    else panic("a plan was given equipment or time that the patrol doesn't have")
+}
+
+// The order for each job of each site, which nothing has checked yet.
+pub fn assign(survey: Survey, sites: [List<Routed>], last_day: Size) -> List<List<Order>>? {
   spoil_liters = sites.sum(jobs => jobs.sum(routed => routed.job.spoil_liters()))
   if not plan.can_dig(survey, spoil_liters) { return none }
 
+  supplied = try supply_all(survey, sites)
+  crew = survey.crew else return supplied
+  schedule.with_days(crew, supplied, last_day)
+}
+
+fn supply_all(survey: Survey, sites: [List<Routed>]) -> List<List<Order>>? {
   var stores = Stores {
     fuel_minutes: survey.pumps.map(pump => Int(pump.fuel_minutes)),
     water_liters: survey.canals.map(canal => Int(canal.water_liters)),
   }
 
-  // A job with fewer canals to choose from gets to choose first.
-  var turns = List<(Size, Size)>()
-  for site, jobs in sites { turns.append(List.filled_by(jobs.size, i => (site, i))) }
-  turns.sort_by(((site, i)) => sites[site][i].lines.size)
-
   var pumpings = sites.map(jobs => List.filled(jobs.size, List<Pumping>()))
-  for (site, i) in turns {
+  for (site, i) in turns(sites) {
     pumpings[site][i] = try stores.supply(survey, sites[site][i])
   }
 
-  // The sites take the same turns in the orders, but each one's jobs stay as they were listed.
+  List.filled_by(sites.size, site => List.filled_by(sites[site].size, i => Order {
+    job: sites[site][i].job,
+    pumpings: pumpings[site][i],
+  }))
+}
+
+// Each job's site, and its position there. A job with fewer canals to choose from chooses first.
+fn turns(sites: [List<Routed>]) -> List<(Size, Size)> {
+  var jobs = List<(Size, Size)>()
+  for site, routed in sites { jobs.append(List.filled_by(routed.size, i => (site, i))) }
+  jobs.sorted_by(((site, i)) => sites[site][i].lines.size)
+}
+
+// The sites take the same turns in the orders, but each one's jobs stay as they were listed.
+fn in_turns(sites: [List<Routed>], assigned: [List<Order>]) -> List<Order> {
   var orders = List<Order>(), listed = List.filled(sites.size, 0)
-  for (site, _) in turns {
-    i = listed[site]
-    orders.push(Order { job: sites[site][i].job, pumpings: pumpings[site][i] })
+  for (site, _) in turns(sites) {
+    orders.push(assigned[site][listed[site]])
     listed[site] += 1
   }
 
-  Plan.checked(survey, orders) else panic("a plan was given equipment that the patrol doesn't have")
+  orders
 }
 
 // So many liters in so many minutes. A rate in whole liters would drift over a long pumping.

@@ -1,9 +1,12 @@
 import ./fixtures { canal_at, peatland, point }
-import ./survey { Canal }
+import ./survey { Canal, Crew }
 
 type Few = Int where 0 <= it <= 4
 type Step = Int where -3 <= it <= 3
+type Layers = Int where 1 <= it <= 12
 type Small = Int where 1 <= it <= 90
+
+fn plan_for(survey: Survey, sites: [List<Routed>]) -> Plan? { equip(survey, sites, last_day: 14) }
 
 fn soaking(survey: Survey, east: Int, liters: Size) -> Routed {
   route(survey, Job {
@@ -47,7 +50,7 @@ test "hoses make the shortest line that trying every mix would" (
 
 test "a large job moves on to the next pump and the next canal" {
   survey = two_pumps_and_two_canals()
-  equipped = try equip(survey, [[soaking(survey, 0, 4_000)]])
+  equipped = try plan_for(survey, [[soaking(survey, 0, 4_000)]])
   expect equipped.orders[0].pumpings.map(
     run => "{run.pump} {run.line.canal} {run.minutes} {run.liters}"
   ) == ["1 1 20 1000", "0 1 12 1000", "0 0 25 2000"]
@@ -55,24 +58,24 @@ test "a large job moves on to the next pump and the next canal" {
 
 test "a job that's beyond the hoses or the fuel gets no plan" {
   survey = two_pumps_and_two_canals()
-  expect equip(survey, [[soaking(survey, 50, 10)]]) is not none
-  expect equip(survey, [[soaking(survey, 52, 10)]]) is none
-  expect equip(survey, [[soaking(survey, 0, 4_240)]]) is not none
-  expect equip(survey, [[soaking(survey, 0, 4_241)]]) is none
+  expect plan_for(survey, [[soaking(survey, 50, 10)]]) is not none
+  expect plan_for(survey, [[soaking(survey, 52, 10)]]) is none
+  expect plan_for(survey, [[soaking(survey, 0, 4_240)]]) is not none
+  expect plan_for(survey, [[soaking(survey, 0, 4_241)]]) is none
 }
 
 test "a flow isn't rounded up, which would promise more water than the fuel can pump" {
   var survey = two_pumps_and_two_canals()
   survey.pumps = [Pump { name: "P", liters_per_minute: 25, fuel_minutes: 100, reach_m: 20 }]
-  expect equip(survey, [[soaking(survey, 0, 1_250)]]) is not none
-  expect equip(survey, [[soaking(survey, 0, 1_251)]]) is none
+  expect plan_for(survey, [[soaking(survey, 0, 1_250)]]) is not none
+  expect plan_for(survey, [[soaking(survey, 0, 1_251)]]) is none
 }
 
 test "a canal is kept for the job that has no other" {
   survey = two_pumps_and_two_canals()
   (near, far) = (soaking(survey, 0, 2_000), soaking(survey, 20, 2_000))
-  expect equip(survey, [[near], [far]]) is not none
-  expect (try equip(survey, [[near, far]])).jobs() == [near.job, far.job]
+  expect plan_for(survey, [[near], [far]]) is not none
+  expect (try plan_for(survey, [[near, far]])).jobs() == [near.job, far.job]
 }
 
 // Besides what this expects, `equip` panics if its plan fails the check.
@@ -95,7 +98,7 @@ test "any equipment gives a possible plan, or none" (
   }
 
   equipped =
-    equip(survey, [jobs.map(((east, liters)) => soaking(survey, east, liters))]) else return
+    plan_for(survey, [jobs.map(((east, liters)) => soaking(survey, east, liters))]) else return
   expect equipped.orders.size == 3 and equipped.water_liters() == jobs.sum(job => Int(job.1))
 }
 
@@ -115,7 +118,7 @@ test "a line from a canal with any bends passes the check" (
   }
 
   columns = point(origin + middle.0, middle.1 - origin).column().square(reach)
-  expect equip(survey, [
+  expect plan_for(survey, [
     [route(survey, Job { zone: "here", method: :soak(9), columns, layers: 1 })],
   ]) is not none
 }
@@ -145,5 +148,69 @@ test "a line is found if the hose would reach the job from any place on the cana
   }
 
   job = Job { zone: "here", method: :soak(9), columns: copy columns, layers: 1 }
-  expect equip(survey, [[route(survey, job)]]) is not none
+  expect plan_for(survey, [[route(survey, job)]]) is not none
+}
+
+// The pump gives 50 L a minute through its one hose.
+fn with_crew(crew: Crew) -> Survey {
+  Survey {
+    ..peatland(80),
+    canals: [canal_at(10)],
+    pumps: [Pump { name: "P", liters_per_minute: 100, fuel_minutes: 1_000, reach_m: 20 }],
+    hoses: [Hoses { length_m: 20, count: 1 }],
+    digging_m3: 100,
+    crew,
+  }
+}
+
+// Four layers are a cubic meter.
+fn trench(survey: Survey, layers: Size) -> Routed {
+  route(survey, Job { zone: "here", method: :trench, columns: [point(0, 0).column()], layers })
+}
+
+test "the next order gets the rest of a day, and each day's trenches are listed first" {
+  survey = with_crew(Crew { start_day: 1, pump_minutes_per_day: 10, digging_m3_per_day: 1 })
+  equipped = try plan_for(survey, [
+    [soaking(survey, 0, 300), soaking(survey, 0, 151)],
+    [trench(survey, 5), soaking(survey, 0, 1)],
+    [trench(survey, 3)],
+  ])
+
+  expect equipped.jobs().map(job => (job.finish_day, job.water_liters(), job.spoil_liters()))
+    == [(1, 300, 0), (1, 151, 0), (2, 0, 1_250), (2, 0, 750), (2, 1, 0)]
+}
+
+// The model hands out each day's minutes and layers one at a time.
+test "each order is finished on the day that working through them would reach" (
+  start_day: Few,
+  minutes_per_day: Few,
+  m3_per_day: Few,
+  work: [(Bool, Layers); 4],
+  last_day: Layers,
+) {
+  survey = with_crew(Crew {
+    start_day,
+    pump_minutes_per_day: 3 * minutes_per_day,
+    digging_m3_per_day: m3_per_day,
+  })
+
+  var left = work.map(job => Int(job.1)), expected = List<Job>()
+  jobs = work.map(((is_trench, size)) => if is_trench {
+    trench(survey, size)
+  } else {
+    soaking(survey, 0, 50 * size - 7)
+  })
+
+  for day in start_day..=last_day {
+    for (is_digging, units) in [(true, 4 * m3_per_day), (false, 3 * minutes_per_day)] {
+      for _ in 0..units {
+        next = [0, 1, 2, 3].find_where(i => work[i].0 == is_digging and left[i] > 0) else break
+        left[next] -= 1
+        if left[next] == 0 { expected.push(Job { ..jobs[next].job, finish_day: day }) }
+      }
+    }
+  }
+
+  equipped = equip(survey, [copy jobs[..1], copy jobs[1..]], last_day)
+  expect equipped?.jobs() == if expected.size == 4 { expected } else { none }
 }

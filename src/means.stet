@@ -7,12 +7,24 @@ import ./job { Job }
 import ./plan { Line, Order, Pumping }
 import ./survey { Hoses, Survey }
 
-pub spec fn can_carry_out(survey: Survey, orders: [Order]) -> Bool {
+pub spec fn can_carry_out(survey: Survey, orders: [Order], last_day: Int) -> Bool {
   pumpings = orders.flat_map(order => order.pumpings)
   (every order in orders { is_supplied(order) })
     and (every pumping in pumpings { can_lay(survey, pumping.line) and can_pump(survey, pumping) })
     and has_fuel_and_water(survey, pumpings)
     and orders.sum(order => dug_liters(order.job)) <= 1000 * survey.digging_m3
+    and every order in orders { is_in_time(survey, orders, order.job.finish_day, last_day) }
+}
+
+// Work can be finished on this day, and all that's due by then fits in the crew's days so far.
+pub spec fn is_in_time(survey: Survey, orders: [Order], day: Int, last_day: Int) -> Bool {
+  crew = survey.crew else return day == 0
+  due = orders.filter(order => order.job.finish_day <= day)
+  days_worked = day + 1 - crew.start_day
+  crew.start_day <= day <= last_day
+    and due.sum(order => order.pumpings.sum(pumping => pumping.minutes))
+      <= days_worked * crew.pump_minutes_per_day
+    and due.sum(order => dug_liters(order.job)) <= days_worked * 1000 * crew.digging_m3_per_day
 }
 
 // The job gets just the water that it needs, from lines that reach the middle of each column.

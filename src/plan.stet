@@ -15,9 +15,9 @@ pub data Order { job: Job, pumpings: List<Pumping> }
 // Pumpings are done one after another, so each can lay the same hoses again.
 pub type Plan { pub readonly orders: List<Order> }
 
-pub fn Plan.checked(survey: Survey, orders: [Order]) -> Plan? {
+pub fn Plan.checked(survey: Survey, orders: [Order], last_day: Size) -> Plan? {
   // Orders pass just when the patrol can carry them out, and they pass unchanged.
-  claim (result is not none) == means.can_carry_out(survey, orders)
+  claim (result is not none) == means.can_carry_out(survey, orders, last_day)
   claim if result is some(plan) { plan.orders == orders }
 
   pumpings = orders.flat_map(order => order.pumpings)
@@ -25,6 +25,7 @@ pub fn Plan.checked(survey: Survey, orders: [Order]) -> Plan? {
     and pumpings.all(pumping => can_lay(survey, pumping.line) and can_pump(survey, pumping))
     and has_fuel_and_water(survey, pumpings)
     and can_dig(survey, orders.sum(order => order.job.spoil_liters()))
+    and orders.all(order => is_in_time(survey, orders, order.job.finish_day, last_day))
   if is_possible { Plan { orders: copy orders } } else { none }
 }
 
@@ -32,10 +33,23 @@ pub fn Plan.jobs(self) -> List<Job> { @orders.map(order => order.job) }
 pub fn Plan.water_liters(self) -> Int { @orders.sum(order => order.job.water_liters()) }
 pub fn Plan.spoil_liters(self) -> Int { @orders.sum(order => order.job.spoil_liters()) }
 
+pub fn Order.pump_minutes(self) -> Int { @pumpings.sum(pumping => pumping.minutes) }
+
 pub fn Line.length_m(self) -> Int { @hoses.sum(hoses => hoses.length_m * hoses.count) }
 
 pub fn can_dig(survey: Survey, spoil_liters: Int) -> Bool {
   spoil_liters <= survey.digging_m3 * 1000
+}
+
+fn is_in_time(survey: Survey, orders: [Order], day: Size, last_day: Size) -> Bool {
+  claim result == means.is_in_time(survey, orders, day, last_day)
+
+  crew = survey.crew else return day == 0
+  due = orders.filter(order => order.job.finish_day <= day)
+  days = day + 1 - crew.start_day
+  crew.start_day <= day <= last_day
+    and due.sum(order => order.pump_minutes()) <= days * crew.pump_minutes_per_day
+    and due.sum(order => order.job.spoil_liters()) <= days * 1000 * crew.digging_m3_per_day
 }
 
 // The job gets just the water that it needs, from lines that reach every part of it.

@@ -1,5 +1,5 @@
 import ./fixtures { canal_at, peatland, point }
-import ./survey { Pump }
+import ./survey { Crew, Pump }
 
 // A patrol that has exactly what `two_soakings_and_a_trench` needs.
 fn just_enough() -> Survey {
@@ -22,8 +22,8 @@ fn two_soakings_and_a_trench() -> List<Order> {
   [soaking, soaking, Order { job: Job { ..soaking.job, method: :trench, layers: 4 }, pumpings: [] }]
 }
 
-expect Plan.checked(just_enough(), two_soakings_and_a_trench()) is not none
-expect Plan.checked(peatland(80), []) is not none
+expect Plan.checked(just_enough(), two_soakings_and_a_trench(), last_day: 1) is not none
+expect Plan.checked(peatland(80), [], last_day: 1) is not none
 
 type Shortage = pump | flow | fuel | reach | hose | hose_length | canal | water | digging
 
@@ -41,7 +41,7 @@ test "a plan is refused if the patrol has any less" {
     :digging => survey.digging_m3 -= 1
   }
 
-  expect Plan.checked(survey, two_soakings_and_a_trench()) is none
+  expect Plan.checked(survey, two_soakings_and_a_trench(), last_day: 1) is none
 }
 
 type Cheat = lists_hoses_twice | draws_from_dry_land | falls_short | brings_too_little
@@ -57,5 +57,28 @@ test "a plan is refused if a pumping cheats" {
     :brings_too_little => pumping.liters -= 1
   }
 
-  expect Plan.checked(survey, orders) is none
+  expect Plan.checked(survey, orders, last_day: 1) is none
+}
+
+// The first day holds one soaking and the trench, and the next holds the other soaking.
+type Haste = late_start | short_pumping | short_digging | early_finish | past_the_end | no_crew
+
+test "a plan is refused if any day asks for more than the crew can do" {
+  var crew = Crew { start_day: 2, pump_minutes_per_day: 10, digging_m3_per_day: 1 }
+  var orders = two_soakings_and_a_trench(), last_day = 3
+  for i, day in [3, 2, 2] { orders[i].job.finish_day = day }
+  expect Plan.checked(Survey { ..just_enough(), crew }, orders, last_day) is not none
+
+  haste = each(Haste.all)
+  match haste {
+    :late_start => crew.start_day += 1
+    :short_pumping => crew.pump_minutes_per_day -= 1
+    :short_digging => crew.digging_m3_per_day -= 1
+    :early_finish => orders[0].job.finish_day -= 1
+    :past_the_end => last_day -= 1
+    :no_crew => {}
+  }
+
+  survey = Survey { ..just_enough(), crew: if haste is :no_crew { none } else { crew } }
+  expect Plan.checked(survey, orders, last_day) is none
 }

@@ -1,9 +1,9 @@
 // Shares the patrol's water and digging among the sites, by choosing one tactic for each. The
 // search is greedy, so it finds a good plan and not always the best.
 import ./dispatch
+import ./forecast { Ensemble }
 import ./means
 import ./plan { Plan }
-import ./survey { Survey }
 import ./trial { Tactic, Trial, worthwhile_tonnes }
 
 // From the least work to the most.
@@ -19,22 +19,22 @@ pub table Approach | title: Str        | may_soak: Bool | may_trench: Bool {
 type Ranking = by_value | by_gain
 
 // For each site, the tactics that the approach allows.
-type Search { survey: read Survey, menus: List<List<Tactic>> }
+type Search { ensemble: Ensemble, menus: List<List<Tactic>> }
 
-pub fn best_plan(survey: Survey, trials: [Trial], approach: Approach) -> Plan {
-  claim means.can_carry_out(survey, result.orders)
+pub fn best_plan(ensemble: Ensemble, trials: [Trial], approach: Approach) -> Plan {
+  claim means.can_carry_out(ensemble.survey, result.orders, ensemble.days)
 
-  equip(survey, choose(survey, trials, approach)) else panic("only choices that fit are kept")
+  equip(ensemble, choose(ensemble, trials, approach)) else panic("only choices that fit are kept")
 }
 
-fn choose(survey: Survey, trials: [Trial], approach: Approach) -> List<Tactic> {
+fn choose(ensemble: Ensemble, trials: [Trial], approach: Approach) -> List<Tactic> {
   menus = trials.map(trial => trial.tactics.filter(tactic => approach.allows(tactic)))
-  search = Search { survey, menus }
+  search = Search { ensemble, menus }
 
   var starts: List<List<Tactic>> = [List.filled(trials.size, Tactic {})]
   if approach is :both {
-    starts.push(choose(survey, trials, :soak))
-    starts.push(choose(survey, trials, :trench))
+    starts.push(choose(ensemble, trials, :soak))
+    starts.push(choose(ensemble, trials, :trench))
   }
 
   found = starts.flat_map(start => Ranking.all.map(ranking => search.improve(start, ranking)))
@@ -47,8 +47,8 @@ fn Approach.allows(self, tactic: Tactic) -> Bool {
   (@may_soak or tactic.water_liters() == 0) and (@may_trench or tactic.spoil_liters() == 0)
 }
 
-fn equip(survey: Survey, chosen: [Tactic]) -> Plan? {
-  dispatch.equip(survey, chosen.map(tactic => tactic.jobs))
+fn equip(ensemble: Ensemble, chosen: [Tactic]) -> Plan? {
+  dispatch.equip(ensemble.survey, chosen.map(tactic => tactic.jobs), ensemble.days)
 }
 
 data Upgrade { site: Size, choice: Size, score: F64 }
@@ -87,10 +87,10 @@ fn Search.upgrades(self, chosen: [Tactic], ranking: Ranking) -> List<Upgrade> {
 
 // The share of the patrol's water that a tactic takes, plus the share of its digging.
 fn Search.cost(self, tactic: Tactic) -> F64 {
-  in_canals = @survey.canals.sum(canal => F64(canal.water_liters))
-  pumpable = @survey.pumps.sum(pump => F64(pump.liters_per_minute * pump.fuel_minutes))
+  in_canals = @ensemble.survey.canals.sum(canal => F64(canal.water_liters))
+  pumpable = @ensemble.survey.pumps.sum(pump => F64(pump.liters_per_minute * pump.fuel_minutes))
   share(tactic.water_liters(), min(in_canals, pumpable))
-    + share(tactic.spoil_liters(), F64(@survey.digging_m3 * 1000))
+    + share(tactic.spoil_liters(), F64(@ensemble.survey.digging_m3 * 1000))
 }
 
 fn share(part: Int, whole: F64) -> F64 {
@@ -99,7 +99,7 @@ fn share(part: Int, whole: F64) -> F64 {
 
 fn Search.can_switch(self, chosen: [Tactic], site: Size, tactic: Tactic) -> Bool {
   sites = List.filled_by(chosen.size, i => if i == site { tactic.jobs } else { chosen[i].jobs })
-  dispatch.equip(@survey, sites) is not none
+  dispatch.equip(@ensemble.survey, sites, @ensemble.days) is not none
 }
 
 // A dose that was just enough in the trials may not be on the real ground, so water that's left

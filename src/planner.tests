@@ -1,9 +1,13 @@
 import ./fixtures { buried_spot, canal_at, ensemble_of, equipped_patrol, point }
 import ./job { Job }
 import ./site { Site }
-import ./survey { Hoses, HotSpot }
+import ./survey { Hoses, HotSpot, Survey }
 
 type East = Int where -80 <= it <= 80
+
+fn plan_for(survey: Survey, trials: [Trial], approach: Approach) -> Plan {
+  best_plan(ensemble_of(survey, 5), trials, approach)
+}
 
 // A site whose tactics are made up, from pairs of liters and tonnes saved.
 fn offering(survey: Survey, name: Str, soakings: [(Size, F64)]) -> Trial {
@@ -18,7 +22,7 @@ fn offering(survey: Survey, name: Str, soakings: [(Size, F64)]) -> Trial {
 fn shares(a: [(Size, F64)], b: [(Size, F64)], c: [(Size, F64)]) -> Text {
   survey = equipped_patrol(1_000, 0)
   trials = [offering(survey, "A", a), offering(survey, "B", b), offering(survey, "C", c)]
-  best_plan(survey, trials, :soak).jobs().map(job => "{job.zone} {job.water_liters()}").join(", ")
+  plan_for(survey, trials, :soak).jobs().map(job => "{job.zone} {job.water_liters()}").join(", ")
 }
 
 test "water goes to two small fires or one large one, whichever saves more" {
@@ -38,11 +42,11 @@ test "each approach keeps to its methods, and both together fight both fires" {
   }
 
   trials = site.group(survey.hot_spots).map(found => Trial.new(ensemble_of(survey, 5), found))
-  expect best_plan(survey, trials, :watch).orders.is_empty()
-  expect best_plan(survey, trials, :soak).jobs().map(job => job.zone) == ["the fire at Near"]
-  trenching = best_plan(survey, trials, :trench)
+  expect plan_for(survey, trials, :watch).orders.is_empty()
+  expect plan_for(survey, trials, :soak).jobs().map(job => job.zone) == ["the fire at Near"]
+  trenching = plan_for(survey, trials, :trench)
   expect trenching.water_liters() == 0 and trenching.spoil_liters() > 0
-  expect best_plan(survey, trials, :both).jobs().map(job => job.zone)
+  expect plan_for(survey, trials, :both).jobs().map(job => job.zone)
     == ["a ring around Far", "the fire at Near"]
 }
 
@@ -58,7 +62,7 @@ test "a large site gives up some of its water to a site that has more use for it
 
   survey.hot_spots.push(buried_spot("Other", 40))
   trials = site.group(survey.hot_spots).map(found => Trial.new(ensemble_of(survey, 5), found))
-  zones = best_plan(survey, trials, :soak).jobs().map(job => job.zone)
+  zones = plan_for(survey, trials, :soak).jobs().map(job => job.zone)
   expect zones == ["the fire at S0", "the fire at S3", "the fire at S4", "the fire at Other"]
 }
 
@@ -75,6 +79,6 @@ test "a site's dousings are in the survey's order, whichever canals reach them" 
 
   trial = Trial.new(ensemble_of(survey, 2), Site { hot_spots: survey.hot_spots })
   in_turn = Trial { ..trial, tactics: trial.tactics.filter(tactic => tactic.jobs.size == 3) }
-  expect best_plan(survey, [in_turn], :soak).jobs().map(job => job.zone)
+  expect plan_for(survey, [in_turn], :soak).jobs().map(job => job.zone)
     == ["the fire at S0", "the fire at S1", "the fire at S2"]
 }

@@ -2,7 +2,6 @@
 import ./dispatch { Routed }
 import ./forecast { Ensemble }
 import ./site { Site }
-import ./survey { Survey }
 
 // Work that saves less than half a cell isn't worth ordering.
 pub const worthwhile_tonnes = 0.05
@@ -52,7 +51,7 @@ pub fn Trial.new(ensemble: Ensemble, site: Site) -> Trial {
     trial.attempt_dousings(ensemble, dousings, partial_choices(count))
   } else {
     trial.attempt_dousings(ensemble, dousings, List.filled_by(count, spot => [spot]))
-    trial.attempt_dousings(ensemble, dousings, trial.promising_choices(ensemble.survey, dousings))
+    trial.attempt_dousings(ensemble, dousings, trial.promising_choices(ensemble, dousings))
   }
 
   // A trench may hold what the best soaking misses.
@@ -66,7 +65,7 @@ pub fn Trial.new(ensemble: Ensemble, site: Site) -> Trial {
 }
 
 fn Trial.attempt(edit self, ensemble: Ensemble, take tactic: Tactic, to_beat: F64) {
-  plan = dispatch.equip(ensemble.survey, [tactic.jobs]) else return
+  plan = dispatch.equip(ensemble.survey, [tactic.jobs], ensemble.days) else return
   saved_tonnes = @untreated_tonnes - ensemble.forecast(@site.hot_spots, plan.jobs()).mean_tonnes()
   if saved_tonnes >= to_beat + worthwhile_tonnes {
     @tactics.push(Tactic { ..tactic, saved_tonnes })
@@ -101,7 +100,7 @@ fn partial_choices(count: Size) -> List<Choice> {
 // Takes the hot spots by what each saved alone for its water, and passes over any that the
 // equipment can't add. The smaller choices on the way are kept, since another site may need the
 // water.
-fn Trial.promising_choices(self, survey: Survey, dousings: [List<Routed>]) -> List<Choice> {
+fn Trial.promising_choices(self, ensemble: Ensemble, dousings: [List<Routed>]) -> List<Choice> {
   count = @site.hot_spots.size
   ranking = List.filled_by(count, spot => spot).sorted_by(spot => -@value_alone(spot))
   var choices = Set<Choice>()
@@ -109,7 +108,8 @@ fn Trial.promising_choices(self, survey: Survey, dousings: [List<Routed>]) -> Li
     var doused: Choice = []
     for next in ranking {
       more = (doused + [next]).sorted()
-      if dispatch.equip(survey, [more.map(spot => dousing[spot])]) is none { continue }
+      jobs = more.map(spot => dousing[spot])
+      if dispatch.equip(ensemble.survey, [jobs], ensemble.days) is none { continue }
       choices.add(more)
       doused = more
     }
