@@ -74,12 +74,20 @@ pub fn assign(survey: Survey, sites: [List<Routed>], last_day: Size) -> List<Lis
   spoil_liters = sites.sum(jobs => jobs.sum(routed => routed.job.spoil_liters()))
   if not plan.can_dig(survey, spoil_liters) { return none }
 
-  supplied = try supply_all(survey, sites)
-  crew = survey.crew else return supplied
-  schedule.with_days(crew, supplied, last_day)
+  crew = survey.crew else return supply_all(survey, sites, :weakest)
+  for preference in Preference.all {
+    supplied = supply_all(survey, sites, preference) else continue
+    if schedule.with_days(crew, supplied, last_day) is some(scheduled) { return scheduled }
+  }
+
+  none
 }
 
-fn supply_all(survey: Survey, sites: [List<Routed>]) -> List<List<Order>>? {
+// Which pump a line takes first. The fastest saves a crew's time, and the weakest saves the others
+// for jobs that only they can reach.
+type Preference = fastest | weakest
+
+fn supply_all(survey: Survey, sites: [List<Routed>], preference: Preference) -> List<List<Order>>? {
   var stores = Stores {
     fuel_minutes: survey.pumps.map(pump => Int(pump.fuel_minutes)),
     water_liters: survey.canals.map(canal => Int(canal.water_liters)),
@@ -87,7 +95,7 @@ fn supply_all(survey: Survey, sites: [List<Routed>]) -> List<List<Order>>? {
 
   var pumpings = sites.map(jobs => List.filled(jobs.size, List<Pumping>()))
   for (site, i) in turns(sites) {
-    pumpings[site][i] = try stores.supply(survey, sites[site][i])
+    pumpings[site][i] = try stores.supply(survey, sites[site][i], preference)
   }
 
   List.filled_by(sites.size, site => List.filled_by(sites[site].size, i => Order {
@@ -125,18 +133,32 @@ fn Flow.through(line: Line, pump: Pump) -> Flow? {
 
 fn Flow.liters_in(self, minutes: Int) -> Int { Int(i128(minutes) * @liters / @minutes) }
 fn Flow.minutes_for(self, liters: Int) -> Int { (liters * @minutes).ceil_div(@liters) }
+fn Flow.liters_per_minute(self) -> F64 { F64(@liters) / F64(@minutes) }
+
+// The pumps that can feed a line, in the order that they're used.
+fn Preference.pumps_for(self, line: Line, pumps: [Pump]) -> List<(Size, Flow)> {
+  var feeding = List<(Size, Flow)>()
+  for i, pump in pumps {
+    if Flow.through(line, pump) is some(flow) { feeding.push((i, flow)) }
+  }
+
+  feeding.sort_by(((i, _)) => pumps[i].reach_m)
+  if self is :fastest { feeding.sort_by(((_, flow)) => -flow.liters_per_minute()) }
+  feeding
+}
 
 // What's left for each pump, and in each canal.
 type Stores { fuel_minutes: List<Int>, water_liters: List<Int> }
 
-fn Stores.supply(edit self, survey: Survey, routed: Routed) -> List<Pumping>? {
-  // The weakest pumps go first, to save the others for jobs that only they can reach.
-  pumps =
-    List.filled_by(survey.pumps.size, pump => pump).sorted_by(pump => survey.pumps[pump].reach_m)
+fn Stores.supply(
+  edit self,
+  survey: Survey,
+  routed: Routed,
+  preference: Preference,
+) -> List<Pumping>? {
   var pumpings = List<Pumping>(), needed = routed.job.water_liters()
   for line in routed.lines {
-    for pump in pumps {
-      flow = Flow.through(line, survey.pumps[pump]) else continue
+    for (pump, flow) in preference.pumps_for(line, survey.pumps) {
       liters = min(needed, min(@water_liters[line.canal], flow.liters_in(@fuel_minutes[pump])))
       if liters == 0 { continue }
 

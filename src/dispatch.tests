@@ -87,6 +87,7 @@ test "any equipment gives a possible plan, or none" (
 ) {
   survey = Survey {
     ..peatland(80),
+    crew: each(none, Crew { start_day: 1, pump_minutes_per_day: 5, digging_m3_per_day: 0 }),
     pumps: pumps.map(((flow, fuel_minutes, reach_m)) => Pump {
       name: "P",
       liters_per_minute: flow,
@@ -213,4 +214,50 @@ test "each order is finished on the day that working through them would reach" (
 
   equipped = equip(survey, [copy jobs[..1], copy jobs[1..]], last_day)
   expect equipped?.jobs() == if expected.size == 4 { expected } else { none }
+}
+
+// Short is the faster through 20 m of hose, and Long through 40 m. Only Long can feed 60 m.
+fn short_and_long_pumps(minutes_per_day: Int) -> Survey {
+  Survey {
+    ..with_crew(Crew {
+      start_day: 0,
+      pump_minutes_per_day: minutes_per_day,
+      digging_m3_per_day: 0,
+    }),
+    pumps: [
+      Pump { name: "Long", liters_per_minute: 100, fuel_minutes: 20, reach_m: 100 },
+      Pump { name: "Short", liters_per_minute: 140, fuel_minutes: 100, reach_m: 40 },
+    ],
+    hoses: [Hoses { length_m: 20, count: 3 }],
+  }
+}
+
+fn pumps_used(survey: Survey, jobs: [(Int, Size)], last_day: Size = 0) -> Text? {
+  equipped =
+    try equip(survey, jobs.map(((east, liters)) => [soaking(survey, east, liters)]), last_day)
+  equipped.orders
+    .flat_map(order => order.pumpings)
+    .map(pumping => "{survey.pumps[pumping.pump].name} {pumping.minutes}")
+    .join(", ")
+}
+
+test "with a crew, each line takes the pump that's fastest through it, and then the next" {
+  survey = short_and_long_pumps(100)
+  expect pumps_used(survey, [(0, 1_050), (40, 800)]) == "Short 10, Long 10"
+  expect pumps_used(survey, [(40, 2_300)]) == "Long 20, Short 10"
+  expect pumps_used(Survey { ..survey, crew: none }, [(40, 700)]) == "Short 10"
+}
+
+test "the weakest pumps go first if the fastest would leave a job short" {
+  survey = short_and_long_pumps(100)
+  expect pumps_used(survey, [(40, 800), (60, 700)]) == "Long 10, Long 10"
+  expect pumps_used(survey, [(40, 840), (60, 700)]) == "Short 12, Long 10"
+}
+
+test "the weakest pumps go first if the fastest would leave the crew short of time" {
+  var survey = short_and_long_pumps(50)
+  survey.pumps.push(Pump { name: "Slow", liters_per_minute: 10, fuel_minutes: 900, reach_m: 150 })
+  jobs = [(40, Size(1_600)), (60, Size(1_400))]
+  expect pumps_used(survey, jobs, last_day: 3) == "Long 20, Slow 175"
+  expect pumps_used(survey, jobs, last_day: 2) == "Short 23, Long 20"
 }

@@ -23,17 +23,18 @@ pub fn with_days(crew: Crew, take sites: List<List<Order>>, last_day: Size) -> L
   sites
 }
 
-fn finish_day(start_day: Size, work: Int, per_day: Size) -> Int? {
-  require work > 0
-
+fn finish_day(start_day: Size, work: Size, per_day: Size) -> Int? {
   // It's the day that holds the last of the work, if any does.
-  claim (result is none) == (per_day == 0)
-  claim if result is some(day) {
+  claim (result is none) == (work > 0 and per_day == 0)
+  claim if work > 0 and result is some(day) {
     (day - start_day) * per_day < work <= (day - start_day + 1) * per_day
   }
 
+  if work == 0 { return start_day }
   if per_day == 0 { none } else { start_day + (work - 1) / per_day }
 }
+
+expect finish_day(3, work: 0, per_day: 0) == 3
 
 // By finishing day, with each day's trenches first, and otherwise as they're worked.
 pub fn listed(sites: [List<Order>]) -> List<Order> {
