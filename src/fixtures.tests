@@ -4,7 +4,7 @@ import ./forecast { Days, Ensemble }
 import ./grid { Column, Place, Point }
 import ./ground { Ground }
 import ./noise { Noise }
-import ./survey { Canal, Hoses, HotSpot, MoistureSample, PeatDepth, Pump, Survey }
+import ./survey { Canal, Crew, Hoses, HotSpot, MoistureSample, PeatDepth, Pump, Survey }
 
 pub const sample_json: Str = embed "../surveys/block-c.json"
 
@@ -48,6 +48,10 @@ pub fn equipped_patrol(water_liters: Int, digging_m3: Int) -> Survey {
     hoses: [Hoses { length_m: 20, count: 5 }],
     digging_m3,
   }
+}
+
+pub fn crew_of(start_day: Int, pump_minutes_per_day: Int, digging_m3_per_day: Int) -> Crew {
+  Crew { start_day, pump_minutes_per_day, digging_m3_per_day }
 }
 
 pub fn hot_spot(name: Str, at: Point, radius_m: Int, from_cm: Int, to_cm: Int) -> HotSpot {

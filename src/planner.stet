@@ -40,7 +40,7 @@ fn choose(ensemble: Ensemble, trials: [Trial], approach: Approach) -> List<Tacti
   found = starts.flat_map(start => Ranking.all.map(ranking => search.improve(start, ranking)))
   best =
     found.max_by(chosen => chosen.sum(tactic => tactic.saved_tonnes)) else panic("there's a start")
-  search.add_margins(best)
+  search.spend_spare_water(best)
 }
 
 fn Approach.allows(self, tactic: Tactic) -> Bool {
@@ -104,7 +104,7 @@ fn Search.can_switch(self, chosen: [Tactic], site: Size, tactic: Tactic) -> Bool
 
 // A dose that was just enough in the trials may not be on the real ground, so water that's left
 // over goes into heavier doses of the same work.
-fn Search.add_margins(self, take chosen: List<Tactic>) -> List<Tactic> {
+fn Search.spend_spare_water(self, take chosen: List<Tactic>) -> List<Tactic> {
   for site, menu in @menus {
     for tactic in menu {
       if is_heavier_dose(tactic, chosen[site]) and @can_switch(chosen, site, tactic) {

@@ -4,7 +4,7 @@ import ./briefing { Assessment, Briefing }
 import ./grid { Bounds, Column, column_area_m2, column_width_m }
 import ./job { trench_width_cm }
 import ./plan { Order, Pumping }
-import ./site { Site }
+import ./site { Site, margin_words }
 import ./survey { Survey }
 import ./text_map
 import ./trial { Tactic, Trial, worthwhile_tonnes }
@@ -106,9 +106,10 @@ fn water_ranking(briefing: Briefing) -> Text {
 
 fn soaking_name(site: Site, soaking: Tactic) -> Text {
   if soaking.jobs is [only] { return only.job.zone }
-  if soaking.doused.size == site.hot_spots.size { return "each hot spot in turn" }
+  margin = margin_words(soaking.dousing_margin)
+  if soaking.doused.size == site.hot_spots.size { return "each hot spot in turn{margin}" }
   names = soaking.doused.map(spot => "{site.hot_spots[spot].name}")
-  "{names.join(" + ")} in turn"
+  "{names.join(" + ")} in turn{margin}"
 }
 
 // A full dousing saves all that's at stake. So if that's worth having, the equipment fell short.

@@ -1,7 +1,7 @@
 // Tries a site's jobs against its fire alone, to learn how much peat each would save.
 import ./dispatch { Routed }
 import ./forecast { Ensemble }
-import ./site { Site }
+import ./site { Margin, Site, margins }
 
 // Work that saves less than half a cell isn't worth ordering.
 pub const worthwhile_tonnes = 0.05
@@ -13,8 +13,20 @@ const few_hot_spots = 4
 pub type Choice = List<Size>
 
 // One way to fight a site: a soaking, a trench, or one of each. A soaking is one job, or one for
-// each hot spot in `doused`.
-pub data Tactic { jobs: List<Routed> = [], doused: Choice = [], saved_tonnes: F64 = 0.0 }
+// each hot spot in `doused`, which all have `dousing_margin`.
+pub data Tactic {
+  jobs: List<Routed> = [],
+  doused: Choice = [],
+  dousing_margin: Margin = 0,
+  saved_tonnes: F64 = 0.0,
+}
+
+// A job for every hot spot of a site, at one dose and one margin.
+data Dousing { jobs: List<Routed>, margin: Margin }
+
+fn Dousing.tactic(self, doused: Choice) -> Tactic {
+  Tactic { jobs: doused.map(spot => @jobs[spot]), doused, dousing_margin: @margin }
+}
 
 pub fn Tactic.water_liters(self) -> Int { @jobs.sum(routed => routed.job.water_liters()) }
 pub fn Tactic.spoil_liters(self) -> Int { @jobs.sum(routed => routed.job.spoil_liters()) }
@@ -31,14 +43,17 @@ pub data Trial {
 
 pub fn Trial.new(ensemble: Ensemble, site: Site) -> Trial {
   untreated = ensemble.forecast(site.hot_spots, [])
-  jobs = site.jobs(untreated.burned_layers(), ensemble.survey.digging_m3)
+  jobs = site.jobs_to_try(ensemble.survey, untreated.burned_layers())
     .map(job => dispatch.route(ensemble.survey, job))
-  dousings = site.separate_dousings()
-    .map(dousing => dousing.map(job => dispatch.route(ensemble.survey, job)))
+  dousings = margins(ensemble.survey)
+    .flat_map(margin => site.separate_dousings(margin)
+      .map(dose => Dousing { jobs: dose.map(job => dispatch.route(ensemble.survey, job)), margin }))
   var trial = Trial {
     site,
     untreated_tonnes: untreated.mean_tonnes(),
-    is_in_reach: ([jobs] + dousings).any(option => option.any(routed => routed.lines.size > 0)),
+    is_in_reach: (jobs + dousings.flat_map(dousing => dousing.jobs)).any(
+      routed => routed.lines.size > 0
+    ),
   }
 
   for routed in jobs {
@@ -72,17 +87,9 @@ fn Trial.attempt(edit self, ensemble: Ensemble, take tactic: Tactic, to_beat: F6
   }
 }
 
-// For each dose, `dousings` has a job for every hot spot.
-fn Trial.attempt_dousings(
-  edit self,
-  ensemble: Ensemble,
-  dousings: [List<Routed>],
-  choices: [Choice],
-) {
+fn Trial.attempt_dousings(edit self, ensemble: Ensemble, dousings: [Dousing], choices: [Choice]) {
   for doused in choices {
-    for dousing in dousings {
-      @attempt(ensemble, Tactic { jobs: doused.map(spot => dousing[spot]), doused }, to_beat: 0.0)
-    }
+    for dousing in dousings { @attempt(ensemble, dousing.tactic(doused), to_beat: 0.0) }
   }
 }
 
@@ -100,7 +107,7 @@ fn partial_choices(count: Size) -> List<Choice> {
 // Takes the hot spots by what each saved alone for its water, and passes over any that the
 // equipment can't add. The smaller choices on the way are kept, since another site may need the
 // water.
-fn Trial.promising_choices(self, ensemble: Ensemble, dousings: [List<Routed>]) -> List<Choice> {
+fn Trial.promising_choices(self, ensemble: Ensemble, dousings: [Dousing]) -> List<Choice> {
   count = @site.hot_spots.size
   ranking = List.filled_by(count, spot => spot).sorted_by(spot => -@value_alone(spot))
   var choices = Set<Choice>()
@@ -108,7 +115,7 @@ fn Trial.promising_choices(self, ensemble: Ensemble, dousings: [List<Routed>]) -
     var doused: Choice = []
     for next in ranking {
       more = (doused + [next]).sorted()
-      jobs = more.map(spot => dousing[spot])
+      jobs = dousing.tactic(more).jobs
       if dispatch.equip(ensemble.survey, [jobs], ensemble.days) is none { continue }
       choices.add(more)
       doused = more

@@ -1,4 +1,4 @@
-import ./fixtures { buried_spot, canal_at, ensemble_of, equipped_patrol, point }
+import ./fixtures { buried_spot, canal_at, crew_of, ensemble_of, equipped_patrol, point }
 import ./job { Job }
 import ./survey { Hoses, HotSpot, Pump, Survey }
 
@@ -140,4 +140,26 @@ test "at a larger site, hot spots beyond the hoses don't keep the others from be
   hot_spots = List.filled_by(6, i => buried_spot("S{i}", 96 - 12 * i))
   trial = trial_of(Survey { ..equipped_patrol(50_000, 0), hot_spots })
   expect (try trial.best_soaking()).doused == [2, 3, 4, 5]
+}
+
+test "a crew that comes late needs a margin, and one that comes too late can save nothing" {
+  (start_day, zone) =
+    each((0, "the fire at A"), (2, "the fire at A with a 2 m margin"), (5, "none"), (6, "none"))
+  trial = trial_of(Survey { ..equipped_patrol(50_000, 0), crew: crew_of(start_day, 600, 0) })
+  expect (trial.best_soaking().map(soaking => soaking.jobs[0].job.zone) else "none") == zone
+}
+
+test "hot spots that are doused in turn share one margin, at a site of any size" {
+  hot_spots = List.filled_by(each(2, 5), i => buried_spot("S{i}", 12 * i))
+  survey = Survey { ..equipped_patrol(100_000, 0), hot_spots, crew: crew_of(1, 600, 0) }
+  trial = Trial.new(Ensemble { ..ensemble_of(survey, 3), runs: 1 }, Site { hot_spots })
+  var endings = Set<Text>()
+  for tactic in trial.tactics.filter(tactic => tactic.doused.size > 1) {
+    ending = ["", " with a 2 m margin", " with a 4 m margin"][tactic.dousing_margin]
+    expect tactic.jobs.map(routed => routed.job.zone)
+      == tactic.doused.map(spot => "the fire at S{spot}{ending}")
+    endings.add(ending)
+  }
+
+  expect endings.size == 3
 }
