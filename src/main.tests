@@ -1,7 +1,8 @@
 // These tests run the real main on a simulated machine.
 import server/scenarios { CommandResult, read_file, run_command, start_command, write_file }
 import ./fixtures {
-  buried_spot, by_the_canal, canal_at, equipped_patrol, hot_spot, peatland, point, sample_json,
+  buried_spot, by_the_canal, canal_at, crew_of, equipped_patrol, hot_spot, peatland, point,
+  sample_json,
 }
 import ./survey { Hoses, HotSpot }
 
@@ -40,6 +41,27 @@ test "each kind of mistake has its message and exit code" with scenarios {
       == CommandResult { exit_code: 2, stderr: "peat-patrol: \"x\": no such file or folder\n" }
     expect run_command("wet.json --days 0").exit_code == 2
     expect run_command("wet.json --runs 0").exit_code == 2
+  })
+}
+
+test "a crew can't pump for more minutes than a day has" with scenarios {
+  var survey = equipped_patrol(30_000, 0)
+  survey.crew = crew_of(1, 1_440, 0)
+  with_tool(() => {
+    expect run_command("-", input: json.encode(survey).replace("1440", "1441")) == CommandResult {
+      exit_code: 1,
+      stderr: "peat-patrol: survey, line 1: \"crew.pump_minutes_per_day\": must be 0 to 1440\n",
+    }
+  })
+}
+
+test "the latest start of the latest survey has a date" with scenarios {
+  var survey = equipped_patrol(30_000, 30)
+  survey.crew = crew_of(365, 300, 8)
+  input = json.encode(survey).replace("2026-09-28", "9998-12-31")
+  with_tool(() => {
+    expect run_command("- --days 3 --runs 1 --plan both", input: input).stdout
+      .contains("ORDERS FOR 9999-12-31: Soak and trench\nNo soaking or digging.\n")
   })
 }
 

@@ -32,6 +32,7 @@ pub fn Plan.checked(survey: Survey, orders: [Order], last_day: Size) -> Plan? {
 pub fn Plan.jobs(self) -> List<Job> { @orders.map(order => order.job) }
 pub fn Plan.water_liters(self) -> Int { @orders.sum(order => order.job.water_liters()) }
 pub fn Plan.spoil_liters(self) -> Int { @orders.sum(order => order.job.spoil_liters()) }
+pub fn Plan.done_day(self) -> Size? { @orders.map(order => order.job.finish_day).max() }
 
 pub fn Order.pump_minutes(self) -> Int { @pumpings.sum(pumping => pumping.minutes) }
 

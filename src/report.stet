@@ -34,10 +34,12 @@ fn comparison(briefing: Briefing) -> Text {
   var rows: List<List<Text>> = [
     ["Plan", "Water", "Digging", "Peat burned", "Worst run", "Breakouts", "Fires out"],
   ]
+  has_crew = briefing.survey.crew is not none
+  if has_crew { rows[0].push("Done") }
   for assessment in briefing.assessments {
     forecast = assessment.forecast
     marker = if assessment.approach == briefing.best() { " (best)" } else { "" }
-    rows.push([
+    var row: List<Text> = [
       "{assessment.approach.title}{marker}",
       liters(assessment.plan.water_liters()),
       cubic_meters(assessment.plan.spoil_liters()),
@@ -45,11 +47,16 @@ fn comparison(briefing: Briefing) -> Text {
       tonnes(forecast.worst_tonnes()),
       "{forecast.mean_breakout_m2().ceil()} m²",
       fires_out(briefing, assessment),
-    ])
+    ]
+    if has_crew {
+      row.push(assessment.plan.done_day().map(day => "day {day}") else "-")
+    }
+
+    rows.push(row)
   }
 
   "PLANS COMPARED\n"
-    + unicode.format_table(rows, [:left, :right, :right, :right, :right, :right, :right])
+    + unicode.format_table(rows, [:left, :right, :right, :right, :right, :right, :right, :right])
 }
 
 fn fires_out(briefing: Briefing, assessment: Assessment) -> Text {
@@ -94,7 +101,7 @@ fn water_ranking(briefing: Briefing) -> Text {
       ])
     } else {
       row.grow_by(3, "-")
-      row.push(why_no_soaking(trial))
+      row.push(why_no_soaking(briefing.survey, trial))
     }
 
     rows.push(row)
@@ -112,10 +119,16 @@ fn soaking_name(site: Site, soaking: Tactic) -> Text {
   "{names.join(" + ")} in turn{margin}"
 }
 
-// A full dousing saves all that's at stake. So if that's worth having, the equipment fell short.
-fn why_no_soaking(trial: Trial) -> Str {
+// A prompt, full dousing saves all that's at stake. So if that's worth having, something fell
+// short.
+fn why_no_soaking(survey: Survey, trial: Trial) -> Str {
   if trial.untreated_tonnes < worthwhile_tonnes { return "too little burns in this forecast" }
-  if trial.is_in_reach { "too little water, fuel or hose" } else { "no hose line covers it" }
+  if not trial.is_in_reach { return "no hose line covers it" }
+  if survey.crew is none {
+    "too little water, fuel or hose"
+  } else {
+    "too little water, fuel, hose or time"
+  }
 }
 
 fn tonnes_per_kiloliter(trial: Trial) -> F64 {
@@ -125,10 +138,16 @@ fn tonnes_per_kiloliter(trial: Trial) -> F64 {
 
 fn orders(briefing: Briefing) -> Text {
   chosen = briefing.chosen()
-  var text = "ORDERS FOR {briefing.survey.date}: {chosen.approach.title}\n"
+  crew = briefing.survey.crew
+  var text = "ORDERS FOR {briefing.date_of(crew?.start_day else 0)}: {chosen.approach.title}\n"
   if chosen.plan.orders.is_empty() { text.add("No soaking or digging.\n") }
   for i, order in chosen.plan.orders {
     text.add("{i + 1}. {instruction(order)}\n   Lies {extent(order.job.columns)}.\n")
+    if crew is not none {
+      day = order.job.finish_day
+      text.add("   Finish on {briefing.date_of(day)} (day {day}).\n")
+    }
+
     for pumping in order.pumpings { text.add(pumping_lines(briefing.survey, pumping)) }
   }
 

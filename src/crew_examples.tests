@@ -1,0 +1,320 @@
+// Whole reports that the owner has asked for, from surveys that have a crew.
+import ./briefing { Briefing, Request }
+import ./fixtures { by_the_canal, crew_of, hot_spot, point }
+import ./forecast { Days }
+import ./report
+import ./survey { Crew, Survey }
+
+fn report_on(survey: Survey, days: Days) -> Text {
+  report.write(Briefing.new(survey, Request { days, runs: 4, seed: 1 }))
+}
+
+// One hot spot in a meter of peat, 20 m from a canal.
+fn galam(name: Str, percent: Int, water_liters: Int, crew: Crew) -> Survey {
+  spot = hot_spot("Galam", point(10, 0), radius_m: 2, from_cm: 25, to_cm: 75)
+  var survey = Survey { ..by_the_canal(name, water_liters, [spot]), crew }
+  survey.peat_depths[0].depth_cm = 100
+  survey.moisture_samples[0].percent = percent
+  survey.canals[0].path = [point(-10, -100), point(-10, 100)]
+  survey.pumps[0].fuel_minutes = 900
+  survey
+}
+
+test "a soaking that comes a day late has a margin" {
+  survey = galam("A day late", percent: 65, water_liters: 30_000, crew: crew_of(1, 300, 0))
+
+  expect report_on(survey, days: 10) == """
+    A day late, surveyed on 2026-09-14
+    10-day forecast with no rain, from 4 runs with seed 1
+
+    PLANS COMPARED
+    Plan                Water  Digging  Peat burned  Worst run  Breakouts  Fires out   Done
+    Watch only            0 L   0.0 m³       60.1 t     77.8 t     785 m²     0 of 1      -
+    Soak (best)      28,350 L   0.0 m³        0.4 t      0.4 t       0 m²     1 of 1  day 1
+    Trench                0 L   0.0 m³       60.1 t     77.8 t     785 m²     0 of 1      -
+    Soak and trench  28,350 L   0.0 m³        0.4 t      0.4 t       0 m²     1 of 1  day 1
+
+    WHERE WATER DOES THE MOST GOOD, from trials of each site alone
+    Site   At stake   Saves     Water  Per 1,000 L  Best soaking
+    Galam    37.8 t  37.4 t  28,350 L        1.3 t  the fire at Galam with a 2 m margin
+
+    ORDERS FOR 2026-09-15: Soak
+    1. Soak the fire at Galam with a 2 m margin: 28,350 L over 84 m², down to 75 cm.
+       Lies from east 6 to 14, and north -4 to 4.
+       Finish on 2026-09-15 (day 1).
+       Pump: 28,350 L in 105 min, through 2 x 20 m of hose
+         from Canal at east -10, north 0.
+
+    FIRES, if those orders are carried out
+    Galam  out in every run by 2026-09-15 (day 1)
+
+    MAP TO DAY 10, in meters east and north
+     14  |               |
+     10  |               |
+      6  |               |
+      2  |     wwwww     |
+     -2  |     wwwww     |
+     -6  |      www      |
+    -10  |               |
+    -14  |               |
+          ^-4       ^16
+    ~ canal              . buried fire possible  : buried fire likely
+    @ hot spot           w soaked                # trench
+    x breakout possible  X breakout likely
+
+    SPOTS TO CHECK AGAIN
+    No.  Date        Near   East  North    Runs  What to do
+      1  2026-09-17  Galam    10      0  0 of 4  probe to 75 cm to be sure it's cold
+      2  2026-09-21  Galam    10      0  0 of 4  probe to 75 cm to be sure it's cold
+      3  2026-09-24  Galam    10      0  0 of 4  probe to 75 cm to be sure it's cold
+    This is a forecast. Only probing on the ground can show that a fire is out.
+
+    """
+}
+
+test "a soaking that just fits in the survey's day takes effect at once" {
+  survey = galam("Just in time", percent: 65, water_liters: 12_000, crew: crew_of(0, 25, 0))
+
+  expect report_on(survey, days: 10) == """
+    Just in time, surveyed on 2026-09-14
+    10-day forecast with no rain, from 4 runs with seed 1
+
+    PLANS COMPARED
+    Plan               Water  Digging  Peat burned  Worst run  Breakouts  Fires out   Done
+    Watch only           0 L   0.0 m³       60.1 t     77.8 t     785 m²     0 of 1      -
+    Soak (best)      6,750 L   0.0 m³        0.0 t      0.0 t       0 m²     1 of 1  day 0
+    Trench               0 L   0.0 m³       60.1 t     77.8 t     785 m²     0 of 1      -
+    Soak and trench  6,750 L   0.0 m³        0.0 t      0.0 t       0 m²     1 of 1  day 0
+
+    WHERE WATER DOES THE MOST GOOD, from trials of each site alone
+    Site   At stake   Saves    Water  Per 1,000 L  Best soaking
+    Galam    37.8 t  37.8 t  6,750 L        5.6 t  the fire at Galam
+
+    ORDERS FOR 2026-09-14: Soak
+    1. Soak the fire at Galam: 6,750 L over 20 m², down to 75 cm.
+       Lies from east 8 to 12, and north -2 to 2.
+       Finish on 2026-09-14 (day 0).
+       Pump: 6,750 L in 25 min, through 2 x 20 m of hose
+         from Canal at east -10, north 0.
+
+    FIRES, if those orders are carried out
+    Galam  out in every run by 2026-09-14 (day 0)
+
+    MAP TO DAY 10, in meters east and north
+     12  |             |
+      8  |             |
+      4  |             |
+      0  |     www     |
+     -4  |      w      |
+     -8  |             |
+    -12  |             |
+          ^-2       ^18
+    ~ canal              . buried fire possible  : buried fire likely
+    @ hot spot           w soaked                # trench
+    x breakout possible  X breakout likely
+
+    SPOTS TO CHECK AGAIN
+    No.  Date        Near   East  North    Runs  What to do
+      1  2026-09-17  Galam    10      0  0 of 4  probe to 75 cm to be sure it's cold
+      2  2026-09-21  Galam    10      0  0 of 4  probe to 75 cm to be sure it's cold
+      3  2026-09-24  Galam    10      0  0 of 4  probe to 75 cm to be sure it's cold
+    This is a forecast. Only probing on the ground can show that a fire is out.
+
+    """
+}
+
+test "a trench that takes days is dug further out" {
+  var survey = galam("Slow digging", percent: 55, water_liters: 0, crew: crew_of(1, 0, 5))
+  survey = Survey { ..survey, canals: [], pumps: [], hoses: [], digging_m3: 32 }
+  survey.hot_spots[0].name = "Tunggul"
+
+  expect report_on(survey, days: 14) == """
+    Slow digging, surveyed on 2026-09-14
+    14-day forecast with no rain, from 4 runs with seed 1
+
+    PLANS COMPARED
+    Plan             Water  Digging  Peat burned  Worst run  Breakouts  Fires out   Done
+    Watch only         0 L   0.0 m³      165.5 t    183.4 t    2014 m²     0 of 1      -
+    Soak               0 L   0.0 m³      165.5 t    183.4 t    2014 m²     0 of 1      -
+    Trench (best)      0 L  30.0 m³      126.8 t    167.6 t    1500 m²     0 of 1  day 6
+    Soak and trench    0 L  30.0 m³      126.8 t    167.6 t    1500 m²     0 of 1  day 6
+
+    WHERE WATER DOES THE MOST GOOD, from trials of each site alone
+    Site     At stake  Saves  Water  Per 1,000 L  Best soaking
+    Tunggul   144.0 t      -      -            -  no hose line covers it
+
+    ORDERS FOR 2026-09-15: Trench
+    1. Trench a ring around Tunggul with a 4 m margin: 80 m long, 50 cm wide and 75 cm deep.
+       Lies from east 0 to 20, and north -10 to 10.
+       Finish on 2026-09-20 (day 6).
+
+    FIRES, if those orders are carried out
+    Tunggul  NOT OUT: still smolders on day 14 in 4 of 4 runs
+
+    MAP TO DAY 14, in meters east and north
+     34  |                                      |
+     30  |                                      |
+     26  |                 :x: .                |
+     22  |           .xXXXXXXXXXXXXXx.          |
+     18  |        xxxXXXXXXXXXXXXXXXXXX.        |
+     14  |       xXXXXXXXXXXXXXXXXXXXXXX.       |
+     10  |      .XXXXXXXXXXXXXXXXXXXXXXXX.      |
+      6  |      XXXXXXX#XXXXXXXXX#XXXXXXXx      |
+      2  |      XXXXXXX#XXXXXXXXXxXXXXXXXx.     |
+     -2  |     :XXXXXXXXXXXXXXXXXXXXXXXXXXx     |
+     -6  |      XXXXXXX#XXXXXXXXXxXXXXXXXx      |
+    -10  |      :XXXXXXX#XXXXXXX#XXXXXXXX.      |
+    -14  |       XXXXXXXXXXXXXXXXXXXXXXXx       |
+    -18  |        xXXXXXXXXXXXXXXXXXXxxx        |
+    -22  |         xXXXXXXXXXXXXXXXXx           |
+    -26  |            .xxXXXXXXxxx.             |
+    -30  |                .xxx.                 |
+    -34  |                                      |
+    -38  |                                      |
+          ^-26      ^-6       ^14       ^34
+    ~ canal              . buried fire possible  : buried fire likely
+    @ hot spot           w soaked                # trench
+    x breakout possible  X breakout likely
+
+    SPOTS TO CHECK AGAIN
+    No.  Date        Near     East  North    Runs  What to do
+      1  2026-09-17  Tunggul    16     -2  4 of 4  probe to 125 cm for embers
+      2  2026-09-17  Tunggul    10     -4  4 of 4  look for a new breakout
+      3  2026-09-21  Tunggul     4     -8  4 of 4  probe to 100 cm for embers
+      4  2026-09-21  Tunggul     4     -8  4 of 4  look for a new breakout
+      5  2026-09-28  Tunggul    -8    -16  4 of 4  probe to 75 cm for embers
+      6  2026-09-28  Tunggul    -8    -16  4 of 4  look for a new breakout
+    This is a forecast. Only probing on the ground can show that a fire is out.
+
+    """
+}
+
+test "hot spots that are doused in turn are finished on different days" {
+  survey = Survey {
+    ..galam("In turn", percent: 55, water_liters: 35_000, crew: crew_of(1, 70, 0)),
+    hot_spots: [
+      hot_spot("Bara", point(10, 0), radius_m: 2, from_cm: 25, to_cm: 50),
+      hot_spot("Api", point(10, 12), radius_m: 0, from_cm: 25, to_cm: 100),
+    ],
+  }
+
+  expect report_on(survey, days: 10) == """
+    In turn, surveyed on 2026-09-14
+    10-day forecast with no rain, from 4 runs with seed 1
+
+    PLANS COMPARED
+    Plan                Water  Digging  Peat burned  Worst run  Breakouts  Fires out   Done
+    Watch only            0 L   0.0 m³      102.7 t    117.0 t    1345 m²     0 of 2      -
+    Soak (best)      34,200 L   0.0 m³        4.6 t     16.6 t      54 m²     0 of 2  day 2
+    Trench                0 L   0.0 m³      102.7 t    117.0 t    1345 m²     0 of 2      -
+    Soak and trench  34,200 L   0.0 m³        4.6 t     16.6 t      54 m²     0 of 2  day 2
+
+    WHERE WATER DOES THE MOST GOOD, from trials of each site alone
+    Site        At stake   Saves     Water  Per 1,000 L  Best soaking
+    Bara + Api    90.8 t  90.2 t  34,200 L        2.6 t  each hot spot in turn with a 2 m margin
+
+    ORDERS FOR 2026-09-15: Soak
+    1. Soak the fire at Bara with a 2 m margin: 17,325 L over 84 m², down to 50 cm.
+       Lies from east 6 to 14, and north -4 to 4.
+       Finish on 2026-09-15 (day 1).
+       Pump: 17,325 L in 65 min, through 2 x 20 m of hose
+         from Canal at east -10, north 0.
+    2. Soak the fire at Api with a 2 m margin: 16,875 L over 36 m², down to 100 cm.
+       Lies from east 8 to 12, and north 10 to 14.
+       Finish on 2026-09-16 (day 2).
+       Pump: 16,875 L in 63 min, through 2 x 20 m of hose
+         from Canal at east -10, north 12.
+    Run one pump at a time, since the lines share hoses.
+
+    FIRES, if those orders are carried out
+    Bara  NOT OUT: still smolders on day 10 in 1 of 4 runs
+    Api   NOT OUT: still smolders on day 10 in 1 of 4 runs
+
+    MAP TO DAY 10, in meters east and north
+     26  |~                    |
+     22  |~                    |
+     18  |~                    |
+     14  |~     .xxwwwxxx      |
+     10  |~     xxxxxxxxx.     |
+      6  |~    .xxxxxxxxxx     |
+      2  |~     xxxxxxxxx.     |
+     -2  |~       wwwww        |
+     -6  |~        www         |
+    -10  |~                    |
+    -14  |~                    |
+          ^-10      ^10       ^30
+    ~ canal              . buried fire possible  : buried fire likely
+    @ hot spot           w soaked                # trench
+    x breakout possible  X breakout likely
+
+    SPOTS TO CHECK AGAIN
+    No.  Date        Near  East  North    Runs  What to do
+      1  2026-09-17  Bara    10      0  0 of 4  probe to 100 cm to be sure it's cold
+      2  2026-09-17  Api     10      8  1 of 4  probe to 125 cm for embers
+      3  2026-09-21  Bara    14      6  1 of 4  probe to 125 cm for embers
+      4  2026-09-21  Bara    12      6  1 of 4  look for a new breakout
+      5  2026-09-21  Api     16      8  1 of 4  probe to 125 cm for embers
+      6  2026-09-21  Api     14      8  1 of 4  look for a new breakout
+      7  2026-09-24  Bara    20      6  1 of 4  probe to 50 cm for embers
+      8  2026-09-24  Bara    18      6  1 of 4  look for a new breakout
+      9  2026-09-24  Api     20      8  1 of 4  probe to 75 cm for embers
+     10  2026-09-24  Api     20      8  1 of 4  look for a new breakout
+    This is a forecast. Only probing on the ground can show that a fire is out.
+
+    """
+}
+
+test "nothing is ordered that would be finished after the last day" {
+  survey = Survey {
+    ..galam("No time", percent: 65, water_liters: 60_000, crew: crew_of(6, 1, 0)),
+    digging_m3: 50,
+  }
+
+  expect report_on(survey, days: 7) == """
+    No time, surveyed on 2026-09-14
+    7-day forecast with no rain, from 4 runs with seed 1
+
+    PLANS COMPARED
+    Plan               Water  Digging  Peat burned  Worst run  Breakouts  Fires out  Done
+    Watch only (best)    0 L   0.0 m³       21.2 t     30.3 t     153 m²     0 of 1     -
+    Soak                 0 L   0.0 m³       21.2 t     30.3 t     153 m²     0 of 1     -
+    Trench               0 L   0.0 m³       21.2 t     30.3 t     153 m²     0 of 1     -
+    Soak and trench      0 L   0.0 m³       21.2 t     30.3 t     153 m²     0 of 1     -
+
+    WHERE WATER DOES THE MOST GOOD, from trials of each site alone
+    Site   At stake  Saves  Water  Per 1,000 L  Best soaking
+    Galam    14.3 t      -      -            -  too little water, fuel, hose or time
+
+    ORDERS FOR 2026-09-20: Watch only
+    No soaking or digging.
+
+    FIRES, if those orders are carried out
+    Galam  NOT OUT: still smolders on day 7 in 4 of 4 runs
+
+    MAP TO DAY 7, in meters east and north
+     20  | ~                      |
+     16  | ~                      |
+     12  | ~       :::::          |
+      8  | ~    .xxxxxxx:::.      |
+      4  | ~   :xxxxxxxxxx::.     |
+      0  | ~   xxxxxxxxxXXx:.     |
+     -4  | ~   xxXxXXXXXXx::.     |
+     -8  | ~    xxXXXXXXX::.      |
+    -12  | ~    .xxXXXXX::.       |
+    -16  | ~        .:.           |
+    -20  | ~                      |
+    -24  | ~                      |
+          ^-12      ^8        ^28
+    ~ canal              . buried fire possible  : buried fire likely
+    @ hot spot           w soaked                # trench
+    x breakout possible  X breakout likely
+
+    SPOTS TO CHECK AGAIN
+    No.  Date        Near   East  North    Runs  What to do
+      1  2026-09-17  Galam     4      0  4 of 4  probe to 125 cm for embers
+      2  2026-09-21  Galam     0     -8  4 of 4  probe to 75 cm for embers
+      3  2026-09-21  Galam    10    -12  3 of 4  look for a new breakout
+    This is a forecast. Only probing on the ground can show that a fire is out.
+
+    """
+}
