@@ -4,7 +4,7 @@ import ./dispatch
 import ./forecast { Ensemble }
 import ./means
 import ./plan { Plan }
-import ./trial { Tactic, Trial, worthwhile_tonnes }
+import ./trial { Scales, Tactic, Trial, worthwhile_tonnes }
 
 // From the least work to the most.
 pub table Approach | title: Str        | may_soak: Bool | may_trench: Bool {
@@ -18,25 +18,43 @@ pub table Approach | title: Str        | may_soak: Bool | may_trench: Bool {
 // do the opposite, so both are tried.
 type Ranking = by_value | by_gain
 
-// For each site, the tactics that the approach allows.
-type Search { ensemble: Ensemble, menus: List<List<Tactic>> }
+fn Ranking.score(self, gain: F64, extra_cost: F64) -> F64 {
+  match self {
+    :by_gain => gain
+    :by_value => if extra_cost > 0.0 { gain / extra_cost } else { F64.infinity() }
+  }
+}
+
+// The sites are in the order that they're worked. Each has a menu of the tactics that the approach
+// allows, with what they'd save if it went first.
+type Search { ensemble: Ensemble, trials: [Trial], menus: List<List<Tactic>>, scales: Scales }
+
+fn Search.new(ensemble: Ensemble, trials: [Trial], approach: Approach) -> Search {
+  menus = trials.map(trial => trial.tactics.filter(tactic => approach.allows(tactic)))
+  Search { ensemble, trials, menus, scales: Scales.new(ensemble) }
+}
 
 pub fn best_plan(ensemble: Ensemble, trials: [Trial], approach: Approach) -> Plan {
   claim means.can_carry_out(ensemble.survey, result.orders, ensemble.days)
 
-  equip(ensemble, choose(ensemble, trials, approach)) else panic("only choices that fit are kept")
+  chosen = if ensemble.survey.crew is none {
+    choose(ensemble, trials, approach)
+  } else {
+    choose(ensemble, trials.sorted_by(trial => -trial.untreated_tonnes), approach)
+  }
+
+  dispatch.equip(ensemble.survey, chosen.map(tactic => tactic.jobs), ensemble.days)
+    else panic("only choices that fit are kept")
 }
 
 fn choose(ensemble: Ensemble, trials: [Trial], approach: Approach) -> List<Tactic> {
-  menus = trials.map(trial => trial.tactics.filter(tactic => approach.allows(tactic)))
-  search = Search { ensemble, menus }
-
   var starts: List<List<Tactic>> = [List.filled(trials.size, Tactic {})]
   if approach is :both {
     starts.push(choose(ensemble, trials, :soak))
     starts.push(choose(ensemble, trials, :trench))
   }
 
+  var search = Search(ensemble, trials, approach)
   found = starts.flat_map(start => Ranking.all.map(ranking => search.improve(start, ranking)))
   best =
     found.max_by(chosen => chosen.sum(tactic => tactic.saved_tonnes)) else panic("there's a start")
@@ -47,21 +65,30 @@ fn Approach.allows(self, tactic: Tactic) -> Bool {
   (@may_soak or tactic.water_liters() == 0) and (@may_trench or tactic.spoil_liters() == 0)
 }
 
-fn equip(ensemble: Ensemble, chosen: [Tactic]) -> Plan? {
-  dispatch.equip(ensemble.survey, chosen.map(tactic => tactic.jobs), ensemble.days)
+// Its score is what it would be if the change made no site wait.
+data Upgrade { site: Size, choice: Size, extra_cost: F64, score: F64 }
+
+// Keeps making the best change to one site that the equipment and the time allow.
+fn Search.improve(edit self, take chosen: List<Tactic>, ranking: Ranking) -> List<Tactic> {
+  loop { chosen = @best_change(chosen, ranking) else return chosen }
 }
 
-data Upgrade { site: Size, choice: Size, score: F64 }
+fn Search.best_change(edit self, chosen: [Tactic], ranking: Ranking) -> List<Tactic>? {
+  var best: List<Tactic>? = none, best_score = -1.0
+  for upgrade in @upgrades(chosen, ranking) {
+    // Waiting seldom helps, so the rest aren't worth weighing.
+    if upgrade.score <= best_score { break }
 
-// Keeps making the best change to one site that the equipment allows.
-fn Search.improve(self, take chosen: List<Tactic>, ranking: Ranking) -> List<Tactic> {
-  loop {
-    upgrades = @upgrades(chosen, ranking)
-    best = upgrades.first_where(
-      upgrade => @can_switch(chosen, upgrade.site, @menus[upgrade.site][upgrade.choice])
-    ) else return chosen
-    chosen[best.site] = @menus[best.site][best.choice]
+    changed = @switched(chosen, upgrade.site, upgrade.choice) else continue
+    gain = gain_from(chosen, changed)
+    score = ranking.score(gain, upgrade.extra_cost)
+    if gain >= worthwhile_tonnes and score > best_score {
+      best = changed
+      best_score = score
+    }
   }
+
+  best
 }
 
 // The best comes first.
@@ -73,16 +100,15 @@ fn Search.upgrades(self, chosen: [Tactic], ranking: Ranking) -> List<Upgrade> {
       if gain < worthwhile_tonnes { continue }
 
       extra_cost = @cost(tactic) - @cost(chosen[site])
-      score = match ranking {
-        :by_gain => gain
-        :by_value => if extra_cost > 0.0 { gain / extra_cost } else { F64.infinity() }
-      }
-
-      upgrades.push(Upgrade { site, choice, score })
+      upgrades.push(Upgrade { site, choice, extra_cost, score: ranking.score(gain, extra_cost) })
     }
   }
 
   upgrades.sorted_by(upgrade => -upgrade.score)
+}
+
+fn gain_from(chosen: [Tactic], changed: [Tactic]) -> F64 {
+  List.filled_by(chosen.size, site => changed[site].saved_tonnes - chosen[site].saved_tonnes).sum()
 }
 
 // The share of the patrol's water that a tactic takes, plus the share of its digging.
@@ -97,23 +123,43 @@ fn share(part: Int, whole: F64) -> F64 {
   if part == 0 { 0.0 } else { F64(part) / whole }
 }
 
-fn Search.can_switch(self, chosen: [Tactic], site: Size, tactic: Tactic) -> Bool {
-  sites = List.filled_by(chosen.size, i => if i == site { tactic.jobs } else { chosen[i].jobs })
-  dispatch.equip(@ensemble.survey, sites, @ensemble.days) is not none
+fn Search.switched(edit self, chosen: [Tactic], site: Size, choice: Size) -> List<Tactic>? {
+  @weighed(List.filled_by(chosen.size, i => if i == site {
+    @menus[site][choice]
+  } else {
+    chosen[i]
+  }))
+}
+
+// Each site's tactic, with what it saves on the days that it's really finished. Returns none if the
+// patrol can't do them all, or if one is then not worth doing.
+fn Search.weighed(edit self, take chosen: List<Tactic>) -> List<Tactic>? {
+  orders = try dispatch.assign(@ensemble.survey, chosen.map(tactic => tactic.jobs), @ensemble.days)
+  for site, edit tactic in chosen {
+    if not @scales.weigh(@trials[site], edit tactic, orders[site]) { return none }
+  }
+
+  chosen
 }
 
 // A dose that was just enough in the trials may not be on the real ground, so water that's left
-// over goes into heavier doses of the same work.
-fn Search.spend_spare_water(self, take chosen: List<Tactic>) -> List<Tactic> {
-  for site, menu in @menus {
-    for tactic in menu {
-      if is_heavier_dose(tactic, chosen[site]) and @can_switch(chosen, site, tactic) {
-        chosen[site] = tactic
-      }
+// over goes into heavier doses of the same work, if no order has to wait for them.
+fn Search.spend_spare_water(edit self, take chosen: List<Tactic>) -> List<Tactic> {
+  for site in 0..chosen.size {
+    for choice in 0..@menus[site].size {
+      if not is_heavier_dose(@menus[site][choice], chosen[site]) { continue }
+      heavier = @switched(chosen, site, choice) else continue
+      if gain_from(chosen, heavier) >= 0.0 and not delays_any(chosen, heavier) { chosen = heavier }
     }
   }
 
   chosen
+}
+
+fn delays_any(chosen: [Tactic], changed: [Tactic]) -> Bool {
+  before = chosen.flat_map(tactic => tactic.finish_days)
+  after = changed.flat_map(tactic => tactic.finish_days)
+  any i in 0..before.size { after[i] > before[i] }
 }
 
 fn is_heavier_dose(tactic: Tactic, current: Tactic) -> Bool {

@@ -1,9 +1,22 @@
-import ./fixtures { buried_spot, canal_at, ensemble_of, equipped_patrol, point }
+import ./fixtures { buried_spot, canal_at, crew_of, ensemble_of, equipped_patrol, point }
 import ./job { Job }
 import ./site { Site }
-import ./survey { Hoses, HotSpot, Survey }
+import ./survey { Crew, Hoses, HotSpot, Survey }
 
 type East = Int where -80 <= it <= 80
+type Radius = Int where 0 <= it <= 3
+type Percent = Int where 50 <= it <= 300
+type Pace = Int where 1 <= it <= 12
+
+// Sites of one hot spot each, with a crew whose water, digging or time may run short.
+data Scene {
+  radii: [Radius; 3],
+  percent: Percent,
+  water: Pace,
+  start_day: Radius,
+  pumping: Pace,
+  digging: Pace,
+}
 
 fn plan_for(survey: Survey, trials: [Trial], approach: Approach) -> Plan {
   best_plan(ensemble_of(survey, 5), trials, approach)
@@ -13,7 +26,7 @@ fn plan_for(survey: Survey, trials: [Trial], approach: Approach) -> Plan {
 fn offering(survey: Survey, name: Str, soakings: [(Size, F64)]) -> Trial {
   tactics = soakings.map(((liters, saved_tonnes)) => {
     job = Job { zone: name, method: :soak(liters), columns: [point(0, 0).column()], layers: 1 }
-    Tactic { jobs: [dispatch.route(survey, job)], saved_tonnes }
+    Tactic { jobs: [dispatch.route(survey, job)], finish_days: [0], saved_tonnes }
   })
 
   Trial { site: Site { hot_spots: [] }, untreated_tonnes: 99.0, is_in_reach: true, tactics }
@@ -81,4 +94,90 @@ test "a site's dousings are in the survey's order, whichever canals reach them" 
   in_turn = Trial { ..trial, tactics: trial.tactics.filter(tactic => tactic.jobs.size == 3) }
   expect plan_for(survey, [in_turn], :soak).jobs().map(job => job.zone)
     == ["the fire at S0", "the fire at S1", "the fire at S2"]
+}
+
+// Sites along the canal, 40 m apart.
+fn sites_for(crew: Crew, radii: [Radius], water_liters: Int = 100_000) -> Survey {
+  hot_spots = List.filled_by(radii.size, i => HotSpot {
+    ..buried_spot("S{i}", 0),
+    at: point(0, 40 * i),
+    radius_m: radii[i],
+  })
+
+  Survey { ..equipped_patrol(water_liters, 0), hot_spots, crew }
+}
+
+fn survey_of(scene: Scene, sites: Size) -> Survey {
+  crew = crew_of(scene.start_day, 10 * scene.pumping, 2 * scene.digging)
+  var survey = sites_for(crew, scene.radii[..sites], 3_000 * scene.water)
+  survey.moisture_samples[0].percent = scene.percent
+  survey.digging_m3 = 25
+  survey
+}
+
+fn one_run(survey: Survey) -> Ensemble { Ensemble { ..ensemble_of(survey, 4), runs: 1 } }
+
+fn trials_of(ensemble: Ensemble) -> List<Trial> {
+  site.group(ensemble.survey.hot_spots).map(found => Trial.new(ensemble, found))
+}
+
+fn soakings(survey: Survey) -> List<Text> {
+  ensemble = one_run(survey)
+  best_plan(ensemble, trials_of(ensemble), :soak)
+    .jobs()
+    .map(job => "{job.zone}: {job.water_liters()} L, day {job.finish_day}")
+}
+
+// What each site's jobs save, by a forecast of their own.
+fn savings(ensemble: Ensemble, jobs: [Job]) -> List<F64> {
+  ensemble.survey.hot_spots.filter_map(spot => {
+    own = jobs.filter(job => job.zone.contains(spot.name))
+    if own.is_empty() { return none }
+    ensemble.forecast([spot], []).mean_tonnes() - ensemble.forecast([spot], own).mean_tonnes()
+  })
+}
+
+test "a crew goes first to the site with the most at stake" {
+  expect soakings(sites_for(crew_of(0, 600, 0), [0, 3, 2])) == [
+    "the fire at S1: 9900 L, day 0",
+    "the fire at S2: 5500 L, day 0",
+    "the fire at S0: 1100 L, day 0",
+  ]
+}
+
+// The doses that put these fires out take 47, 18 and 4 minutes, and the next take 62, 26 and 5.
+test "spare water doesn't make any site's order late" {
+  (minutes, liters) = each(
+    (69, [7_425, 2_750, 550]),
+    (70, [7_425, 2_750, 825]),
+    (77, [7_425, 4_125, 550]),
+    (84, [9_900, 2_750, 550]),
+  )
+  expect soakings(sites_for(crew_of(0, minutes, 0), [0, 3, 2]))
+    == List.filled_by(3, i => "the fire at S{[1, 2, 0][i]}: {liters[i]} L, day 0")
+}
+
+test "a site that has to wait is given a margin" {
+  expect soakings(sites_for(crew_of(0, 61, 0), [0, 3, 2])) == [
+    "the fire at S1: 7425 L, day 0",
+    "the fire at S2 with a 2 m margin: 11550 L, day 1",
+    "the fire at S0 with a 2 m margin: 9900 L, day 2",
+  ]
+}
+
+// Each would be doused on the last day but one if it went first, and the rest would be too late.
+test "work that would be finished too late to save anything isn't ordered" {
+  expect soakings(sites_for(crew_of(3, 35, 0), [2, 2, 2])).map(order => order.ends_with("day 3"))
+    == [true]
+}
+
+test "each site's work saves 50 kg on the days that it's really finished" (scene: Scene) {
+  set_time_limit(120s)
+  survey = survey_of(scene, 3)
+  ensemble = one_run(survey)
+  trials = trials_of(ensemble)
+  for approach in Approach.all {
+    saved = savings(ensemble, best_plan(ensemble, trials, approach).jobs())
+    expect saved.all(tonnes => tonnes >= 0.05)
+  }
 }

@@ -1,6 +1,8 @@
 // Tries a site's jobs against its fire alone, to learn how much peat each would save.
 import ./dispatch { Routed }
 import ./forecast { Ensemble }
+import ./job { Job }
+import ./plan { Order }
 import ./site { Margin, Site, margins }
 
 // Work that saves less than half a cell isn't worth ordering.
@@ -18,6 +20,8 @@ pub data Tactic {
   jobs: List<Routed> = [],
   doused: Choice = [],
   dousing_margin: Margin = 0,
+  // What it saves depends on the day that each job is finished.
+  finish_days: List<Size> = [],
   saved_tonnes: F64 = 0.0,
 }
 
@@ -37,7 +41,7 @@ pub data Trial {
   site: Site,
   untreated_tonnes: F64,
   is_in_reach: Bool,
-  // Those that help, and that the patrol could afford if this were the only site.
+  // Those that would help, and that the patrol could afford, if this were the only site.
   tactics: List<Tactic> = [],
 }
 
@@ -80,11 +84,41 @@ pub fn Trial.new(ensemble: Ensemble, site: Site) -> Trial {
 }
 
 fn Trial.attempt(edit self, ensemble: Ensemble, take tactic: Tactic, to_beat: F64) {
-  plan = dispatch.equip(ensemble.survey, [tactic.jobs], ensemble.days) else return
-  saved_tonnes = @untreated_tonnes - ensemble.forecast(@site.hot_spots, plan.jobs()).mean_tonnes()
+  assigned = dispatch.assign(ensemble.survey, [tactic.jobs], ensemble.days) else return
+  jobs = assigned[0].map(order => order.job)
+  saved_tonnes = @saved_by(jobs, ensemble)
   if saved_tonnes >= to_beat + worthwhile_tonnes {
-    @tactics.push(Tactic { ..tactic, saved_tonnes })
+    @tactics.push(Tactic { ..tactic, finish_days: jobs.map(job => job.finish_day), saved_tonnes })
   }
+}
+
+fn Trial.saved_by(self, jobs: [Job], ensemble: Ensemble) -> F64 {
+  @untreated_tonnes - ensemble.forecast(@site.hot_spots, jobs).mean_tonnes()
+}
+
+// Weighs tactics again when they have to wait for other sites. A search comes to the same work on
+// the same days many times, so each answer is kept.
+pub type Scales { ensemble: Ensemble, known: Map<List<Job>, F64> = Map() }
+
+pub fn Scales.new(ensemble: Ensemble) -> Scales { Scales { ensemble } }
+
+// Moves the tactic to the days of its orders, and returns whether it's still worth ordering.
+pub fn Scales.weigh(edit self, trial: Trial, edit tactic: Tactic, orders: [Order]) -> Bool {
+  finish_days = orders.map(order => order.job.finish_day)
+  if finish_days == tactic.finish_days { return true }
+
+  jobs = orders.map(order => order.job)
+  tactic.finish_days = finish_days
+  tactic.saved_tonnes = @saved_by(jobs, trial)
+
+  // As in the trial, a trench has to add to the soaking beside it.
+  soaking = jobs.filter(job => job.method is :soak(_))
+  to_beat = if 0 < soaking.size < jobs.size { max(@saved_by(soaking, trial), 0.0) } else { 0.0 }
+  tactic.saved_tonnes >= to_beat + worthwhile_tonnes
+}
+
+fn Scales.saved_by(edit self, jobs: [Job], trial: Trial) -> F64 {
+  @known.get_or_insert_by(copy jobs, () => trial.saved_by(jobs, @ensemble))
 }
 
 fn Trial.attempt_dousings(edit self, ensemble: Ensemble, dousings: [Dousing], choices: [Choice]) {
