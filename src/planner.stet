@@ -34,6 +34,8 @@ fn Search.new(ensemble: Ensemble, trials: [Trial], approach: Approach) -> Search
   Search { ensemble, trials, menus, scales: Scales.new(ensemble) }
 }
 
+fn Search.has_crew(self) -> Bool { @ensemble.survey.crew is not none }
+
 pub fn best_plan(ensemble: Ensemble, trials: [Trial], approach: Approach) -> Plan {
   claim means.can_carry_out(ensemble.survey, result.orders, ensemble.days)
 
@@ -56,9 +58,24 @@ fn choose(ensemble: Ensemble, trials: [Trial], approach: Approach) -> List<Tacti
 
   var search = Search(ensemble, trials, approach)
   found = starts.flat_map(start => Ranking.all.map(ranking => search.improve(start, ranking)))
-  best =
-    found.max_by(chosen => chosen.sum(tactic => tactic.saved_tonnes)) else panic("there's a start")
-  search.spend_spare_water(best)
+  best = if search.has_crew() {
+    found.max_by(chosen => merit(chosen))
+  } else {
+    found.max_by(chosen => chosen.sum(tactic => tactic.saved_tonnes))
+  }
+
+  search.spend_spare_water(best else panic("there's a start"))
+}
+
+// A crew's best work saves the most, and then needs the least water, and then the least digging.
+type Merit = (F64, Int, Int)
+
+fn merit(chosen: [Tactic]) -> Merit {
+  (
+    chosen.sum(tactic => tactic.saved_tonnes),
+    -chosen.sum(tactic => tactic.water_liters()),
+    -chosen.sum(tactic => tactic.spoil_liters()),
+  )
 }
 
 fn Approach.allows(self, tactic: Tactic) -> Bool {
@@ -82,7 +99,8 @@ fn Search.best_change(edit self, chosen: [Tactic], ranking: Ranking) -> List<Tac
     changed = @switched(chosen, upgrade.site, upgrade.choice) else continue
     gain = gain_from(chosen, changed)
     score = ranking.score(gain, upgrade.extra_cost)
-    if gain >= worthwhile_tonnes and score > best_score {
+    is_better = @is_improvement(gain, chosen[upgrade.site], changed[upgrade.site])
+    if is_better and score > best_score {
       best = changed
       best_score = score
     }
@@ -97,7 +115,7 @@ fn Search.upgrades(self, chosen: [Tactic], ranking: Ranking) -> List<Upgrade> {
   for site, menu in @menus {
     for choice, tactic in menu {
       gain = tactic.saved_tonnes - chosen[site].saved_tonnes
-      if gain < worthwhile_tonnes { continue }
+      if not @is_improvement(gain, chosen[site], tactic) { continue }
 
       extra_cost = @cost(tactic) - @cost(chosen[site])
       upgrades.push(Upgrade { site, choice, extra_cost, score: ranking.score(gain, extra_cost) })
@@ -105,6 +123,12 @@ fn Search.upgrades(self, chosen: [Tactic], ranking: Ranking) -> List<Upgrade> {
   }
 
   upgrades.sorted_by(upgrade => -upgrade.score)
+}
+
+// Water takes a crew's time, so for a crew it's enough to save as much with less of it.
+fn Search.is_improvement(self, gain: F64, current: Tactic, tactic: Tactic) -> Bool {
+  gain >= worthwhile_tonnes
+    or (@has_crew() and gain >= 0.0 and tactic.water_liters() < current.water_liters())
 }
 
 fn gain_from(chosen: [Tactic], changed: [Tactic]) -> F64 {

@@ -171,6 +171,16 @@ test "work that would be finished too late to save anything isn't ordered" {
     == [true]
 }
 
+test "of work that saves the same, a crew takes what needs the least water" {
+  survey = Survey { ..equipped_patrol(1_000, 0), crew: crew_of(0, 600, 0) }
+  var trial = offering(survey, "Wide", [(900, 9.0)])
+  for (zone, liters, tonnes) in [("Small", 100, 8.99), ("Narrow", 500, 9.0), ("Long", 700, 9.0)] {
+    trial.tactics.extend(offering(survey, zone, [(liters, tonnes)]).tactics)
+  }
+
+  expect plan_for(survey, [trial], :soak).jobs().map(job => job.zone) == ["Narrow"]
+}
+
 test "each site's work saves 50 kg on the days that it's really finished" (scene: Scene) {
   set_time_limit(120s)
   survey = survey_of(scene, 3)
