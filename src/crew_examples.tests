@@ -3,7 +3,7 @@ import ./briefing { Briefing, Request }
 import ./fixtures { by_the_canal, crew_of, hot_spot, point }
 import ./forecast { Days }
 import ./report
-import ./survey { Crew, Survey }
+import ./survey { Crew, Pump, Survey }
 
 fn report_on(survey: Survey, days: Days) -> Text {
   report.write(Briefing.new(survey, Request { days, runs: 4, seed: 1 }))
@@ -314,6 +314,154 @@ test "nothing is ordered that would be finished after the last day" {
       1  2026-09-17  Galam     4      0  4 of 4  probe to 125 cm for embers
       2  2026-09-21  Galam     0     -8  4 of 4  probe to 75 cm for embers
       3  2026-09-21  Galam    10    -12  3 of 4  look for a new breakout
+    This is a forecast. Only probing on the ground can show that a fire is out.
+
+    """
+}
+
+test "the site that can't wait goes first" {
+  survey = Survey {
+    ..galam("Which first", percent: 55, water_liters: 22_000, crew: crew_of(0, 45, 0)),
+    hot_spots: [
+      hot_spot("Small", point(10, 40), radius_m: 0, from_cm: 0, to_cm: 50),
+      hot_spot("Large", point(10, 0), radius_m: 3, from_cm: 25, to_cm: 75),
+    ],
+  }
+
+  expect report_on(survey, days: 10) == """
+    Which first, surveyed on 2026-09-14
+    10-day forecast with no rain, from 4 runs with seed 1
+
+    PLANS COMPARED
+    Plan                Water  Digging  Peat burned  Worst run  Breakouts  Fires out   Done
+    Watch only            0 L   0.0 m³      132.5 t    155.3 t    1884 m²     0 of 2      -
+    Soak (best)      13,550 L   0.0 m³        0.1 t      0.1 t       0 m²     2 of 2  day 1
+    Trench                0 L   0.0 m³      132.5 t    155.3 t    1884 m²     0 of 2      -
+    Soak and trench  13,550 L   0.0 m³        0.1 t      0.1 t       0 m²     2 of 2  day 1
+
+    WHERE WATER DOES THE MOST GOOD, from trials of each site alone
+    Site   At stake   Saves     Water  Per 1,000 L  Best soaking
+    Small    47.8 t  47.8 t     700 L       68.3 t  the fire at Small
+    Large    69.9 t  69.9 t  12,150 L        5.8 t  the fire at Large
+
+    ORDERS FOR 2026-09-14: Soak
+    1. Soak the fire at Large: 12,150 L over 36 m², down to 75 cm.
+       Lies from east 8 to 12, and north -2 to 2.
+       Finish on 2026-09-14 (day 0).
+       Pump: 12,150 L in 45 min, through 2 x 20 m of hose
+         from Canal at east -10, north 0.
+    2. Soak the fire at Small: 1,400 L over 4 m², down to 50 cm.
+       Lies from east 10 to 10, and north 40 to 40.
+       Finish on 2026-09-15 (day 1).
+       Pump: 1,400 L in 5 min, through 1 x 20 m of hose
+         from Canal at east -10, north 40.
+    Run one pump at a time, since the lines share hoses.
+
+    FIRES, if those orders are carried out
+    Small  out in every run by 2026-09-15 (day 1)
+    Large  out in every run by 2026-09-14 (day 0)
+
+    MAP TO DAY 10, in meters east and north
+     48  |             |
+     44  |             |
+     40  |      w      |
+     36  |             |
+     32  |             |
+     28  |             |
+     24  |             |
+     20  |             |
+     16  |             |
+     12  |             |
+      8  |             |
+      4  |             |
+      0  |     www     |
+     -4  |     www     |
+     -8  |             |
+    -12  |             |
+          ^-2       ^18
+    ~ canal              . buried fire possible  : buried fire likely
+    @ hot spot           w soaked                # trench
+    x breakout possible  X breakout likely
+
+    SPOTS TO CHECK AGAIN
+    No.  Date        Near   East  North    Runs  What to do
+      1  2026-09-17  Small    10     40  0 of 4  probe to 50 cm to be sure it's cold
+      2  2026-09-17  Large    10      0  0 of 4  probe to 75 cm to be sure it's cold
+      3  2026-09-21  Small    10     40  0 of 4  probe to 50 cm to be sure it's cold
+      4  2026-09-21  Large    10      0  0 of 4  probe to 75 cm to be sure it's cold
+      5  2026-09-24  Small    10     40  0 of 4  probe to 50 cm to be sure it's cold
+      6  2026-09-24  Large    10      0  0 of 4  probe to 75 cm to be sure it's cold
+    This is a forecast. Only probing on the ground can show that a fire is out.
+
+    """
+}
+
+test "the fastest pump soaks one site while another is trenched" {
+  survey = Survey {
+    ..galam("Side by side", percent: 65, water_liters: 7_000, crew: crew_of(0, 40, 7)),
+    hot_spots: [
+      hot_spot("Near", point(10, 0), radius_m: 2, from_cm: 25, to_cm: 75),
+      hot_spot("Far", point(90, 0), radius_m: 0, from_cm: 25, to_cm: 75),
+    ],
+    pumps: [
+      Pump { name: "Small pump", liters_per_minute: 100, fuel_minutes: 300, reach_m: 60 },
+      Pump { name: "Big pump", liters_per_minute: 300, fuel_minutes: 300, reach_m: 200 },
+    ],
+    digging_m3: 16,
+  }
+
+  expect report_on(survey, days: 10) == """
+    Side by side, surveyed on 2026-09-14
+    10-day forecast with no rain, from 4 runs with seed 1
+
+    PLANS COMPARED
+    Plan                      Water  Digging  Peat burned  Worst run  Breakouts  Fires out   Done
+    Watch only                  0 L   0.0 m³       91.5 t    102.0 t    1140 m²     0 of 2      -
+    Soak                    6,750 L   0.0 m³       31.3 t     38.2 t     355 m²     1 of 2  day 0
+    Trench                      0 L  16.0 m³       62.9 t     80.1 t     785 m²     0 of 2  day 2
+    Soak and trench (best)  6,750 L  16.0 m³        2.7 t      2.9 t       0 m²     1 of 2  day 2
+
+    WHERE WATER DOES THE MOST GOOD, from trials of each site alone
+    Site  At stake   Saves    Water  Per 1,000 L  Best soaking
+    Near    37.8 t  37.8 t  6,750 L        5.6 t  the fire at Near
+    Far     36.3 t       -        -            -  no hose line covers it
+
+    ORDERS FOR 2026-09-14: Soak and trench
+    1. Soak the fire at Near: 6,750 L over 20 m², down to 75 cm.
+       Lies from east 8 to 12, and north -2 to 2.
+       Finish on 2026-09-14 (day 0).
+       Big pump: 6,750 L in 25 min, through 2 x 20 m of hose
+         from Canal at east -10, north 0.
+    2. Trench a ring around Far: 32 m long, 50 cm wide and 100 cm deep.
+       Lies from east 86 to 94, and north -4 to 4.
+       Finish on 2026-09-16 (day 2).
+
+    FIRES, if those orders are carried out
+    Near  out in every run by 2026-09-14 (day 0)
+    Far   NOT OUT: still smolders on day 10 in 3 of 4 runs
+
+    MAP TO DAY 10, in meters east and north
+     14  |                                                      |
+     10  |                                                      |
+      6  |                                                      |
+      2  |      w                                     #####     |
+     -2  |     www                                    #:@:#     |
+     -6  |                                            #####     |
+    -10  |                                                      |
+    -14  |                                                      |
+          ^-2       ^18       ^38       ^58       ^78       ^98
+    ~ canal              . buried fire possible  : buried fire likely
+    @ hot spot           w soaked                # trench
+    x breakout possible  X breakout likely
+
+    SPOTS TO CHECK AGAIN
+    No.  Date        Near  East  North    Runs  What to do
+      1  2026-09-17  Near    10      0  0 of 4  probe to 75 cm to be sure it's cold
+      2  2026-09-17  Far     92      2  4 of 4  probe to 125 cm for embers
+      3  2026-09-21  Near    10      0  0 of 4  probe to 75 cm to be sure it's cold
+      4  2026-09-21  Far     88     -2  4 of 4  probe to 125 cm for embers
+      5  2026-09-24  Near    10      0  0 of 4  probe to 75 cm to be sure it's cold
+      6  2026-09-24  Far     92      2  3 of 4  probe to 125 cm for embers
     This is a forecast. Only probing on the ground can show that a fire is out.
 
     """

@@ -1,5 +1,6 @@
 // Shares the patrol's water and digging among the sites, by choosing one tactic for each. The
-// search is greedy, so it finds a good plan and not always the best.
+// search is greedy, except for a crew with two sites, so it finds a good plan and not always the
+// best.
 import ./dispatch
 import ./forecast { Ensemble }
 import ./means
@@ -41,6 +42,8 @@ pub fn best_plan(ensemble: Ensemble, trials: [Trial], approach: Approach) -> Pla
 
   chosen = if ensemble.survey.crew is none {
     choose(ensemble, trials, approach)
+  } else if trials.size == 2 {
+    choose_for_two(ensemble, trials, approach)
   } else {
     choose(ensemble, trials.sorted_by(trial => -trial.untreated_tonnes), approach)
   }
@@ -65,6 +68,43 @@ fn choose(ensemble: Ensemble, trials: [Trial], approach: Approach) -> List<Tacti
   }
 
   search.spend_spare_water(best else panic("there's a start"))
+}
+
+// Each site is weighed going first. If that makes no difference, they keep the survey's order.
+fn choose_for_two(ensemble: Ensemble, trials: [Trial], approach: Approach) -> List<Tactic> {
+  swapped = trials.reversed()
+  var forward = Search(ensemble, trials, approach), backward = Search(ensemble, swapped, approach)
+  in_order = forward.best_pair()
+  in_reverse = backward.best_pair()
+  if merit(in_reverse) > merit(in_order) {
+    backward.spend_spare_water(in_reverse)
+  } else {
+    forward.spend_spare_water(in_order)
+  }
+}
+
+// What's best at the first site depends on how long the second can wait, and what's best there on
+// how long it has waited. A change to one site at a time would miss that.
+fn Search.best_pair(edit self) -> List<Tactic> {
+  options = @menus.map(menu => [Tactic {}] + menu)
+  merits = options.map(tactics => tactics.map(tactic => merit([tactic])))
+  var pairs = List<(Merit, Size, Size)>()
+  for i, first in merits[0] {
+    for j, second in merits[1] {
+      pairs.push(((first.0 + second.0, first.1 + second.1, first.2 + second.2), i, j))
+    }
+  }
+
+  // Waiting seldom helps, so a pair is only weighed if it would be the best without any.
+  pairs.sort_with((a, b) => a.0 > b.0)
+  var best: List<Tactic> = [Tactic {}, Tactic {}]
+  for (without_waiting, i, j) in pairs {
+    if without_waiting <= merit(best) { break }
+    pair = @weighed([options[0][i], options[1][j]]) else continue
+    if merit(pair) > merit(best) { best = pair }
+  }
+
+  best
 }
 
 // A crew's best work saves the most, and then needs the least water, and then the least digging.

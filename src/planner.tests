@@ -1,3 +1,4 @@
+import ./dispatch { Routed }
 import ./fixtures { buried_spot, canal_at, crew_of, ensemble_of, equipped_patrol, point }
 import ./job { Job }
 import ./site { Site }
@@ -181,13 +182,57 @@ test "of work that saves the same, a crew takes what needs the least water" {
   expect plan_for(survey, [trial], :soak).jobs().map(job => job.zone) == ["Narrow"]
 }
 
-test "each site's work saves 50 kg on the days that it's really finished" (scene: Scene) {
+test "each site's work saves 50 kg on the days that it's really finished" (
+  scene: Scene,
+  has_three: Bool,
+) {
   set_time_limit(120s)
-  survey = survey_of(scene, 3)
+  survey = survey_of(scene, sites: if has_three { 3 } else { 2 })
   ensemble = one_run(survey)
   trials = trials_of(ensemble)
   for approach in Approach.all {
     saved = savings(ensemble, best_plan(ensemble, trials, approach).jobs())
     expect saved.all(tonnes => tonnes >= 0.05)
   }
+}
+
+test "two sites keep the survey's order if it makes no difference" {
+  expect soakings(sites_for(crew_of(0, 600, 0), [0, 3]))
+    == ["the fire at S0: 1100 L, day 0", "the fire at S1: 9900 L, day 0"]
+}
+
+// Tries every soaking or none at each site, in both orders.
+fn most_saved_by_soaking(ensemble: Ensemble) -> F64 {
+  survey = ensemble.survey
+  options = survey.hot_spots.map(spot => {
+    jobs = Site { hot_spots: [spot] }.jobs_to_try(
+      survey,
+      ensemble.forecast([spot], []).burned_layers(),
+    ).filter(job => 0 < job.water_liters() <= survey.canals[0].water_liters)
+    var choices: List<List<Routed>> = [[]]
+    for job in jobs { choices.push([dispatch.route(survey, job)]) }
+    choices
+  })
+
+  var known = Map<Job, F64>(), most = 0.0
+  for (first, second) in [(0, 1), (1, 0)] {
+    for early in options[first] {
+      for late in options[second] {
+        equipped = dispatch.equip(survey, [copy early, copy late], ensemble.days) else continue
+        saved = equipped.jobs()
+          .map(job => known.get_or_insert_by(job, () => savings(ensemble, [job]).sum()))
+        if saved.all(tonnes => tonnes >= 0.05) { most = max(most, saved.sum()) }
+      }
+    }
+  }
+
+  most
+}
+
+test "no two soakings in either order save more than a crew's plan for two sites" (scene: Scene) {
+  set_time_limit(120s)
+  survey = survey_of(scene, sites: 2)
+  ensemble = one_run(survey)
+  chosen = best_plan(ensemble, trials_of(ensemble), :soak)
+  expect savings(ensemble, chosen.jobs()).sum() == most_saved_by_soaking(ensemble)
 }
