@@ -1,13 +1,14 @@
 import ./briefing { Request }
-import ./fixtures { buried_spot, equipped_patrol, point }
+import ./fixtures { buried_spot, crew_of, equipped_patrol, point }
 import ./replay { Replay }
-import ./survey { HotSpot }
+import ./survey { Crew, HotSpot }
 
 type Percent = Int where 60 <= it <= 260
 type East = Int where 0 <= it <= 16
 type Depth = Int where 0 <= it <= 60
 type Deep = Int where 0 <= it <= 200
 type Few = Int where 1 <= it <= 3
+type Minutes = Int where 0 <= it <= 60
 type Liters = Int where 0 <= it <= 9_000
 
 // Two fires that may meet, in peat that may be too wet for them, with water for one, both or
@@ -17,8 +18,8 @@ data Scene { seed: u64, percent: Percent, east: East, from_cm: Depth, liters: Li
 const days = 8
 const runs = 3
 
-fn briefing_of(scene: Scene) -> Briefing {
-  var survey = equipped_patrol(scene.liters, 10)
+fn briefing_of(scene: Scene, crew: Crew?) -> Briefing {
+  var survey = Survey { ..equipped_patrol(scene.liters, 10), crew }
   survey.moisture_samples[0].percent = scene.percent
   survey.hot_spots.push(HotSpot {
     ..buried_spot("B", 0),
@@ -54,8 +55,16 @@ fn expect_comparison(briefing: Briefing, rows: [Text]) {
     replay = replay_of(briefing, assessment)
     burned = replay.burned_tonnes()
     out = briefing.survey.hot_spots.count(spot => replay.runs_alive(spot, days) == 0)
+    last_day = assessment.plan.jobs().map(job => job.finish_day).max()
+    done = if briefing.survey.crew is none {
+      ""
+    } else {
+      last_day.map(day => " day {day}") else " -"
+    }
+
+    row = rows[i + 1].strip_suffix(done) else panic("a row ends with its last day")
     [.., mean, "t", worst, "t", area, "m²", count, "of", "2"] =
-      rows[i + 1].words().list() else panic("a row has its columns")
+      row.words().list() else panic("a row has its columns")
 
     expect rows[i + 1].starts_with(assessment.approach.title)
     expect mean.to_float() is some(shown) and (shown - burned.sum() / F64(runs)).abs() < 0.0501
@@ -98,8 +107,8 @@ fn expect_recheck(replay: Replay, row: Str) {
   }
 }
 
-fn expect_true_report(scene: Scene) -> Text {
-  briefing = briefing_of(scene)
+fn expect_true_report(scene: Scene, crew: Crew? = none) -> Text {
+  briefing = briefing_of(scene, crew)
   report = write(briefing)
   expect_comparison(briefing, section(report, "PLANS COMPARED"))
 
@@ -116,6 +125,16 @@ fn expect_true_report(scene: Scene) -> Text {
 test "the report's numbers and words agree with the cells of every run" (scene: Scene) {
   set_time_limit(120s)
   _ = expect_true_report(scene)
+}
+
+test "they still agree when the work takes days" (
+  scene: Scene,
+  start: Few,
+  minutes: Minutes,
+  digging: Few,
+) {
+  set_time_limit(120s)
+  _ = expect_true_report(scene, crew_of(start - 1, minutes, 3 * digging))
 }
 
 test "a fire that dies in some runs is reported with the number in which it doesn't" {

@@ -2,6 +2,7 @@
 """Runs odd surveys and a large one through the built program, and checks the printed orders
 against each survey. It shares no code with the program's own check of a plan."""
 import collections
+import datetime
 import fractions
 import json
 import os
@@ -12,7 +13,8 @@ import subprocess
 import xml.etree.ElementTree
 
 ORDER = re.compile(r"^\d+\. (Soak|Trench) (.+): (.+)\.\n   Lies (.+)\.\n((?:   .+\n)*)", re.M)
-ZONE = re.compile(r"(?:the (\w+) half of )?(the fire at|a ring around) (.+)")
+ZONE = re.compile(r"(?:the (\w+) half of )?(the fire at|a ring around) (.+?)(?: with a ([24]) m margin)?")
+FINISH = re.compile(r"   Finish on (\S+) \(day (\d+)\)\.\n")
 SOAKING = re.compile(r"([\d,]+) L over (\d+) m², down to \d+ cm")
 TRENCH = re.compile(r"(\d+) m long, (\d+) cm wide and (\d+) cm deep")
 PUMPING = re.compile(r"   (.+): ([\d,]+) L in (\d+) min, through (.+) of hose\n"
@@ -98,8 +100,10 @@ def burning_columns(spots):
 
 def zone_columns(survey, zone):
     """Works out the ground that an order's words stand for."""
-    side, shape, site = ZONE.fullmatch(zone).groups()
+    side, shape, site, margin_m = ZONE.fullmatch(zone).groups()
     columns = burning_columns(named(survey["hot_spots"])[name] for name in site.split(" + "))
+    assert "crew" in survey or not margin_m
+    columns = widen(columns, int(margin_m or 0))
     if shape == "a ring around":
         columns = widen(columns, 4) - widen(columns, 2)
     if side:
@@ -136,7 +140,7 @@ def audit_orders(survey, report):
 
         if verb == "Trench":
             meters, wide_cm, deep_cm = map(int, TRENCH.fullmatch(amounts).groups())
-            assert meters == 2 * len(columns) and not lines
+            assert meters == 2 * len(columns) and not FINISH.sub("", lines)
             assert not columns & burning_columns(survey["hot_spots"]), "a trench crosses a hot spot"
             dug_cm3 += meters * 100 * wide_cm * deep_cm
             continue
@@ -166,12 +170,47 @@ def audit_orders(survey, report):
     return pumpings
 
 
+def audit_days(survey, report):
+    """Checks each order's printed day against the printed work that's listed up to it."""
+    crew = survey.get("crew")
+    if not crew:
+        assert "Finish on" not in report
+        return
+
+    def date(day):
+        return str(datetime.date.fromisoformat(survey["date"]) + datetime.timedelta(day))
+
+    last_day = int(re.search(r"^(\d+)-day forecast", report, re.M)[1])
+    per_day = {"Soak": crew["pump_minutes_per_day"], "Trench": crew["digging_m3_per_day"] * 10**6}
+    work, listed = collections.Counter(), []
+    for verb, _, amounts, _, lines in ORDER.findall(report):
+        if verb == "Trench":
+            meters, wide_cm, deep_cm = map(int, TRENCH.fullmatch(amounts).groups())
+            work[verb] += meters * 100 * wide_cm * deep_cm
+        work[verb] += sum(int(pumping[2]) for pumping in PUMPING.findall(lines))
+
+        printed_date, day = FINISH.match(lines).groups()
+        day = int(day)
+        days_worked = day + 1 - crew["start_day"]
+        assert printed_date == date(day) and day <= last_day
+        assert work[verb] <= days_worked * per_day[verb], "a day holds too much"
+        assert work[verb] > (days_worked - 1) * per_day[verb], "an order is done before its day"
+        listed.append((day, verb == "Soak"))
+
+    assert listed == sorted(listed), "the orders aren't by day, with trenches first"
+    start, title = re.search(r"^ORDERS FOR (\S+): (.+)", report, re.M).groups()
+    assert start == date(crew["start_day"])
+    done = f"day {listed[-1][0]}" if listed else "-"
+    assert re.search(rf"^{title}( \(best\))?  .*  {done}$", report, re.M), "Done is wrong"
+
+
 def run(survey, *options):
     """Returns the report, and the number of pumpings in it."""
     report = subprocess.run([os.environ["PROGRAM"], "-", "--map", "map.svg", *options], check=True,
                             input=json.dumps(survey), stdout=subprocess.PIPE, encoding="utf-8").stdout
     xml.etree.ElementTree.parse("map.svg")
     try:
+        audit_days(survey, report)
         return report, audit_orders(survey, report)
     except AssertionError:
         print(json.dumps(survey), " ".join(options), report, sep="\n")
@@ -208,21 +247,23 @@ def audit_site(survey, *options):
     """Returns the number of hot spots that were doused by orders of their own."""
     report, _ = run(survey, *options)
     spots = named(survey["hot_spots"])
-    doused, doses = [], set()
+    doused, doses, margins = [], set(), set()
     for verb, zone, amounts, _, _ in ORDER.findall(report):
-        _, shape, site = ZONE.fullmatch(zone).groups()
+        side, shape, site, margin_m = ZONE.fullmatch(zone).groups()
         if site == " + ".join(spots):
             continue
-        assert (verb, zone) == ("Soak", f"the fire at {site}"), f"{zone} isn't for the whole site"
+        assert (verb, side, shape) == ("Soak", None, "the fire at"), f"{zone} isn't for the whole site"
         liters, area = map(number, SOAKING.fullmatch(amounts).groups())
         layers = -(-spots[site]["to_cm"] // 25)
         assert amounts.endswith(f"down to {25 * layers} cm"), f"{site} lacks its own depth"
         full_dose = 200 * layers + 150 * (layers - spots[site]["from_cm"] // 25)
         doses.add(liters / (area // 4 * full_dose))
+        margins.add(margin_m)
         doused.append(site)
 
     assert doused == [name for name in spots if name in doused], "they're out of the survey's order"
     assert doses in [set(), {1}, {1.5}, {2}], "they don't share one dose"
+    assert len(margins) <= 1, "they don't share one margin"
     return len(doused)
 
 
@@ -249,6 +290,29 @@ for seed in range(60):
 assert min(partly_doused.values()) >= 5, f"too few were partly doused: {partly_doused}"
 assert 1 < audit_site(make_site(random.Random(1), 20), "--days", "7", "--runs", "4") < 20
 
+# The same kinds of survey with a crew, from one that can do nothing to one that's done at once.
+ordered = 0
+for seed in range(100):
+    rng = random.Random(seed)
+    survey = make_survey(rng, hot_spots=rng.randint(1, 4), span_m=rng.choice([0, 30, 120, 40_000_000]))
+    survey["crew"] = {"start_day": rng.choice([0, 0, 1, 1, 3, 365]),
+                      "pump_minutes_per_day": rng.choice([0, 1, 30, 1440]),
+                      "digging_m3_per_day": rng.choice([0, 8, 30, 10**9])}
+    ordered += audit(survey, "--days", "3", "--runs", "2", "--seed", str(seed))
+assert ordered >= 10, f"only {ordered} of a crew's pumpings were audited"
+
+in_turn = 0
+for seed in range(12):
+    rng = random.Random(seed)
+    survey = make_site(rng, rng.randint(2, 6))
+    survey["crew"] = {"start_day": seed % 2, "pump_minutes_per_day": 20, "digging_m3_per_day": 20}
+    in_turn += audit_site(survey, "--days", "4", "--runs", "2", "--seed", str(seed)) > 1
+assert in_turn >= 3, f"only {in_turn} of a crew's sites were doused in turn"
+
+for start_day, minutes, digging_m3 in [(1, 300, 8), (0, 60, 4)]:
+    crew = {"start_day": start_day, "pump_minutes_per_day": minutes, "digging_m3_per_day": digging_m3}
+    assert audit({**sample_survey, "crew": crew}, "--plan", "both", "--runs", "2") >= 2
+
 # A whole block: 30 hot spots over a square kilometer.
 large = make_survey(random.Random(1), hot_spots=30, span_m=1000)
 for sample in large["moisture_samples"]:
@@ -259,3 +323,5 @@ large["pumps"] = [{"name": "Pump", "liters_per_minute": 400, "fuel_minutes": 600
 large["hoses"] = [{"length_m": 30, "count": 10}]
 large["digging_m3"] = 100
 assert audit(large, "--runs", "4") > 0
+large["crew"] = {"start_day": 1, "pump_minutes_per_day": 200, "digging_m3_per_day": 20}
+assert audit(large, "--days", "7", "--runs", "2") > 0
