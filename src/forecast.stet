@@ -105,6 +105,37 @@ fn first_fire(ground: Ground, hot_spots: [HotSpot], jobs: [Job]) -> Fire? {
 
 fn next_fire(fire: Fire, jobs: [Job], ground: Ground) -> Fire? { fire.a_day_later(jobs, ground) }
 
+// No order is counted before the day that it's finished: up to any day, the fire is just what it
+// would be if the later ones had never been given.
+pub proof fn later_work_is_ignored(
+  day: Size,
+  last_day: Size,
+  ground: Ground,
+  hot_spots: [HotSpot],
+  jobs: [Job],
+) {
+  require day <= last_day
+  claim identical(
+    fire_on(day, ground, hot_spots, jobs),
+    fire_on(day, ground, hot_spots, jobs.filter(job => job.finish_day <= last_day)),
+  )
+
+  same_jobs_finish(day, last_day, jobs)
+  if day > 0 {
+    later_work_is_ignored(day - 1, last_day, ground, hot_spots, jobs)
+  }
+}
+
+proof fn same_jobs_finish(day: Size, last_day: Size, jobs: [Job]) {
+  require day <= last_day
+  claim identical(
+    jobs.filter(job => job.finish_day <= last_day).filter(job => job.finish_day == day),
+    jobs.filter(job => job.finish_day == day),
+  )
+
+  if jobs.size > 0 { same_jobs_finish(day, last_day, jobs[..jobs.size - 1]) }
+}
+
 pub spec fn stays_out(
   ground: Ground,
   hot_spots: [HotSpot],
@@ -119,6 +150,8 @@ pub spec fn stays_out(
 }
 
 fn burn(ground: Ground, hot_spots: [HotSpot], jobs: [Job], days: Days) -> Outcome {
+  claim fire_on(days, ground, hot_spots, jobs) is some(last)
+    and result.burned_grams == last.burned_grams()
   claim result.out_since.size == hot_spots.size
   claim every i, spot in hot_spots {
     if result.out_since[i] is some(since) {
