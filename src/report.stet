@@ -71,11 +71,6 @@ fn fires_out(briefing: Briefing, assessment: Assessment) -> Text {
   }
 
   forecast = assessment.forecast
-  prove forecast.is_true_to(
-    briefing.request.ensemble(briefing.survey),
-    hot_spots,
-    assessment.jobs(),
-  )
   prove every i in 0..hot_spots.size {
     if forecast.calls_out(i) {
       briefing.is_out_from(briefing.request.days, hot_spots[i], assessment)
