@@ -32,7 +32,8 @@ The first report begins with this table:
 
 The sample takes about 2 seconds on four cores. The time grows with the runs, the size of the fires,
 and steeply with the days: 60 days take about a minute. A site of 20 small hot spots takes 5 to 15
-seconds, and one of 100 about a minute.
+seconds, and one of 100 about a minute. A crew makes it two to six times as slow, so the sample with
+one takes 3 to 7 seconds, and a block of 30 sites about 45.
 
 **A large hot spot is slow,** and nothing is printed until the forecast is done. The time and memory
 grow about as its area does. These are for one hot spot, with the default options on four cores:
@@ -67,8 +68,9 @@ position, `at`, is meters `east` and `north` of any origin, so UTM coordinates w
 | `pumps` | `name`, `liters_per_minute`, `fuel_minutes`, and `reach_m`, the longest line that it can feed |
 | `hoses` | `length_m` and `count` for each size of piece |
 | `digging_m3` | How much peat the crew can dig out |
+| `crew` | `start_day` up to 365, `pump_minutes_per_day` up to 1,440, and `digging_m3_per_day` |
 
-The last four may be left out.
+The last five may be left out. Without `crew`, all work counts as done at once.
 
 ## The model
 
@@ -89,6 +91,29 @@ At a larger site, each hot spot is tried alone, and they're ranked by the most p
 per liter. For each dose, the search goes down that ranking, and adds every hot spot that the
 equipment still allows. Each group on the way is tried at all three doses, as is the whole site.
 
+## With a crew
+
+    "crew": { "start_day": 1, "pump_minutes_per_day": 300, "digging_m3_per_day": 8 }
+
+Day 0 is the survey's date. From the start day, soakings are worked one after another, and so are
+trenches, side by side with them. The fire spreads meanwhile, and an order takes effect whole at the
+end of the day that it's finished. The report gives that day for each order, and the last for each
+plan. Nothing is ordered that would finish after the forecast's last day.
+
+Every soaking and trench is also tried with a margin of 2 m and of 4 m around the fire, and hot
+spots that are doused in turn share one. Each line takes its fastest pump first. If that leaves the
+plan short, the pumps of the least reach go first, as they do without a crew.
+
+Each site's work is weighed on the days that it's really finished, after waiting for other sites:
+- **With two sites,** each is weighed going first, with each pair of ways to fight them.
+- **With more, the site with the most peat at stake goes first,** and so on down. Sites that tie
+  keep the survey's order. The search is greedy, as it is without a crew.
+
+Either search passes over work that wouldn't be chosen even if it didn't have to wait. Of work that
+saves the same, it takes what needs the least water. Spare water then goes into heavier doses, if no
+order finishes on a later day for it. "Where water does the most good" tries each site as if the
+crew went there first, so the orders may differ from it.
+
 ## How sure it is
 
 All of this is about the model's cells, and not about the real ground.
@@ -98,6 +123,9 @@ All of this is about the model's cells, and not about the real ground.
 - A cell that begins a step with any water in it doesn't ignite in that step. Soaking and digging
   never light one. A cell's own step boils off no more water than its heat allows.
 - A fire begins in just the cells that the hot spots cover, and no cell's scar is ever lost.
+- No order is counted before its finishing day. Up to any day, a run's fire is just what it would be
+  without the orders that finish later. That's the fire by which the next two are judged. That the
+  report's tonnes, embers and breakouts come from it too is only tested.
 - A fire's row says "out in every run by" a day only if, with the chosen plan carried out, in every
   run, at the end of that day and each later one of the forecast, no cell smolders that's joined to
   the hot spot by cells that burn or have burned, at any depth, even corner to corner. Otherwise it
@@ -121,6 +149,8 @@ take each day's fire as the simulation gives it, so they don't show that it spre
 - Each line starts within a meter of its canal's middle, and reaches the middle of every column of
   its job.
 - Each job gets just its water, and no pump delivers more than its flow through that line allows.
+- With a crew, each order's finishing day is from the start day to the forecast's last. All the
+  pumping and digging that's due by that day fits in the crew's days up to it.
 
 src/means.stet states those rules in exact arithmetic, with none of the program's helpers. It's
 proved that the check accepts just the orders that keep them, and that every plan in a report keeps
@@ -138,6 +168,11 @@ test/audit.py reads back and checks against the same rules, for the sample and g
   always comes before the map is saved.
 - That a site's best soaking saves as much as any affordable choice of up to four hot spots, or any
   one of a larger site's, and that the dousings share a dose and keep the survey's order.
+- That an order's day is the first that can hold it, the order in which they're listed, the choice
+  of pumps, the margins, and that no trench crosses a hot spot.
+- That each site's work still saves 50 kg after waiting, that spare water delays no order, and that
+  no two soakings in either order save more than the plan for two sites of one hot spot each.
+- That surveys without a crew give the owner's example reports exactly.
 - The order of the sites' table, and that plans aren't judged on the guesses that chose them.
 - That a seed repeats its report. The compiler also checks that the forecast, the report and the
   maps use no clock, file or fresh randomness.
