@@ -38,8 +38,8 @@
 - Hot spots within 10 m of each other are one site. A site gets at most one soaking and one trench.
 - A job covers all or half of a site's fire, or of a ring around it. Or the soaking douses some or
   all of the site's hot spots in turn. Each is its own order, with its own line and depth, in the
-  survey's order, and they share one dose and one margin. Another site's orders may be listed
-  between them. A ring is for the whole site, whichever of them are doused.
+  survey's order, and they share one dose and one margin. Another site's orders may be
+  listed between them. A ring is for the whole site, whichever of them are doused.
 - "Where water does the most good" lists the most peat saved per liter first, and sites with no
   soaking last.
 - "Best soaking" reads "the fire at Wide" for one hot spot, "Bara + Api in turn" for several, and
