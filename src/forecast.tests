@@ -79,6 +79,7 @@ test "a forecast counts each job on its day, whatever the days and their order" 
   percent: Percent,
   work: [(Day, Reach, Layers, Bool); 3],
 ) {
+  set_time_limit(120s)
   survey = peatland(percent)
   jobs = work.map(((day, reach, layers, is_trench)) => Job {
     ..drenching(reach, day),

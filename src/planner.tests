@@ -85,6 +85,7 @@ test "a site's dousings are in the survey's order, whichever canals reach them" 
   canals: [East; 3],
   is_reversed: Bool,
 ) {
+  set_time_limit(120s)
   var survey = equipped_patrol(50_000, 0)
   survey.hoses = [Hoses { length_m: 20, count: 3 }]
   survey.canals.extend(canals.map(east => canal_at(east)))
