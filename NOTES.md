@@ -1,25 +1,26 @@
 # Notes
 
 ## Open questions
-- Does "leaves the plan short" include time? It's taken to, so the pumps of the least reach also go
-  first if that alone lets the crew finish by the last day.
-- A day is read after its work, so fire that surfaces and is put out on the same day is no breakout,
-  though the peat that it burned counts. Should the crew be warned of it?
+- Two pumps at once need two lines at once, and the ticket doesn't say what happens if the hoses
+  can't make both. Rule 3 is kept, so that order is pumped one pump at a time. Should the second
+  pump be allowed a longer line instead, or the report say that more hose would let them pair?
 
 ## Rules that must always hold
 1. Burned peat never becomes fuel again, however late the work.
 2. A cell must dry before it can ignite.
 3. A plan uses only the pumps, hose lengths, fuel, canal water and digging that the patrol has,
-   whether it douses all of a site or part of one.
+   whether it douses all of a site or part of one. Lines that run together share no pump and no
+   piece of hose.
 4. A fire is never called out while any connected buried cell still smolders, however late the work.
    So a doused hot spot isn't, while its scar joins one that was left smoldering.
 5. What the patrol measured is kept as measured. Only the unmeasured ground varies.
 6. The same survey and seed always give the same report.
 7. An exit code of 0 means that the whole report, and any map that was asked for, was written.
 8. No day asks for more pumping or digging than the crew can do, and nothing is ordered that would
-   finish after the forecast's last day.
+   finish after the forecast's last day. A paired order's time counts once.
 9. No forecast counts an order before the day that it's finished.
-10. A survey without a crew gets none of the rules for one, in its report or its map.
+10. A survey without a crew gets none of the rules for one, in its report or its map. Nor does a
+    crew without `"pumps_at_once": 2` get any of the rules for two pumps.
 
 ## Other rules
 - "Connected" means joined through cells that burn or have burned, even at a corner. Unburned peat
@@ -30,9 +31,10 @@
   ground counts for more than any other.
 - There's no rain, wind, flying ember or change in the water table. Peat dries only by a fire's heat.
 - Without a crew, all work counts as done on the day of the survey, however long it would take.
-- Pumps run one at a time, so each line may use any of the hoses. A line runs straight from the
-  middle of a canal, at the place where the least hose reaches the whole job. A pump's flow falls
-  evenly to half at its full reach, and its time is rounded up to whole minutes.
+- Pumps run one at a time, except in a paired order, so each line or pair may use any of the hoses.
+  A line runs straight from the middle of a canal, at the place where the least hose reaches the
+  whole job. A pump's flow falls evenly to half at its full reach, and its time is rounded up to
+  whole minutes.
 - From half to all of the water that's poured soaks in, from the top down.
 - A trench is 50 cm wide and never crosses a hot spot. Fire can pass under a trench or a canal.
 - Hot spots within 10 m of each other are one site. A site gets at most one soaking and one trench.
@@ -69,16 +71,18 @@
   ahead of the report.
 
 With a crew:
-- All three of its numbers are needed, and `"crew": null` is a mistake. A crew may have 0 minutes or
-  0 m³ a day, or start after the forecast ends. That work then isn't ordered.
+- Its start day, minutes and digging are all needed, and `"crew": null` is a mistake. A crew may
+  have 0 minutes or 0 m³ a day, or start after the forecast ends. That work then isn't ordered.
 - From the start day, soakings are worked one after another, and so are trenches, side by side with
   them. An order takes its printed pump minutes or its digging. It's finished on the day that holds
   the last of that, and the next order gets the rest of that day.
 - An order takes effect whole at the end of its finishing day, or at once for day 0, on the ground
-  as it then is. Each day's embers, breakouts and all-clears are read after that day's work.
+  as it then is. Each day's embers, breakouts and all-clears are read after that day's work. So
+  fire that surfaces and is put out on the same day is no breakout, and gets no warning.
 - Each line first takes the pump that delivers fastest through it, and then the next fastest. If
-  that leaves the plan short, the pumps of the least reach go first, as they do without a crew.
-  Either way, jobs with fewer canals to choose from choose first, and the rest as they're worked.
+  that leaves the plan short, even of time, the pumps of the least reach go first, as they do
+  without a crew. Either way, jobs with fewer canals to choose from choose first, and the rest as
+  they're worked.
 - Every soaking and trench is also tried with a margin of 2 m and of 4 m, which widens the fire's
   area on every side, corners included. Its ring and halves follow from that, but not its depths or
   doses. A trench that would cross any site's hot spot isn't tried.
@@ -95,3 +99,21 @@ With a crew:
   trenches first, and otherwise as they're worked.
 - The name of work with a margin ends "with a 2 m margin" or "with a 4 m margin", in the orders and
   under "Best soaking".
+
+With two pumps at once:
+- `pumps_at_once` is 1 or 2, and 1 if it's left out. Anything else, even `null`, is a mistake.
+- Each soaking is first tried as a pair: the two pumps with fuel left that are fastest through its
+  shortest line, each with its own line of that length from the same place. Of pumps that tie, the
+  one of less reach is the faster, and then the first in the survey. Of lines that tie, the first
+  canal's is the shortest, even if it's dry.
+- The two lines may be made of different pieces. The faster pump keeps the usual line if the other
+  pieces can make a second. Otherwise any way of making both will do.
+- A pair takes the fewest whole minutes in which the whole liters of each pump add up to the water,
+  each stopping if its fuel runs out. The faster gives all that it can in that time, and the other
+  the rest. The order takes the longer of their times from the crew's day.
+- An order isn't paired if the hoses, that canal's water or those two pumps' fuel fall short, or if
+  either pump would give nothing. Its pumps then run one at a time, fastest first.
+- If pairing leaves a plan short, even of time, none of its orders is paired.
+- A paired order lists the faster pump first, and ends "Start both together, and allow 73 min." If
+  any listed order is paired, the note under them is "Run one pump at a time, unless an order says
+  otherwise."
