@@ -55,6 +55,17 @@ test "a crew can't pump for more minutes than a day has" with scenarios {
   })
 }
 
+test "a crew can't run three pumps at once" with scenarios {
+  input = json.encode(Survey { ..equipped_patrol(30_000, 0), crew: crew_of(1, 80, 0) })
+    .replace(`"pumps_at_once":1`, `"pumps_at_once":3`)
+  with_tool(() => {
+    expect run_command("-", input: input) == CommandResult {
+      exit_code: 1,
+      stderr: "peat-patrol: survey, line 1: \"crew.pumps_at_once\": must be 1 to 2\n",
+    }
+  })
+}
+
 test "the latest start of the latest survey has a date" with scenarios {
   var survey = equipped_patrol(30_000, 30)
   survey.crew = crew_of(365, 300, 8)

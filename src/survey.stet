@@ -12,6 +12,7 @@ pub type Quantity = Int where 0 <= it <= 1_000_000_000
 pub type Flow = Int where 1 <= it <= 1_000_000
 pub type StartDay = Int where 0 <= it <= 365
 pub type MinutesPerDay = Int where 0 <= it <= 1_440
+pub type PumpsAtOnce = Int where 1 <= it <= 2
 
 // Allows for the rounding of floats, where a column lies exactly on a bank.
 const rounding_m = 0.001
@@ -75,6 +76,7 @@ pub data Crew {
   start_day: StartDay,
   pump_minutes_per_day: MinutesPerDay,
   digging_m3_per_day: Quantity,
+  pumps_at_once: PumpsAtOnce = 1,
 }
 
 pub data Repeated { list: LogLine, value: Text }

@@ -33,6 +33,20 @@ test "a crew has three whole numbers, each within its limits" {
   expect crew_refusal(most.replace("{limit}", wrong)).contains("crew.{field}")
 }
 
+test "a crew runs one pump at once, unless it says two" {
+  crew = `{"start_day": 1, "pump_minutes_per_day": 1, "digging_m3_per_day": 1}`
+  (field, expected) = each(("", 1), (`, "pumps_at_once": 1`, 1), (`, "pumps_at_once": 2`, 2))
+  with_field = `"crew": ` + crew.replace("}", field + "}") + `, "digging_m3"`
+  expect Survey.parse(sample_json.replace(`"digging_m3"`, with_field)).crew?.pumps_at_once
+    == expected
+}
+
+test "any other number of pumps at once is a mistake" {
+  crew = `{"start_day": 1, "pump_minutes_per_day": 1, "digging_m3_per_day": 1, "pumps_at_once": N}`
+  wrong = each("0", "3", "-1", "1.5", `"2"`, "true", "null")
+  expect crew_refusal(crew.replace("N", wrong)).contains("crew.pumps_at_once")
+}
+
 test "anything else in a crew's place is a mistake" {
   crew = each(
     `{"pump_minutes_per_day": 1, "digging_m3_per_day": 1}`,
