@@ -11,6 +11,9 @@ pub spec fn can_carry_out(survey: Survey, orders: [Order], last_day: Int) -> Boo
   pumpings = orders.flat_map(order => order.pumpings)
   (every order in orders { is_supplied(order) })
     and (every pumping in pumpings { can_lay(survey, pumping.line) and can_pump(survey, pumping) })
+    and (every order in orders {
+      not order.is_paired or can_run_together(survey, order.pumpings)
+    })
     and has_fuel_and_water(survey, pumpings)
     and orders.sum(order => dug_liters(order.job)) <= 1000 * survey.digging_m3
     and every order in orders { is_in_time(survey, orders, order.job.finish_day, last_day) }
@@ -22,9 +25,32 @@ pub spec fn is_in_time(survey: Survey, orders: [Order], day: Int, last_day: Int)
   due = orders.filter(order => order.job.finish_day <= day)
   days_worked = day + 1 - crew.start_day
   crew.start_day <= day <= last_day
-    and due.sum(order => order.pumpings.sum(pumping => pumping.minutes))
-      <= days_worked * crew.pump_minutes_per_day
+    and due.sum(order => crew_minutes(order)) <= days_worked * crew.pump_minutes_per_day
     and due.sum(order => dug_liters(order.job)) <= days_worked * 1000 * crew.digging_m3_per_day
+}
+
+// The minutes in which any of the order's pumps is running. Those that a pair shares count once.
+pub spec fn crew_minutes(order: Order) -> Int {
+  shared = if order.is_paired and order.pumpings is [first, second] {
+    min(first.minutes, second.minutes)
+  } else {
+    0
+  }
+
+  order.pumpings.sum(pumping => pumping.minutes) - shared
+}
+
+// The crew can mind two pumps, these are two different ones, and there's hose for both lines at
+// once.
+pub spec fn can_run_together(survey: Survey, pumpings: [Pumping]) -> Bool {
+  survey.crew is some(crew)
+    and crew.pumps_at_once == 2
+    and pumpings is [first, second]
+    and first.pump != second.pump
+    and every length: Int {
+      pieces(first.line.hoses, length) + pieces(second.line.hoses, length)
+        <= pieces(survey.hoses, length)
+    }
 }
 
 // The job gets just the water that it needs, from lines that reach the middle of each column.

@@ -10,9 +10,10 @@ pub data Line { canal: Size, intake: Point, hoses: List<Hoses> }
 
 pub data Pumping { pump: Size, line: Line, minutes: Size, liters: Size }
 
-pub data Order { job: Job, pumpings: List<Pumping> }
+// A paired order's two pumpings start together. Any other's are done one after another.
+pub data Order { job: Job, pumpings: List<Pumping>, is_paired: Bool = false }
 
-// Pumpings are done one after another, so each can lay the same hoses again.
+// Soakings are done one after another, so each can lay the same hoses again.
 pub type Plan { pub readonly orders: List<Order> }
 
 pub fn Plan.checked(survey: Survey, orders: [Order], last_day: Size) -> Plan? {
@@ -23,6 +24,7 @@ pub fn Plan.checked(survey: Survey, orders: [Order], last_day: Size) -> Plan? {
   pumpings = orders.flat_map(order => order.pumpings)
   is_possible = orders.all(order => is_supplied(order))
     and pumpings.all(pumping => can_lay(survey, pumping.line) and can_pump(survey, pumping))
+    and orders.all(order => not order.is_paired or can_run_together(survey, order.pumpings))
     and has_fuel_and_water(survey, pumpings)
     and can_dig(survey, orders.sum(order => order.job.spoil_liters()))
     and orders.all(order => is_in_time(survey, orders, order.job.finish_day, last_day))
@@ -34,7 +36,13 @@ pub fn Plan.water_liters(self) -> Int { @orders.sum(order => order.job.water_lit
 pub fn Plan.spoil_liters(self) -> Int { @orders.sum(order => order.job.spoil_liters()) }
 pub fn Plan.done_day(self) -> Size? { @orders.map(order => order.job.finish_day).max() }
 
-pub fn Order.pump_minutes(self) -> Int { @pumpings.sum(pumping => pumping.minutes) }
+// What the order takes from the crew's day.
+pub fn Order.pump_minutes(self) -> Int {
+  claim result == means.crew_minutes(self)
+
+  if @is_paired and @pumpings is [first, second] { return max(first.minutes, second.minutes) }
+  @pumpings.sum(pumping => pumping.minutes)
+}
 
 pub fn Line.length_m(self) -> Int { @hoses.sum(hoses => hoses.length_m * hoses.count) }
 
@@ -77,9 +85,24 @@ fn can_lay(survey: Survey, line: Line) -> Bool {
 
   canal = survey.canals.get(line.canal) else return false
   (any i in 1..canal.path.size { is_beside(line.intake, canal.path[i - 1], canal.path[i]) })
-    and line.hoses.all(
-      laid => pieces(line.hoses, laid.length_m) <= pieces(survey.hoses, laid.length_m)
-    )
+    and has_hoses(survey, line.hoses)
+}
+
+fn can_run_together(survey: Survey, pumpings: [Pumping]) -> Bool {
+  claim result == means.can_run_together(survey, pumpings)
+
+  [first, second] = pumpings else return false
+  survey.crew?.pumps_at_once == 2
+    and first.pump != second.pump
+    and has_hoses(survey, first.line.hoses + second.line.hoses)
+}
+
+fn has_hoses(survey: Survey, laid: [Hoses]) -> Bool {
+  claim result == every length: Int {
+    means.pieces(laid, length) <= means.pieces(survey.hoses, length)
+  }
+
+  laid.all(kind => pieces(laid, kind.length_m) <= pieces(survey.hoses, kind.length_m))
 }
 
 // Whether the point is within a meter of the stretch from `start` to `end`.

@@ -82,3 +82,39 @@ test "a plan is refused if any day asks for more than the crew can do" {
   survey = Survey { ..just_enough(), crew: if haste is :no_crew { none } else { crew } }
   expect Plan.checked(survey, orders, last_day) is none
 }
+
+type Strain = one_at_once | no_crew | same_pump | shared_hose | third_pump | short_day | not_paired
+
+test "a pair takes its longer time once, and needs a crew, two pumps and hose for both lines" {
+  var crew = Crew { start_day: 0, pump_minutes_per_day: 6, digging_m3_per_day: 0, pumps_at_once: 2 }
+  var survey = just_enough(), order = two_soakings_and_a_trench()[0]
+  survey.pumps = ["P", "Q", "R"].map(name => Pump { ..survey.pumps[0], name }).list()
+  survey.hoses[0].count = 4
+  line = copy order.pumpings[0].line
+  order.is_paired = true
+  order.pumpings = [
+    Pumping { pump: 0, line, minutes: 4, liters: 400 },
+    Pumping { pump: 1, line, minutes: 6, liters: 600 },
+  ]
+
+  if each(false, true) { order.pumpings.reverse() }
+  expect Plan.checked(Survey { ..survey, crew }, [order], last_day: 0) is not none
+
+  strain = each(Strain.all)
+  match strain {
+    :one_at_once => crew.pumps_at_once = 1
+    :no_crew => {}
+    :same_pump => order.pumpings[1].pump = order.pumpings[0].pump
+    :shared_hose => survey.hoses[0].count -= 1
+    :third_pump => {
+      (survey.hoses[0].count, crew.pump_minutes_per_day) = (6, 100)
+      order.pumpings[0].liters -= 1
+      order.pumpings.push(Pumping { pump: 2, line, minutes: 1, liters: 1 })
+    }
+    :short_day => crew.pump_minutes_per_day -= 1
+    :not_paired => order.is_paired = false
+  }
+
+  survey.crew = if strain is :no_crew { none } else { crew }
+  expect Plan.checked(survey, [order], last_day: 0) is none
+}
