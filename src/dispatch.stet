@@ -1,10 +1,11 @@
 // Finds the pumps, hoses and canals with which to do a list of jobs.
+import ./coupling { couple }
 import ./grid { Column, Point, nearest_on_path }
 import ./job { Job }
 import ./means
 import ./plan { Line, Order, Plan, Pumping }
 import ./schedule
-import ./survey { Hoses, Pump, Survey }
+import ./survey { Pump, Survey }
 
 // A job, and the lines that could bring it water, shortest first.
 pub type Routed { pub readonly job: Job, pub readonly lines: List<Line> }
@@ -36,26 +37,6 @@ fn best_intake(path: [Point], columns: [Column], reach_m: Int) -> Point {
 
 fn farthest_m(columns: [Column], intake: Point) -> Int {
   columns.map(column => column.whole_meters_to(intake)).max() else panic("a job has columns")
-}
-
-// The shortest line from `least_m` to `most_m` long that whole pieces can make.
-fn couple(stock: [Hoses], least_m: Int, most_m: Int) -> List<Hoses>? {
-  var lines = Map<Int, List<Hoses>>()
-  lines[0] = []
-  for kind in stock.sorted_by(hoses => -hoses.length_m) {
-    without = copy lines
-    for start_m, pieces in without {
-      for count in 1..=kind.count {
-        length_m = start_m + count * kind.length_m
-
-        // A length that was known already is extended in its own turn.
-        if length_m > most_m or without.has(length_m) { break }
-        lines[length_m] = pieces + [Hoses { ..kind, count }]
-      }
-    }
-  }
-
-  lines.get(try lines.keys().filter(length_m => length_m >= least_m).min())
 }
 
 // Takes the jobs for each site, in the order that a crew would work them. Returns none if the

@@ -1,5 +1,5 @@
 import ./fixtures { canal_at, peatland, point }
-import ./survey { Canal, Crew }
+import ./survey { Canal, Crew, Hoses }
 
 type Few = Int where 0 <= it <= 4
 type Step = Int where -3 <= it <= 3
@@ -27,25 +27,6 @@ fn two_pumps_and_two_canals() -> Survey {
     ],
     hoses: [Hoses { length_m: 20, count: 2 }],
   }
-}
-
-test "hoses make the shortest line that trying every mix would" (
-  kinds: [(Small, Few); 3],
-  least_m: Small,
-  most_m: u8,
-) {
-  stock = kinds.map(((length_m, count)) => Hoses { length_m, count })
-  var lengths = List<Int>()
-  for a in 0..=stock[0].count {
-    for b in 0..=stock[1].count {
-      for c in 0..=stock[2].count {
-        lengths.push(a * stock[0].length_m + b * stock[1].length_m + c * stock[2].length_m)
-      }
-    }
-  }
-
-  coupled = couple(stock, least_m, most_m).map(line => line.sum(kind => kind.length_m * kind.count))
-  expect coupled == lengths.filter(length => least_m <= length <= most_m).min()
 }
 
 test "a large job moves on to the next pump and the next canal" {
