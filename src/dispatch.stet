@@ -1,5 +1,5 @@
 // Finds the pumps, hoses and canals with which to do a list of jobs.
-import ./coupling { couple }
+import ./coupling { couple, couple_two }
 import ./grid { Column, Point, nearest_on_path }
 import ./job { Job }
 import ./means
@@ -8,7 +8,12 @@ import ./schedule
 import ./survey { Pump, Survey }
 
 // A job, and the lines that could bring it water, shortest first.
-pub type Routed { pub readonly job: Job, pub readonly lines: List<Line> }
+pub type Routed {
+  pub readonly job: Job,
+  pub readonly lines: List<Line>,
+  // Two lines like the shortest, if the crew can run two pumps and has the hose for both.
+  twin_lines: (Line, Line)? = none,
+}
 
 pub fn route(survey: Survey, job: Job) -> Routed {
   var lines = List<Line>()
@@ -21,7 +26,17 @@ pub fn route(survey: Survey, job: Job) -> Routed {
     lines.push(Line { canal, intake, hoses })
   }
 
-  Routed { job, lines: lines.sorted_by(line => line.length_m()) }
+  lines.sort_by(line => line.length_m())
+  Routed { job, lines, twin_lines: twin_lines(survey, lines) }
+}
+
+fn can_pair(survey: Survey) -> Bool { survey.crew?.pumps_at_once == 2 }
+
+fn twin_lines(survey: Survey, lines: [Line]) -> (Line, Line)? {
+  if not can_pair(survey) { return none }
+  shortest = try lines.first()
+  (first, second) = try couple_two(survey.hoses, shortest.hoses)
+  (Line { ..shortest, hoses: first }, Line { ..shortest, hoses: second })
 }
 
 // The place on a canal from which the least hose reaches every column. That's opposite their middle
@@ -57,6 +72,7 @@ pub fn assign(survey: Survey, sites: [List<Routed>], last_day: Size) -> List<Lis
 
   crew = survey.crew else return supply_all(survey, sites, :weakest)
   for preference in Preference.all {
+    if preference is :paired and not can_pair(survey) { continue }
     supplied = supply_all(survey, sites, preference) else continue
     if schedule.with_days(crew, supplied, last_day) is some(scheduled) { return scheduled }
   }
@@ -65,8 +81,8 @@ pub fn assign(survey: Survey, sites: [List<Routed>], last_day: Size) -> List<Lis
 }
 
 // Which pump a line takes first. The fastest saves a crew's time, and the weakest saves the others
-// for jobs that only they can reach.
-type Preference = fastest | weakest
+// for jobs that only they can reach. `paired` is the fastest two together, or else as `fastest`.
+type Preference = paired | fastest | weakest
 
 fn supply_all(survey: Survey, sites: [List<Routed>], preference: Preference) -> List<List<Order>>? {
   var stores = Stores {
@@ -74,14 +90,15 @@ fn supply_all(survey: Survey, sites: [List<Routed>], preference: Preference) -> 
     water_liters: survey.canals.map(canal => Int(canal.water_liters)),
   }
 
-  var pumpings = sites.map(jobs => List.filled(jobs.size, List<Pumping>()))
+  var supplies = sites.map(jobs => List.filled(jobs.size, Supply {}))
   for (site, i) in turns(sites) {
-    pumpings[site][i] = try stores.supply(survey, sites[site][i], preference)
+    supplies[site][i] = try stores.supply(survey, sites[site][i], preference)
   }
 
   List.filled_by(sites.size, site => List.filled_by(sites[site].size, i => Order {
     job: sites[site][i].job,
-    pumpings: pumpings[site][i],
+    pumpings: supplies[site][i].pumpings,
+    is_paired: supplies[site][i].is_paired,
   }))
 }
 
@@ -124,32 +141,71 @@ fn Preference.pumps_for(self, line: Line, pumps: [Pump]) -> List<(Size, Flow)> {
   }
 
   feeding.sort_by(((i, _)) => pumps[i].reach_m)
-  if self is :fastest { feeding.sort_by(((_, flow)) => -flow.liters_per_minute()) }
+  if self is :paired | :fastest { feeding.sort_by(((_, flow)) => -flow.liters_per_minute()) }
   feeding
 }
 
 // What's left for each pump, and in each canal.
 type Stores { fuel_minutes: List<Int>, water_liters: List<Int> }
 
-fn Stores.supply(
-  edit self,
-  survey: Survey,
-  routed: Routed,
-  preference: Preference,
-) -> List<Pumping>? {
+// How one job gets its water.
+data Supply { pumpings: List<Pumping> = [], is_paired: Bool = false }
+
+fn Stores.supply(edit self, survey: Survey, routed: Routed, preference: Preference) -> Supply? {
+  if preference is :paired and @pair_for(survey, routed) is some(pair) {
+    for pumping in pair { @spend(pumping) }
+    return Supply { pumpings: pair, is_paired: true }
+  }
+
   var pumpings = List<Pumping>(), needed = routed.job.water_liters()
   for line in routed.lines {
     for (pump, flow) in preference.pumps_for(line, survey.pumps) {
       liters = min(needed, min(@water_liters[line.canal], flow.liters_in(@fuel_minutes[pump])))
       if liters == 0 { continue }
 
-      minutes = flow.minutes_for(liters)
-      @fuel_minutes[pump] -= minutes
-      @water_liters[line.canal] -= liters
+      pumping = Pumping { pump, line, minutes: flow.minutes_for(liters), liters }
+      @spend(pumping)
       needed -= liters
-      pumpings.push(Pumping { pump, line, minutes, liters })
+      pumpings.push(pumping)
     }
   }
 
-  if needed == 0 { pumpings } else { none }
+  if needed == 0 { Supply { pumpings } } else { none }
+}
+
+fn Stores.spend(edit self, pumping: Pumping) {
+  @fuel_minutes[pumping.pump] -= pumping.minutes
+  @water_liters[pumping.line.canal] -= pumping.liters
+}
+
+// The whole job's water from the two fastest pumps at once, the faster first. Returns none if they
+// can't deliver it, or if either would have nothing to do.
+fn Stores.pair_for(self, survey: Survey, routed: Routed) -> List<Pumping>? {
+  (line, twin) = try routed.twin_lines
+  needed = routed.job.water_liters()
+  if needed > @water_liters[line.canal] { return none }
+
+  fueled =
+    Preference.paired.pumps_for(line, survey.pumps).filter(((pump, _)) => @fuel_minutes[pump] > 0)
+  [(faster, fast_flow), (other, other_flow), ..] = fueled else return none
+
+  longest = max(@fuel_minutes[faster], @fuel_minutes[other])
+  together = (longest + 1).partition_point(
+    minutes => @liters_in(minutes, faster, fast_flow) + @liters_in(minutes, other, other_flow)
+      < needed
+  )
+
+  liters = @liters_in(together, faster, fast_flow)
+  if together > longest or liters == 0 or liters >= needed { return none }
+
+  rest = needed - liters
+  [
+    Pumping { pump: faster, line, minutes: fast_flow.minutes_for(liters), liters },
+    Pumping { pump: other, line: twin, minutes: other_flow.minutes_for(rest), liters: rest },
+  ]
+}
+
+// The pump stops if its fuel runs out.
+fn Stores.liters_in(self, minutes: Int, pump: Size, flow: Flow) -> Int {
+  flow.liters_in(min(minutes, @fuel_minutes[pump]))
 }

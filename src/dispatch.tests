@@ -66,9 +66,10 @@ test "any equipment gives a possible plan, or none" (
   hose_m: Small,
   jobs: [(Small, u8); 3],
 ) {
+  crew = Crew { start_day: 1, pump_minutes_per_day: 5, digging_m3_per_day: 0 }
   survey = Survey {
     ..peatland(80),
-    crew: each(none, Crew { start_day: 1, pump_minutes_per_day: 5, digging_m3_per_day: 0 }),
+    crew: each(none, crew, Crew { ..crew, pumps_at_once: 2 }),
     pumps: pumps.map(((flow, fuel_minutes, reach_m)) => Pump {
       name: "P",
       liters_per_minute: flow,
@@ -217,8 +218,11 @@ fn pumps_used(survey: Survey, jobs: [(Int, Size)], last_day: Size = 0) -> Text? 
   equipped =
     try equip(survey, jobs.map(((east, liters)) => [soaking(survey, east, liters)]), last_day)
   equipped.orders
-    .flat_map(order => order.pumpings)
-    .map(pumping => "{survey.pumps[pumping.pump].name} {pumping.minutes}")
+    .map(
+      order => order.pumpings
+        .map(pumping => "{survey.pumps[pumping.pump].name} {pumping.minutes}")
+        .join(if order.is_paired { " with " } else { ", " })
+    )
     .join(", ")
 }
 
@@ -241,4 +245,152 @@ test "the weakest pumps go first if the fastest would leave the crew short of ti
   jobs = [(40, Size(1_600)), (60, Size(1_400))]
   expect pumps_used(survey, jobs, last_day: 3) == "Long 20, Slow 175"
   expect pumps_used(survey, jobs, last_day: 2) == "Short 23, Long 20"
+}
+
+fn pump(name: Str, liters_per_minute: Int, fuel_minutes: Int, reach_m: Int = 20) -> Pump {
+  Pump { name: "{name}", liters_per_minute, fuel_minutes, reach_m }
+}
+
+// A job at the origin takes a line of 20 m, which halves the flow of a pump with that reach.
+fn two_at_once(pumps: [Pump], minutes_per_day: Int = 1_440) -> Survey {
+  crew = Crew {
+    start_day: 0,
+    pump_minutes_per_day: minutes_per_day,
+    digging_m3_per_day: 0,
+    pumps_at_once: 2,
+  }
+
+  Survey { ..with_crew(crew), pumps: copy pumps, hoses: [Hoses { length_m: 20, count: 4 }] }
+}
+
+test "two pumps run together only if there's hose for both lines" {
+  var survey = two_at_once([pump("Small", 100, 99), pump("Big", 200, 99)])
+  survey.hoses = [Hoses { length_m: 20, count: 1 }, Hoses { length_m: 10, count: 2 }]
+  equipped = try plan_for(survey, [[soaking(survey, -10, 1_500)]])
+  expect equipped.orders[0].pumpings.map(pumping => pumping.line.hoses)
+    == survey.hoses.map(kind => List.filled(1, kind))
+  expect pumps_used(survey, [(-10, 1_500), (-10, 300)])
+    == "Big 10 with Small 10, Big 2 with Small 2"
+
+  survey.hoses[1].count = 1
+  expect pumps_used(survey, [(-10, 1_500)]) == "Big 15"
+}
+
+test "a pair takes its longer time from the day, and the next order gets the rest" {
+  survey = two_at_once([pump("Big", 200, 4), pump("Small", 100, 99)], minutes_per_day: 12)
+  expect pumps_used(survey, [(0, 900), (0, 100)]) == "Big 4 with Small 10, Small 2"
+  expect pumps_used(survey, [(0, 900), (0, 101)]) is none
+}
+
+test "a pump that's out of fuel is passed over, and ties go to the least reach" {
+  survey = two_at_once([
+    pump("Long", 80, 99, reach_m: 40),
+    pump("Big", 200, 2),
+    pump("Short", 120, 99),
+    pump("Twin", 120, 1),
+  ])
+
+  expect pumps_used(survey, [(0, 320), (0, 120), (0, 120)])
+    == "Big 2 with Short 2, Short 1 with Twin 1, Short 1 with Long 1"
+}
+
+test "an order isn't paired if the faster needs no help, or the two can't do it all" {
+  survey = two_at_once([pump("Big", 200, 10), pump("Small", 100, 10), pump("Spare", 20, 99)])
+  expect pumps_used(survey, [(0, 200)]) == "Big 2"
+  expect pumps_used(survey, [(0, 201)]) == "Big 2 with Small 1"
+  expect pumps_used(survey, [(0, 1_500)]) == "Big 10 with Small 10"
+  expect pumps_used(survey, [(0, 1_501)]) == "Big 10, Small 10, Spare 1"
+}
+
+test "a pair draws only from the canal of the shortest line, and only what's left in it" {
+  var survey = two_at_once([pump("Big", 200, 99, reach_m: 40), pump("Small", 100, 99, reach_m: 40)])
+  survey.canals = [canal_at(-40), canal_at(10, water_liters: 900)]
+  expect pumps_used(survey, [(0, 450), (0, 450), (0, 450)])
+    == "Big 2 with Small 2, Big 2 with Small 2, Big 5"
+  expect pumps_used(survey, [(0, 450), (0, 451)]) == "Big 2 with Small 2, Big 3, Big 1"
+}
+
+test "a pump with too little fuel for one liter isn't given a line" {
+  survey = two_at_once([pump("Last drop", 1, 1), pump("Trickle", 1, 99)])
+  expect pumps_used(survey, [(0, 5)]) == "Trickle 10"
+}
+
+test "the largest pumps with the most fuel can be paired" {
+  survey =
+    two_at_once(["A", "B"].map(name => pump(name, 1_000_000, 1_000_000_000, reach_m: 10_000)))
+  large = Survey { ..survey, canals: [canal_at(10, water_liters: 1_000_000_000)] }
+  expect pumps_used(large, [(0, 1_000_000_000)]) == "A 501 with B 501"
+}
+
+// Long is the second fastest through 20 m, and only it and Slow can feed 60 m.
+test "no order is paired if pairing would leave the plan short of fuel or of time" {
+  var survey = two_at_once(short_and_long_pumps(0).pumps, minutes_per_day: 50)
+  expect pumps_used(survey, [(0, 1_950), (60, 700)]) == "Short 10 with Long 10, Long 10"
+
+  jobs = [(0, Size(1_950)), (60, Size(1_400))]
+  expect pumps_used(survey, jobs, last_day: 9) == "Short 19, Long 20"
+
+  survey.pumps.push(pump("Slow", 10, 900, reach_m: 150))
+  expect pumps_used(survey, jobs, last_day: 2) == "Short 10 with Long 10, Long 10, Slow 88"
+  expect pumps_used(survey, jobs, last_day: 1) == "Short 19, Long 20"
+}
+
+fn one_at_once(survey: Survey) -> Survey {
+  Survey { ..survey, crew: survey.crew.map(crew => Crew { ..crew, pumps_at_once: 1 }) }
+}
+
+// The model runs both pumps a minute at a time. Each gives half of its rated flow.
+test "a pair shares the water as running both pumps by the minute would" (
+  pumps: [(Small, Small); 2],
+  needed: u8,
+) {
+  survey = two_at_once(pumps.map(((flow, fuel_minutes)) => pump("P", flow, fuel_minutes)))
+  order = plan_for(survey, [[soaking(survey, 0, needed)]]).map(found => found.orders[0])
+
+  (faster, other) = if pumps[1].0 > pumps[0].0 { (1, 0) } else { (0, 1) }
+  var half_liters = [0, 0], minutes = 0
+  while half_liters[0] / 2 + half_liters[1] / 2 < needed and minutes <= 90 {
+    minutes += 1
+    for i, (flow, fuel_minutes) in pumps {
+      if minutes <= fuel_minutes { half_liters[i] += flow }
+    }
+  }
+
+  liters = half_liters[faster] / 2
+  if minutes <= 90 and 0 < liters < needed {
+    paired = try order
+    expect paired.is_paired and paired.pump_minutes() == minutes
+    expect paired.pumpings.map(pumping => (pumping.pump, Int(pumping.liters)))
+      == [(faster, liters), (other, needed - liters)]
+  } else {
+    alone = one_at_once(survey)
+    expect order == plan_for(alone, [[soaking(alone, 0, needed)]]).map(found => found.orders[0])
+  }
+}
+
+// Besides what this expects, `equip` panics if its plan fails the check.
+test "a second pump never loses the crew a plan, and changes one only by pairing" (
+  pumps: [(Small, Layers, Few); 3],
+  pieces: [Few; 2],
+  jobs: [(Layers, u8); 3],
+  minutes_per_day: Layers,
+) {
+  var two = two_at_once(
+    pumps.map(((flow, fuel, reach)) => pump("P", flow, fuel, reach_m: 20 + 20 * reach)),
+    minutes_per_day,
+  )
+
+  two.hoses = [Hoses { length_m: 20, count: pieces[0] }, Hoses { length_m: 10, count: pieces[1] }]
+  [slow, quick] = [one_at_once(two), two].map(
+    survey => equip(
+      survey,
+      jobs.map(((steps, liters)) => [soaking(survey, 4 * steps, liters)]),
+      last_day: 2,
+    )
+  ) else panic("there are two")
+
+  before = slow else return
+  after = try quick
+  expect before.orders.all(order => not order.is_paired)
+  if after.orders.all(order => not order.is_paired) { expect after.orders == before.orders }
 }

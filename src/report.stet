@@ -144,9 +144,14 @@ fn orders(briefing: Briefing) -> Text {
     }
 
     for pumping in order.pumpings { text.add(pumping_lines(briefing.survey, pumping)) }
+    if order.is_paired {
+      text.add("   Start both together, and allow {order.pump_minutes()} min.\n")
+    }
   }
 
-  if chosen.plan.orders.sum(order => order.pumpings.size) > 1 {
+  if chosen.plan.orders.any(order => order.is_paired) {
+    text.add("Run one pump at a time, unless an order says otherwise.\n")
+  } else if chosen.plan.orders.sum(order => order.pumpings.size) > 1 {
     text.add("Run one pump at a time, since the lines share hoses.\n")
   }
 
