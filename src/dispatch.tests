@@ -1,4 +1,4 @@
-import ./fixtures { canal_at, peatland, point }
+import ./fixtures { canal_at, peatland, point, pump }
 import ./survey { Canal, Crew, Hoses }
 
 type Few = Int where 0 <= it <= 4
@@ -245,10 +245,6 @@ test "the weakest pumps go first if the fastest would leave the crew short of ti
   jobs = [(40, Size(1_600)), (60, Size(1_400))]
   expect pumps_used(survey, jobs, last_day: 3) == "Long 20, Slow 175"
   expect pumps_used(survey, jobs, last_day: 2) == "Short 23, Long 20"
-}
-
-fn pump(name: Str, liters_per_minute: Int, fuel_minutes: Int, reach_m: Int = 20) -> Pump {
-  Pump { name: "{name}", liters_per_minute, fuel_minutes, reach_m }
 }
 
 // A job at the origin takes a line of 20 m, which halves the flow of a pump with that reach.

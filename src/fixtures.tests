@@ -54,6 +54,10 @@ pub fn crew_of(start_day: Int, pump_minutes_per_day: Int, digging_m3_per_day: In
   Crew { start_day, pump_minutes_per_day, digging_m3_per_day }
 }
 
+pub fn pump(name: Str, liters_per_minute: Int, fuel_minutes: Int, reach_m: Int = 20) -> Pump {
+  Pump { name: "{name}", liters_per_minute, fuel_minutes, reach_m }
+}
+
 pub fn hot_spot(name: Str, at: Point, radius_m: Int, from_cm: Int, to_cm: Int) -> HotSpot {
   HotSpot { name: "{name}", at, radius_m, from_cm, to_cm }
 }
