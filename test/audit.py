@@ -19,6 +19,7 @@ SOAKING = re.compile(r"([\d,]+) L over (\d+) m², down to \d+ cm")
 TRENCH = re.compile(r"(\d+) m long, (\d+) cm wide and (\d+) cm deep")
 PUMPING = re.compile(r"   (.+): ([\d,]+) L in (\d+) min, through (.+) of hose\n"
                      r" +from (.+) at east (-?\d+), north (-?\d+)\.\n")
+TOGETHER = re.compile(r"   Start both together, and allow (\d+) min\.\n\Z")
 SIDES = {"north": (0, 1), "east": (1, 0), "south": (0, -1), "west": (-1, 0)}
 
 
@@ -112,15 +113,38 @@ def zone_columns(survey, zone):
     return columns
 
 
-def audit_line(survey, columns, line, canal, intake):
-    """Returns the line's length."""
+def audit_hoses(survey, *lines):
+    """Returns the total length of lines that are laid at the same time."""
     stock = {hoses["length_m"]: hoses["count"] for hoses in survey["hoses"]}
     laid = collections.Counter()
-    for count, length in re.findall(r"(\d+) x (\d+) m", line):
+    for count, length in re.findall(r"(\d+) x (\d+) m", " + ".join(lines)):
         laid[int(length)] += int(count)
-    length_m = sum(laid.elements())
 
     assert all(count <= stock[length] for length, count in laid.items()), "too many hoses"
+    return sum(laid.elements())
+
+
+def flow_through(length_m, pump):
+    return pump["liters_per_minute"] * (1 - fractions.Fraction(length_m, 2 * pump["reach_m"]))
+
+
+def audit_pair(survey, pumpings, allowed_minutes):
+    assert survey["crew"]["pumps_at_once"] == 2
+    names, liters, minutes, lines, *place = zip(*pumpings)
+    assert len(set(names)) == len(names) == 2, "a pair isn't two pumps"
+    assert all(first == second for first, second in place), "a pair draws from two places"
+    length_m = audit_hoses(survey, lines[0])
+    assert audit_hoses(survey, *lines) == 2 * length_m, "a pair's lines differ in length"
+
+    flows = [flow_through(length_m, named(survey["pumps"])[name]) for name in names]
+    assert flows[0] >= flows[1], "the faster isn't first"
+    assert number(liters[0]) == int(int(minutes[0]) * flows[0]), "the faster could give more"
+    assert allowed_minutes == max(map(int, minutes)), "a pair isn't allowed its longer time"
+
+
+def audit_line(survey, columns, line, canal, intake):
+    """Returns the line's length."""
+    length_m = audit_hoses(survey, line)
     assert squared_distance_to_path(intake, canal["path"]) <= 1, "an intake is on dry land"
     assert all(squared_distance(intake, column) <= length_m**2 for column in columns), "a line is short"
     return length_m
@@ -130,7 +154,7 @@ def audit_orders(survey, report):
     """Returns the number of pumpings that were ordered."""
     pumps, canals = named(survey["pumps"]), named(survey["canals"])
     run_minutes, drawn_liters = collections.Counter(), collections.Counter()
-    dug_cm3, pumpings, worked = 0, 0, []
+    dug_cm3, pumpings, pairs, worked = 0, 0, 0, []
     for verb, zone, amounts, extent, lines in ORDER.findall(report):
         columns = zone_columns(survey, zone)
         easts, norths = zip(*columns)
@@ -151,7 +175,7 @@ def audit_orders(survey, report):
             pump, liters, minutes = pumps[name], number(liters), int(minutes)
             length_m = audit_line(survey, columns, line, canals[canal], (int(east), int(north)))
             assert 0 < length_m <= pump["reach_m"], "a line is beyond its pump's reach"
-            flow = pump["liters_per_minute"] * (1 - fractions.Fraction(length_m, 2 * pump["reach_m"]))
+            flow = flow_through(length_m, pump)
             assert (minutes - 1) * flow < liters <= minutes * flow, f"{name} has the wrong minutes"
 
             run_minutes[name] += minutes
@@ -160,8 +184,15 @@ def audit_orders(survey, report):
             pumpings += 1
         assert needed == 0, "a soaking gets the wrong amount of water"
 
+        if together := TOGETHER.search(lines):
+            audit_pair(survey, PUMPING.findall(lines), int(together[1]))
+            pairs += 1
+
     assert len(worked) == len(re.findall(r"^\d+\. ", report, re.M)), "an order wasn't read"
     assert pumpings == report.count(" of hose\n"), "a pumping wasn't read"
+    assert pairs == report.count("Start both"), "a pair wasn't read"
+    notes = ["unless an order says otherwise"] if pairs else ["since the lines share hoses"]
+    assert re.findall(r"^Run one pump at a time, (.+)\.$", report, re.M) == notes * (pumpings > 1)
     treated = sum(worked, [])
     assert len(set(treated)) == len(treated), "a hot spot is soaked or trenched twice"
     assert all(run_minutes[name] <= pump["fuel_minutes"] for name, pump in pumps.items())
@@ -187,7 +218,8 @@ def audit_days(survey, report):
         if verb == "Trench":
             meters, wide_cm, deep_cm = map(int, TRENCH.fullmatch(amounts).groups())
             work[verb] += meters * 100 * wide_cm * deep_cm
-        work[verb] += sum(int(pumping[2]) for pumping in PUMPING.findall(lines))
+        minutes = [int(pumping[2]) for pumping in PUMPING.findall(lines)]
+        work[verb] += max(minutes) if TOGETHER.search(lines) else sum(minutes)
 
         printed_date, day = FINISH.match(lines).groups()
         day = int(day)
@@ -313,6 +345,29 @@ for start_day, minutes, digging_m3 in [(1, 300, 8), (0, 60, 4)]:
     crew = {"start_day": start_day, "pump_minutes_per_day": minutes, "digging_m3_per_day": digging_m3}
     assert audit({**sample_survey, "crew": crew}, "--plan", "both", "--runs", "2") >= 2
 
+# Two pumps at once, where the hose, the fuel, the water or the time may be too little for a pair.
+kinds = collections.Counter()
+for seed in range(40):
+    rng = random.Random(seed)
+    survey = make_site(rng, rng.randint(2, 4))
+    survey["pumps"] = [{"name": f"Pump {i}", "liters_per_minute": rng.choice([101, 150, 300]),
+                        "fuel_minutes": rng.choice([0, 10, 40, 200]), "reach_m": rng.choice([30, 200])}
+                       for i in range(3)]
+    survey["hoses"] = [{"length_m": length, "count": rng.randint(0, 3)} for length in [10, 15, 20]]
+    survey["crew"] = {"start_day": 0, "pump_minutes_per_day": rng.choice([10, 30, 100]),
+                      "digging_m3_per_day": 0, "pumps_at_once": 2}
+    report, _ = run(survey, "--days", "4", "--runs", "2", "--seed", str(seed))
+    kinds.update(bool(TOGETHER.search(order[4])) for order in ORDER.findall(report))
+assert min(kinds[True], kinds[False]) >= 10, f"too few were paired, or too few weren't: {kinds}"
+
+# The sample's Galam takes a day less with both pumps, which need both of the 20 m hoses.
+for pumps_at_once, short_hoses, day in [(1, 2, 2), (2, 2, 1), (2, 1, 2)]:
+    crew = {"start_day": 1, "pump_minutes_per_day": 150, "digging_m3_per_day": 0,
+            "pumps_at_once": pumps_at_once}
+    hoses = [{"length_m": 20, "count": short_hoses}, {"length_m": 30, "count": 1}]
+    report, _ = run({**sample_survey, "crew": crew, "hoses": hoses})
+    assert re.search(rf"Soak the fire at Galam.*\n.*\n   Finish on \S+ \(day {day}\)", report)
+
 # A whole block: 30 hot spots over a square kilometer.
 large = make_survey(random.Random(1), hot_spots=30, span_m=1000)
 for sample in large["moisture_samples"]:
@@ -325,3 +380,6 @@ large["digging_m3"] = 100
 assert audit(large, "--runs", "4") > 0
 large["crew"] = {"start_day": 1, "pump_minutes_per_day": 200, "digging_m3_per_day": 20}
 assert audit(large, "--days", "7", "--runs", "2") > 0
+large["pumps"].append({"name": "Other", "liters_per_minute": 200, "fuel_minutes": 600, "reach_m": 300})
+large["crew"]["pumps_at_once"] = 2
+assert "Start both together" in run(large, "--days", "7", "--runs", "2")[0]
