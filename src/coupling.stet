@@ -58,10 +58,16 @@ pub fn couple_two(stock: [Hoses], usual: [Hoses]) -> TwoLines? {
 type Sharing { kinds: List<Hoses>, lines: List<Lines>, dead_ends: Set<(Size, Int, Int)> = Set() }
 
 fn Sharing.new(stock: [Hoses], length_m: Int) -> Sharing {
-  // The search starts from the last kind. The scarcest goes there, as it rules out the most.
-  kinds = stock
-    .filter(kind => kind.count > 0 and kind.length_m <= length_m)
-    .sorted_by(kind => -kind.count)
+  usable = stock.filter(kind => kind.count > 0 and kind.length_m <= length_m)
+  var unit_m = 0
+  for kind in usable { unit_m = unit_m.gcd(kind.length_m) }
+
+  // The search starts from the last kind, so the one that rules out the most goes there. That's the
+  // scarcest, and then the odd one out, as 25 m is among multiples of 10 m.
+  kinds = usable.sorted_by(
+    kind => (-kind.count, usable.count(other => kind.length_m.gcd(other.length_m) == unit_m))
+  )
+
   var lines: List<Lines> = [no_lines()]
   for i, kind in kinds { lines.push(extended(lines[i], kind, 2 * length_m)) }
   Sharing { kinds, lines }

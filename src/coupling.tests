@@ -53,6 +53,11 @@ test "the longest line is soon found to have no twin, however many pieces there 
   expect two_of(9_999, [(count, 2), (count, 4), (count, 6), (1, 15)]) == "one line"
 }
 
+test "so is a line that needs the one odd piece among many lengths" {
+  even = List.filled_by(149, i => (1, 2 * i + 2))
+  expect two_of(3_001, each([(1, 7)] + even, even + [(1, 7)])) == "one line"
+}
+
 // How many pieces of each kind there are in every line that the stock can make, by its length.
 fn every_mix(stock: [Hoses]) -> Map<Int, List<List<Int>>> {
   var mixes: List<List<Int>> = [[]]
