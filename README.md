@@ -68,7 +68,7 @@ position, `at`, is meters `east` and `north` of any origin, so UTM coordinates w
 | `pumps` | `name`, `liters_per_minute`, `fuel_minutes`, and `reach_m`, the longest line that it can feed |
 | `hoses` | `length_m` and `count` for each size of piece |
 | `digging_m3` | How much peat the crew can dig out |
-| `crew` | `start_day` up to 365, `pump_minutes_per_day` up to 1,440, and `digging_m3_per_day` |
+| `crew` | `start_day` up to 365, `pump_minutes_per_day` up to 1,440, `digging_m3_per_day`, and optionally `pumps_at_once`, 1 or 2 |
 
 The last five may be left out. Without `crew`, all work counts as done at once.
 
@@ -114,6 +114,23 @@ saves the same, it takes what needs the least water. Spare water then goes into 
 order finishes on a later day for it. "Where water does the most good" tries each site as if the
 crew went there first, so the orders may differ from it.
 
+### Two pumps at once
+
+With `"pumps_at_once": 2` in the crew, soakings are still worked one after another, but each is
+first tried with the two fastest pumps that have fuel left, running together. Each has its own line,
+as long as the soaking's shortest and from the same place. The order takes the longer of their times:
+
+    Big pump: 37,050 L in 130 min, through 1 x 20 m of hose
+      from Main canal at east -1, north 39.
+    Small pump: 12,900 L in 129 min, through 1 x 20 m of hose
+      from Main canal at east -1, north 39.
+    Start both together, and allow 130 min.
+
+**A pair needs hose for both lines at once,** though they may be made of different pieces. An order
+is pumped one pump at a time if the hoses, that canal's water or the two pumps' fuel fall short, or
+if the faster needs no help. If pairing leaves the plan short of anything, even time, none of its
+orders is paired.
+
 ## How sure it is
 
 All of this is about the model's cells, and not about the real ground.
@@ -150,7 +167,10 @@ take each day's fire as the simulation gives it, so they don't show that it spre
   its job.
 - Each job gets just its water, and no pump delivers more than its flow through that line allows.
 - With a crew, each order's finishing day is from the start day to the forecast's last. All the
-  pumping and digging that's due by that day fits in the crew's days up to it.
+  pumping and digging that's due by that day fits in the crew's days up to it, counting the
+  longer of a paired order's two times.
+- An order is paired only if the crew can run two pumps at once. It then has two different pumps,
+  and its two lines together have no more pieces of any length than the patrol owns.
 
 src/means.stet states those rules in exact arithmetic, with none of the program's helpers. It's
 proved that the check accepts just the orders that keep them, and that every plan in a report keeps
@@ -170,9 +190,11 @@ test/audit.py reads back and checks against the same rules, for the sample and g
   one of a larger site's, and that the dousings share a dose and keep the survey's order.
 - That an order's day is the first that can hold it, the order in which they're listed, the choice
   of pumps, the margins, and that no trench crosses a hot spot.
+- Which orders are paired and with which pumps, how they share the water, that their lines have the
+  same length and start, and that two lines are found whenever the hoses can make them.
 - That each site's work still saves 50 kg after waiting, that spare water delays no order, and that
   no two soakings in either order save more than the plan for two sites of one hot spot each.
-- That surveys without a crew give the owner's example reports exactly.
+- That surveys without a crew, or with one pump at once, give the owner's example reports exactly.
 - The order of the sites' table, and that plans aren't judged on the guesses that chose them.
 - That a seed repeats its report. The compiler also checks that the forecast, the report and the
   maps use no clock, file or fresh randomness.
