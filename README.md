@@ -133,50 +133,54 @@ orders is paired.
 
 ## How sure it is
 
-All of this is about the model's cells, and not about the real ground.
+All of this is about the model's cells, and not about the real ground. It also starts from the
+survey as the program read it. That the file is read rightly is only tested.
 
-**Proved,** for every input on which the program finishes:
+**Proved about the fire,** for every input on which the program finishes:
 - Burned peat never becomes fuel again. No step, day, soaking or digging adds fuel to a cell.
 - A cell that begins a step with any water in it doesn't ignite in that step. Soaking and digging
   never light one. A cell's own step boils off no more water than its heat allows.
-- A fire begins in just the cells that the hot spots cover, and no cell's scar is ever lost.
-- No order is counted before its finishing day. Up to any day, a run's fire is just what it would be
-  without the orders that finish later. That's the fire by which the next two are judged. That the
-  report's tonnes, embers and breakouts come from it too is only tested.
-- A fire's row says "out in every run by" a day only if, with the chosen plan carried out, in every
-  run, at the end of that day and each later one of the forecast, no cell smolders that's joined to
-  the hot spot by cells that burn or have burned, at any depth, even corner to corner. Otherwise it
-  says "NOT OUT".
-- Each plan's "Fires out" is no more than the fires that are out in that sense on the last day.
+- A fire begins in just the cells that the hot spots cover, and a cell that has burned is never
+  forgotten.
+- No order affects the fire before its finishing day.
+- A fire is never called out while a connected cell still smolders. Connected means joined to the hot
+  spot by cells that burn or have burned, at any depth, even corner to corner.
+  - Its row says "out in every run by" a day only if, under the chosen plan, no such cell smolders in
+    any run at the end of that day, or of any later day of the forecast. Otherwise it says "NOT OUT".
+  - A plan's "Fires out" is never more than the fires that are out in that sense on the last day.
 
-The last two stop at the text of the row or the count. Putting those in their tables, turning a day
-into a date, and that a cold fire does get called out on its first cold day, are only tested. They
-take each day's fire as the simulation gives it, so they don't show that it spreads rightly.
+These don't show that the fire spreads rightly. It's only tested that a cold fire does get called
+out on its first cold day, that dates are right, that each row and count is printed in its place,
+and that the report's tonnes, embers and breakouts come from this same fire.
 
 **Also proved:**
-- No plan has a lower average of peat burned than the one that's chosen as best. Working out those
-  averages, and giving that plan's orders, are only tested.
+- Of the four plans in the table, none burns less peat on average than the one that's chosen as best.
+  A better plan may exist outside the table. Working out the averages, and printing the best plan's
+  orders, are only tested.
 - Once the forecast has been made, the command tries to print the report, whatever became of the
   map. It succeeds only if that printing, and the saving of any map, met no error. That what they
   write is whole, and the exit codes themselves, are only tested.
 
-**Checked on every plan as the program runs, by a check that's proved:**
+**Checked on each of the four plans as the program runs, by a check that's proved:**
 - The plan uses only the survey's pumps, and no more fuel, canal water or digging than it lists.
 - No line has more pieces of any length of hose than the patrol owns, or is beyond its pump's reach.
-- Each line starts within a meter of its canal's middle, and reaches the middle of every column of
-  its job.
-- Each job gets just its water, and no pump delivers more than its flow through that line allows.
+- Each line starts within a meter of its canal's middle. Laid straight, it reaches the middle of
+  every 2 m square that it's to soak.
+- Each soaking gets just the water that's ordered, and no pump delivers more than its flow through
+  that line allows.
 - With a crew, each order's finishing day is from the start day to the forecast's last. All the
   pumping and digging that's due by that day fits in the crew's days up to it, counting the
   longer of a paired order's two times.
 - An order is paired only if the crew can run two pumps at once. It then has two different pumps,
   and its two lines together have no more pieces of any length than the patrol owns.
 
-src/means.stet states those rules in exact arithmetic, with none of the program's helpers. It's
-proved that the check accepts just the orders that keep them, and that every plan in a report keeps
-them for that report's survey. If the search came up with a bad plan, the program would crash and
-print no report. That it doesn't is only tested. So is the wording of the orders, which
-test/audit.py reads back and checks against the same rules, for the sample and generated surveys.
+It's proved that the check accepts just the plans that keep those rules, which src/means.stet states,
+and that each of the four has passed it. A plan that failed would crash the program, with no report.
+That none does is only tested. So is the wording of the orders, which test/audit.py reads back and
+checks against the same rules, for the sample and generated surveys.
+
+The check shows that a plan can be carried out, and not that it's a good one. It doesn't cover the
+soakings under "Where water does the most good", which are only tested.
 
 **Only tested:**
 - Each recheck's count of runs, its words and its depth, the report's tonnes, breakouts and counts
