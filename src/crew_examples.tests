@@ -1,6 +1,6 @@
 // Whole reports that the owner has asked for, from surveys that have a crew.
 import ./briefing { Briefing, Request }
-import ./fixtures { by_the_canal, crew_of, hot_spot, point }
+import ./fixtures { by_the_canal, crew_of, hot_spot, long_block, point }
 import ./forecast { Days }
 import ./report
 import ./survey { Crew, Pump, Survey }
@@ -147,6 +147,7 @@ test "a trench that takes days is dug further out" {
     1. Trench a ring around Tunggul with a 4 m margin: 80 m long, 50 cm wide and 75 cm deep.
        Lies from east 0 to 20, and north -10 to 10.
        Finish on 2026-09-20 (day 6).
+       Fire reaches this line first in 4 of 4 runs. Probe before you dig.
 
     FIRES, if those orders are carried out
     Tunggul  NOT OUT: still smolders on day 14 in 4 of 4 runs
@@ -462,6 +463,125 @@ test "the fastest pump soaks one site while another is trenched" {
       4  2026-09-21  Far     88     -2  4 of 4  probe to 125 cm for embers
       5  2026-09-24  Near    10      0  0 of 4  probe to 75 cm to be sure it's cold
       6  2026-09-24  Far     92      2  3 of 4  probe to 125 cm for embers
+    This is a forecast. Only probing on the ground can show that a fire is out.
+
+    """
+}
+
+test "a trench that the fire has passed comes with a warning" {
+  block = long_block("Late trench", percent: 70, spots: [("A", point(20, 0), 3)])
+  survey = Survey { ..block, canals: [], digging_m3: 40, crew: crew_of(10, 0, 40) }
+
+  expect report_on(survey, days: 14) == """
+    Late trench, surveyed on 2027-01-08
+    14-day forecast with no rain, from 4 runs with seed 1
+
+    PLANS COMPARED
+    Plan             Water  Digging  Peat burned  Worst run  Breakouts  Fires out    Done
+    Watch only         0 L   0.0 m³      159.5 t    179.1 t    1806 m²     0 of 1       -
+    Soak               0 L   0.0 m³      159.5 t    179.1 t    1806 m²     0 of 1       -
+    Trench (best)      0 L  40.0 m³      157.6 t    177.9 t    1806 m²     0 of 1  day 10
+    Soak and trench    0 L  40.0 m³      157.6 t    177.9 t    1806 m²     0 of 1  day 10
+
+    WHERE WATER DOES THE MOST GOOD, from trials of each site alone
+    Site  At stake  Saves  Water  Per 1,000 L  Best soaking
+    A      137.3 t      -      -            -  no hose line covers it
+
+    ORDERS FOR 2027-01-18: Trench
+    1. Trench a ring around A with a 4 m margin: 80 m long, 50 cm wide and 100 cm deep.
+       Lies from east 10 to 30, and north -10 to 10.
+       Finish on 2027-01-18 (day 10).
+       Fire reaches this line first in 4 of 4 runs. Probe before you dig.
+
+    FIRES, if those orders are carried out
+    A  NOT OUT: still smolders on day 14 in 4 of 4 runs
+
+    MAP TO DAY 14, in meters east and north
+     34  |                                    |
+     30  |                                    |
+     26  |                .xxx.               |
+     22  |           xXXXXXXXXXXXXX:          |
+     18  |       .xXXXXXXXXXXXXXXXXXXX.       |
+     14  |      .xxXXXXXXXXXXXXXXXXXXXX       |
+     10  |      xxXXXXXXXXXXXXXXXXXXXXX:      |
+      6  |      xXXXXXXXXXXXXXXXXXXXXXXx      |
+      2  |     xxXXXXXXXXXXXXXXXXXXXXXXXx     |
+     -2  |     xxXXXXXXXXXXXXXXXXXXXXXXXx     |
+     -6  |     xxXXXXXXXXXXXXXXXXXXXXXXX:     |
+    -10  |     xxXXXXXXXXXXXXXXXXXXXXXXX      |
+    -14  |     .xXXXXXXXXXXXXXXXXXXXXXX:      |
+    -18  |      .xXXXXXXXXXXXXXXXXXXXXx       |
+    -22  |         xXXXXXXXXXXXXXXXx.         |
+    -26  |            ....                    |
+    -30  |                                    |
+    -34  |                                    |
+          ^-16      ^4        ^24       ^44
+    ~ canal              . buried fire possible  : buried fire likely
+    @ hot spot           w soaked                # trench
+    x breakout possible  X breakout likely
+
+    SPOTS TO CHECK AGAIN
+    No.  Date        Near  East  North    Runs  What to do
+      1  2027-01-11  A       18     -6  4 of 4  probe to 150 cm for embers
+      2  2027-01-11  A       24     -2  3 of 4  look for a new breakout
+      3  2027-01-15  A       10     -8  4 of 4  probe to 150 cm for embers
+      4  2027-01-15  A       14    -10  4 of 4  look for a new breakout
+      5  2027-01-22  A       38    -18  4 of 4  probe to 50 cm for embers
+      6  2027-01-22  A        0    -14  4 of 4  look for a new breakout
+    This is a forecast. Only probing on the ground can show that a fire is out.
+
+    """
+}
+
+test "fire that reaches a trench on its finishing day counts, though it's dug out" {
+  block = long_block("On the day", percent: 80, spots: [("A", point(20, 0), 1)])
+  survey = Survey { ..block, canals: [], digging_m3: 20, crew: crew_of(2, 0, 8) }
+
+  expect report_on(survey, days: 10) == """
+    On the day, surveyed on 2027-01-08
+    10-day forecast with no rain, from 4 runs with seed 1
+
+    PLANS COMPARED
+    Plan             Water  Digging  Peat burned  Worst run  Breakouts  Fires out   Done
+    Watch only         0 L   0.0 m³       34.8 t     49.6 t     330 m²     0 of 1      -
+    Soak               0 L   0.0 m³       34.8 t     49.6 t     330 m²     0 of 1      -
+    Trench (best)      0 L  16.0 m³        3.2 t      3.7 t       9 m²     0 of 1  day 3
+    Soak and trench    0 L  16.0 m³        3.2 t      3.7 t       9 m²     0 of 1  day 3
+
+    WHERE WATER DOES THE MOST GOOD, from trials of each site alone
+    Site  At stake  Saves  Water  Per 1,000 L  Best soaking
+    A       19.5 t      -      -            -  no hose line covers it
+
+    ORDERS FOR 2027-01-10: Trench
+    1. Trench a ring around A: 32 m long, 50 cm wide and 100 cm deep.
+       Lies from east 16 to 24, and north -4 to 4.
+       Finish on 2027-01-11 (day 3).
+       Fire reaches this line first in 3 of 4 runs. Probe before you dig.
+
+    FIRES, if those orders are carried out
+    A  NOT OUT: still smolders on day 10 in 2 of 4 runs
+
+    MAP TO DAY 10, in meters east and north
+     14  |               |
+     10  |               |
+      6  |               |
+      2  |     #xxx#     |
+     -2  |     #xxx#     |
+     -6  |     #####     |
+    -10  |               |
+    -14  |               |
+          ^6        ^26
+    ~ canal              . buried fire possible  : buried fire likely
+    @ hot spot           w soaked                # trench
+    x breakout possible  X breakout likely
+
+    SPOTS TO CHECK AGAIN
+    No.  Date        Near  East  North    Runs  What to do
+      1  2027-01-11  A       22      2  4 of 4  probe to 125 cm for embers
+      2  2027-01-11  A       22      2  1 of 4  look for a new breakout
+      3  2027-01-15  A       22      2  3 of 4  probe to 125 cm for embers
+      4  2027-01-15  A       18      2  1 of 4  look for a new breakout
+      5  2027-01-18  A       18     -4  2 of 4  probe to 125 cm for embers
     This is a forecast. Only probing on the ground can show that a fire is out.
 
     """

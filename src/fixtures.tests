@@ -86,3 +86,19 @@ pub fn close_call(name: Str) -> Survey {
     digging_m3: 20,
   }
 }
+
+// Deep peat, with a long canal that runs north through the origin, a pump and 160 m of hose. Each
+// hot spot is given by its name, place and radius, and smolders from 25 to 75 cm.
+pub fn long_block(name: Str, percent: Int, spots: [(Str, Point, Int)]) -> Survey {
+  path: List<Point> = [point(0, -50), point(0, 650)]
+  Survey {
+    name: "{name}",
+    date: Date { year: 2027, month: 1, day: 8 },
+    peat_depths: [PeatDepth { at: point(30, 0), depth_cm: 250 }],
+    moisture_samples: [MoistureSample { at: point(30, 0), depth_cm: 30, percent }],
+    hot_spots: spots.map(((spot, at, radius_m)) => hot_spot(spot, at, radius_m, 25, 75)),
+    canals: [Canal { name: "Canal", path, width_m: 4, depth_cm: 150, water_liters: 1_000_000 }],
+    pumps: [pump("Big", 300, 2_000, reach_m: 200)],
+    hoses: [Hoses { length_m: 20, count: 8 }],
+  }
+}
