@@ -8,18 +8,26 @@ import ./ground { Ground }
 import ./job { Job }
 import ./survey { HotSpot }
 
-// For each run, and then each day from 0.
-pub data Replay { runs: List<List<Fire>> }
+pub data Replay {
+  // For each run, and then each day from 0.
+  runs: List<List<Fire>>,
+  // For each run, the day on which each column first smolders, even for one step.
+  caught_days: List<Map<Column, Int>>,
+}
 
 pub fn Replay.new(ensemble: Ensemble, jobs: [Job]) -> Replay {
-  var runs = List<List<Fire>>()
+  var runs = List<List<Fire>>(), caught_days = List<Map<Column, Int>>()
   for run in 0..ensemble.runs {
     ground = Ground.new(ensemble.survey, ensemble.noise, run)
     var fire = Fire.new(ensemble.survey.hot_spots)
-    var days = List<Fire>()
+    var days = List<Fire>(), caught = Map<Column, Int>()
+    note_embers(edit caught, fire, 0)
     for day in 0..=ensemble.days {
       if day > 0 {
-        for _ in 0..6 { fire.step(ground) }
+        for _ in 0..6 {
+          fire.step(ground)
+          note_embers(edit caught, fire, day)
+        }
       }
 
       for job in jobs {
@@ -30,9 +38,22 @@ pub fn Replay.new(ensemble: Ensemble, jobs: [Job]) -> Replay {
     }
 
     runs.push(days)
+    caught_days.push(caught)
   }
 
-  Replay { runs }
+  Replay { runs, caught_days }
+}
+
+fn note_embers(edit caught: Map<Column, Int>, fire: Fire, day: Int) {
+  for at, cell in fire.cells {
+    if cell.is_smoldering and not caught.has(at.column) { caught[at.column] = day }
+  }
+}
+
+pub fn Replay.runs_caught(self, columns: [Column], by_day: Int) -> Int {
+  @caught_days.count(
+    caught => columns.any(column => caught.get(column) is some(day) and day <= by_day)
+  )
 }
 
 fn smoldering_layers(fire: Fire, column: Column) -> List<Int> {

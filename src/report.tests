@@ -107,6 +107,27 @@ fn expect_recheck(replay: Replay, row: Str) {
   }
 }
 
+// Returns the number of runs in which fire is there first, for each trench in the orders.
+fn expect_warnings(briefing: Briefing) -> List<Int> {
+  replay = replay_of(briefing, briefing.chosen())
+  lines = section(write(briefing), "ORDERS FOR")
+  var counts = List<Int>()
+  for i, job in briefing.chosen().plan.jobs() {
+    if job.method is not :trench { continue }
+    count = replay.runs_caught(job.columns, job.finish_day)
+    counts.push(count)
+    if count == 0 { continue }
+
+    at = lines.find_where(line => line.starts_with("{i + 1}. Trench")) else panic("it's listed")
+    expect lines[at + 2].starts_with("Finish on")
+    expect lines.get(at + 3)
+      == "Fire reaches this line first in {count} of 3 runs. Probe before you dig."
+  }
+
+  expect lines.count(line => line.contains("Fire reaches")) == counts.count(count => count > 0)
+  counts
+}
+
 fn expect_true_report(scene: Scene, crew: Crew? = none) -> Text {
   briefing = briefing_of(scene, crew)
   report = write(briefing)
@@ -115,6 +136,8 @@ fn expect_true_report(scene: Scene, crew: Crew? = none) -> Text {
   replay = replay_of(briefing, briefing.chosen())
   expect section(report, "FIRES")
     == briefing.survey.hot_spots.map(spot => "{spot.name} {expected_status(replay, spot)}")
+
+  _ = expect_warnings(briefing)
 
   rows = section(report, "SPOTS TO CHECK AGAIN")
   expect rows.size >= 8
@@ -135,6 +158,37 @@ test "they still agree when the work takes days" (
 ) {
   set_time_limit(120s)
   _ = expect_true_report(scene, crew_of(start - 1, minutes, 3 * digging))
+}
+
+// There's water for one fire at most, and digging for both. Either may reach the other's trench.
+fn trenches_for(scene: Scene, crew: Crew?) -> Briefing {
+  var survey = Survey { ..equipped_patrol(scene.liters / 3, 60), crew }
+  survey.moisture_samples[0].percent = scene.percent / 2 + 20
+  survey.hot_spots.push(HotSpot {
+    ..buried_spot("B", 14 + scene.east / 2),
+    radius_m: 1,
+    from_cm: scene.from_cm,
+    to_cm: scene.from_cm + 20,
+  })
+
+  Briefing.new(survey, Request { days, runs, seed: scene.seed, approach: :both })
+}
+
+test "a trench has a warning just when fire has been under its line by its finishing day" (
+  scene: Scene,
+  start: Few,
+  digging: Few,
+) {
+  set_time_limit(120s)
+  _ = expect_warnings(trenches_for(scene, crew_of(2 * start - 2, 60, 5 * digging)))
+}
+
+test "fire may reach a trench first in every run, in some or in none" {
+  set_time_limit(120s)
+  scene = Scene { seed: 1, percent: 120, east: 8, from_cm: 30, liters: 0 }
+  counts = [0, 2].map(start => expect_warnings(trenches_for(scene, crew_of(start, 0, 10))))
+  expect counts == [[0, 2], [3, 3]]
+  expect expect_warnings(trenches_for(scene, none)) == [0, 0]
 }
 
 test "a fire that dies in some runs is reported with the number in which it doesn't" {
