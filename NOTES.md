@@ -21,6 +21,8 @@
 9. No forecast counts an order before the day that it's finished.
 10. A survey without a crew gets none of the rules for one, in its report or its map. Nor does a
     crew without `"pumps_at_once": 2` get any of the rules for two pumps.
+11. No trench is ordered without a warning if, in any run, fire has reached its line by its
+    finishing day.
 
 ## Other rules
 - "Connected" means joined through cells that burn or have burned, even at a corner. Unburned peat

@@ -114,6 +114,13 @@ saves the same, it takes what needs the least water. Spare water then goes into 
 order finishes on a later day for it. "Where water does the most good" tries each site as if the
 crew went there first, so the orders may differ from it.
 
+**Fire may get to a trench before it's dug.** Its order then counts the runs in which peat under any
+part of its line, at any depth, has caught fire by the end of its finishing day. Peat that has burned
+out, or that the trench removes, counts too. The warning changes no choice of plan.
+
+    Finish on 2027-01-11 (day 3).
+    Fire reaches this line first in 3 of 4 runs. Probe before you dig.
+
 ### Two pumps at once
 
 With `"pumps_at_once": 2` in the crew, soakings are still worked one after another, but each is

@@ -164,6 +164,12 @@ fn Fire.heat_gains(self) -> Map<Place, Heat> {
   gains
 }
 
+// Whether peat in any of these columns has ever caught fire, even if it's since been dug out.
+pub fn Fire.has_caught_in(self, columns: [Column]) -> Bool {
+  line = Set.of(columns)
+  @cells.any((place, cell) => cell.is_scarred and line.has(place.column))
+}
+
 pub fn Fire.burned_grams(self) -> Int {
   var grams = 0
   for _, cell in @cells { grams += cell.burned }

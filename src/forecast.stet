@@ -33,6 +33,8 @@ type Outcome {
   burned_grams: Int = 0,
   out_since: List<Int?>,
   histories: Map<Column, History> = Map(),
+  // The trenches that fire had reached by the end of their finishing day, by position in the jobs.
+  overrun: Set<Int> = Set(),
 }
 
 pub type Forecast {
@@ -42,6 +44,8 @@ pub type Forecast {
   out_since: List<List<Int?>>,
   // Each column that ever burns has a history for each run in which it does.
   pub readonly histories: Map<Column, List<History>>,
+  // For each job that's a trench, the number of runs in which fire gets to its line first.
+  pub readonly runs_overrun: List<Int>,
 }
 
 // The hot spot's fire is out in every run, on this day and on each later one of the forecast.
@@ -87,6 +91,7 @@ pub fn Ensemble.forecast(self, hot_spots: [HotSpot], jobs: [Job]) -> Forecast {
       spot => outcomes.map(outcome => outcome.out_since[spot]),
     ),
     histories,
+    runs_overrun: List.filled_by(jobs.size, i => outcomes.count(outcome => outcome.overrun.has(i))),
   }
 }
 
@@ -162,6 +167,7 @@ fn burn(ground: Ground, hot_spots: [HotSpot], jobs: [Job], days: Days) -> Outcom
   var fire = Fire.after_work(hot_spots, finished_on(0, jobs), ground)
   var outcome = Outcome { out_since: List.filled(hot_spots.size, none) }
   outcome.observe(0, fire, hot_spots)
+  note_overrun(edit outcome.overrun, 0, fire, jobs)
   for day in 1..days + 1 {
     invariant fire_on(day - 1, ground, hot_spots, jobs) is some(known) and identical(known, fire)
     invariant every i, spot in hot_spots {
@@ -172,6 +178,7 @@ fn burn(ground: Ground, hot_spots: [HotSpot], jobs: [Job], days: Days) -> Outcom
 
     fire = fire.a_day_later(finished_on(day, jobs), ground)
     outcome.observe(day, fire, hot_spots)
+    note_overrun(edit outcome.overrun, day, fire, jobs)
   }
 
   outcome.burned_grams = fire.burned_grams()
@@ -179,6 +186,15 @@ fn burn(ground: Ground, hot_spots: [HotSpot], jobs: [Job], days: Days) -> Outcom
 }
 
 fn finished_on(day: Int, jobs: [Job]) -> List<Job> { jobs.filter(job => job.finish_day == day) }
+
+// This goes by scars and not by embers, since the day's work may have dug those out or doused them.
+fn note_overrun(edit overrun: Set<Int>, day: Int, fire: Fire, jobs: [Job]) {
+  for i, job in jobs {
+    if job.method is :trench and job.finish_day == day and fire.has_caught_in(job.columns) {
+      overrun.add(i)
+    }
+  }
+}
 
 // A whole cell smolders for more than a day, so looking once a day misses none that's left to burn.
 fn Outcome.observe(edit self, day: Int, fire: Fire, hot_spots: [HotSpot]) {

@@ -143,6 +143,7 @@ fn orders(briefing: Briefing) -> Text {
       text.add("   Finish on {briefing.date_of(day)} (day {day}).\n")
     }
 
+    text.add(trench_warning(briefing, i))
     for pumping in order.pumpings { text.add(pumping_lines(briefing.survey, pumping)) }
     if order.is_paired {
       text.add("   Start both together, and allow {order.pump_minutes()} min.\n")
@@ -156,6 +157,12 @@ fn orders(briefing: Briefing) -> Text {
   }
 
   text
+}
+
+fn trench_warning(briefing: Briefing, index: Size) -> Text {
+  runs = briefing.chosen().forecast.runs_overrun[index]
+  if runs == 0 { return "" }
+  "   Fire reaches this line first in {runs} of {briefing.request.runs} runs. Probe before you dig.\n"
 }
 
 fn instruction(order: Order) -> Text {
