@@ -155,10 +155,12 @@ survey as the program read it. That the file is read rightly is only tested.
   - Its row says "out in every run by" a day only if, under the chosen plan, no such cell smolders in
     any run at the end of that day, or of any later day of the forecast. Otherwise it says "NOT OUT".
   - A plan's "Fires out" is never more than the fires that are out in that sense on the last day.
+- A trench has a warning just if, in some run, a cell under its line has caught fire by the end of
+  its finishing day. The warning counts just those runs.
 
 These don't show that the fire spreads rightly. It's only tested that a cold fire does get called
-out on its first cold day, that dates are right, that each row and count is printed in its place,
-and that the report's tonnes, embers and breakouts come from this same fire.
+out on its first cold day, that dates are right, that each row, count and warning is printed in its
+place, and that the report's tonnes, embers and breakouts come from this same fire.
 
 **Also proved:**
 - Of the four plans in the table, none burns less peat on average than the one that's chosen as best.

@@ -31,6 +31,14 @@ pub type Briefing {
   claim every assessment in @assessments {
     assessment.forecast.is_true_to(@request.ensemble(@survey), @survey.hot_spots, assessment.jobs())
   }
+  // It also counts just the runs in which fire gets to each of that plan's trenches first.
+  claim every assessment in @assessments {
+    assessment.forecast.counts_overrun(
+      @request.ensemble(@survey),
+      @survey.hot_spots,
+      assessment.jobs(),
+    )
+  }
 
 pub spec fn Assessment.jobs(self) -> [Job] { @plan.orders.map(order => order.job) }
 

@@ -166,6 +166,8 @@ fn Fire.heat_gains(self) -> Map<Place, Heat> {
 
 // Whether peat in any of these columns has ever caught fire, even if it's since been dug out.
 pub fn Fire.has_caught_in(self, columns: [Column]) -> Bool {
+  claim result == any place, cell in @cells { cell.is_scarred and columns.has(place.column) }
+
   line = Set.of(columns)
   @cells.any((place, cell) => cell.is_scarred and line.has(place.column))
 }

@@ -74,8 +74,28 @@ pub spec fn Forecast.is_true_to(
   }
 }
 
+// The number of runs in which this job is a trench that fire gets to first.
+pub spec fn Ensemble.runs_overrun(self, job: Job, hot_spots: [HotSpot], jobs: [Job]) -> Int {
+  range_list(0, @runs)
+    .count(run => is_overrun(job, Ground.new(@survey, @noise, run), hot_spots, jobs))
+}
+
+pub spec fn Forecast.counts_overrun(
+  self,
+  ensemble: Ensemble,
+  hot_spots: [HotSpot],
+  jobs: [Job],
+) -> Bool {
+  @runs_overrun.size == jobs.size and every i, job in jobs {
+    if job.finish_day <= ensemble.days {
+      @runs_overrun[i] == ensemble.runs_overrun(job, hot_spots, jobs)
+    }
+  }
+}
+
 pub fn Ensemble.forecast(self, hot_spots: [HotSpot], jobs: [Job]) -> Forecast {
   claim result.is_true_to(self, hot_spots, jobs)
+  claim result.counts_overrun(self, hot_spots, jobs)
 
   outcomes =
     parallel.filled_by(@runs, run => burn(Ground.new(@survey, @noise, run), hot_spots, jobs, @days))
@@ -154,6 +174,13 @@ pub spec fn stays_out(
   }
 }
 
+// It's a trench, and by the end of its finishing day some cell under its line has caught fire.
+pub spec fn is_overrun(job: Job, ground: Ground, hot_spots: [HotSpot], jobs: [Job]) -> Bool {
+  job.method is :trench
+    and fire_on(job.finish_day, ground, hot_spots, jobs) is some(fire)
+    and any place, cell in fire.cells { cell.is_scarred and job.columns.has(place.column) }
+}
+
 fn burn(ground: Ground, hot_spots: [HotSpot], jobs: [Job], days: Days) -> Outcome {
   claim fire_on(days, ground, hot_spots, jobs) is some(last)
     and result.burned_grams == last.burned_grams()
@@ -162,6 +189,10 @@ fn burn(ground: Ground, hot_spots: [HotSpot], jobs: [Job], days: Days) -> Outcom
     if result.out_since[i] is some(since) {
       0 <= since <= days and stays_out(ground, hot_spots, jobs, spot, since, days)
     }
+  }
+
+  claim every i, job in jobs {
+    result.overrun.has(i) == (job.finish_day <= days and is_overrun(job, ground, hot_spots, jobs))
   }
 
   var fire = Fire.after_work(hot_spots, finished_on(0, jobs), ground)
@@ -174,6 +205,10 @@ fn burn(ground: Ground, hot_spots: [HotSpot], jobs: [Job], days: Days) -> Outcom
       if outcome.out_since[i] is some(since) {
         0 <= since < day and stays_out(ground, hot_spots, jobs, spot, since, day - 1)
       }
+    }
+
+    invariant every i, job in jobs {
+      outcome.overrun.has(i) == (job.finish_day < day and is_overrun(job, ground, hot_spots, jobs))
     }
 
     fire = fire.a_day_later(finished_on(day, jobs), ground)
@@ -189,6 +224,14 @@ fn finished_on(day: Int, jobs: [Job]) -> List<Job> { jobs.filter(job => job.fini
 
 // This goes by scars and not by embers, since the day's work may have dug those out or doused them.
 fn note_overrun(edit overrun: Set<Int>, day: Int, fire: Fire, jobs: [Job]) {
+  claim every i, job in jobs {
+    overrun.has(i)
+      == ((old overrun).has(i)
+        or (job.method is :trench
+          and job.finish_day == day
+          and any place, cell in fire.cells { cell.is_scarred and job.columns.has(place.column) }))
+  }
+
   for i, job in jobs {
     if job.method is :trench and job.finish_day == day and fire.has_caught_in(job.columns) {
       overrun.add(i)

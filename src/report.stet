@@ -160,6 +160,17 @@ fn orders(briefing: Briefing) -> Text {
 }
 
 fn trench_warning(briefing: Briefing, index: Size) -> Text {
+  require index < briefing.chosen().plan.orders.size
+
+  // A trench has a warning just if fire gets to its line first in some run, and it says how many.
+  spec jobs = briefing.chosen().jobs()
+  spec overrun = briefing.request.ensemble(briefing.survey)
+    .runs_overrun(jobs[index], briefing.survey.hot_spots, jobs)
+  claim result.is_empty() == (overrun == 0)
+  claim result.is_empty() or any count: Int {
+    count == overrun and result.starts_with("   Fire reaches this line first in {count} of ")
+  }
+
   runs = briefing.chosen().forecast.runs_overrun[index]
   if runs == 0 { return "" }
   "   Fire reaches this line first in {runs} of {briefing.request.runs} runs. Probe before you dig.\n"
