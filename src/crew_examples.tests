@@ -1,12 +1,12 @@
 // Whole reports that the owner has asked for, from surveys that have a crew.
 import ./briefing { Briefing, Request }
 import ./fixtures { by_the_canal, crew_of, hot_spot, long_block, point }
-import ./forecast { Days }
+import ./forecast { Days, Runs }
 import ./report
 import ./survey { Crew, Pump, Survey }
 
-fn report_on(survey: Survey, days: Days) -> Text {
-  report.write(Briefing.new(survey, Request { days, runs: 4, seed: 1 }))
+fn report_on(survey: Survey, days: Days, runs: Runs = 4) -> Text {
+  report.write(Briefing.new(survey, Request { days, runs, seed: 1 }))
 }
 
 // One hot spot in a meter of peat, 20 m from a canal.
@@ -582,6 +582,311 @@ test "fire that reaches a trench on its finishing day counts, though it's dug ou
       3  2027-01-15  A       22      2  3 of 4  probe to 125 cm for embers
       4  2027-01-15  A       18      2  1 of 4  look for a new breakout
       5  2027-01-18  A       18     -4  2 of 4  probe to 125 cm for embers
+    This is a forecast. Only probing on the ground can show that a fire is out.
+
+    """
+}
+
+// The crew can douse B and C on day 1, but only if it doesn't go to A first.
+fn one_large_fire(name: Str) -> Survey {
+  block = long_block(name, percent: 110, spots: [
+    ("A", point(20, 0), 3),
+    ("B", point(20, 100), 0),
+    ("C", point(20, 200), 0),
+  ])
+
+  Survey { ..block, crew: crew_of(1, 20, 0) }
+}
+
+test "a fire that's too large to go first is fought last" {
+  expect report_on(one_large_fire("Left till last"), days: 14, runs: 6) == """
+    Left till last, surveyed on 2027-01-08
+    14-day forecast with no rain, from 6 runs with seed 1
+
+    PLANS COMPARED
+    Plan                Water  Digging  Peat burned  Worst run  Breakouts  Fires out   Done
+    Watch only            0 L   0.0 m³      102.6 t    122.9 t       0 m²     0 of 3      -
+    Soak (best)      26,700 L   0.0 m³       14.5 t     23.9 t       0 m²     2 of 3  day 5
+    Trench                0 L   0.0 m³      102.6 t    122.9 t       0 m²     0 of 3      -
+    Soak and trench  26,700 L   0.0 m³       14.5 t     23.9 t       0 m²     2 of 3  day 5
+
+    WHERE WATER DOES THE MOST GOOD, from trials of each site alone
+    Site  At stake   Saves     Water  Per 1,000 L  Best soaking
+    C       44.0 t  43.9 t   1,350 L       32.6 t  the fire at C
+    B       28.7 t  28.7 t   1,350 L       21.2 t  the fire at B
+    A       44.6 t  33.5 t  14,400 L        2.3 t  a ring around A
+
+    ORDERS FOR 2027-01-09: Soak
+    1. Soak the fire at C: 1,350 L over 4 m², down to 75 cm.
+       Lies from east 20 to 20, and north 200 to 200.
+       Finish on 2027-01-09 (day 1).
+       Big: 1,350 L in 5 min, through 1 x 20 m of hose
+         from Canal at east 0, north 200.
+    2. Soak the fire at B: 1,350 L over 4 m², down to 75 cm.
+       Lies from east 20 to 20, and north 100 to 100.
+       Finish on 2027-01-09 (day 1).
+       Big: 1,350 L in 5 min, through 1 x 20 m of hose
+         from Canal at east 0, north 100.
+    3. Soak a ring around A with a 2 m margin: 24,000 L over 128 m², down to 125 cm.
+       Lies from east 12 to 28, and north -8 to 8.
+       Finish on 2027-01-13 (day 5).
+       Big: 24,000 L in 89 min, through 2 x 20 m of hose
+         from Canal at east 0, north 0.
+    Run one pump at a time, since the lines share hoses.
+
+    FIRES, if those orders are carried out
+    A  NOT OUT: still smolders on day 14 in 2 of 6 runs
+    B  out in every run by 2027-01-09 (day 1)
+    C  out in every run by 2027-01-09 (day 1)
+
+    MAP TO DAY 14, in meters east and north
+    204  | ~          |
+    196  | ~    w     |
+    188  | ~          |
+    180  | ~          |
+    172  | ~          |
+    164  | ~          |
+    156  | ~          |
+    148  | ~          |
+    140  | ~          |
+    132  | ~          |
+    124  | ~          |
+    116  | ~          |
+    108  | ~          |
+    100  | ~    w     |
+     92  | ~          |
+     84  | ~          |
+     76  | ~          |
+     68  | ~          |
+     60  | ~          |
+     52  | ~          |
+     44  | ~          |
+     36  | ~          |
+     28  | ~          |
+     20  | ~          |
+     12  | ~  .....   |
+      4  | ~..wwwww.  |
+     -4  | ~..w:@@w.  |
+    -12  | ~..wwwww.  |
+    -20  | ~          |
+          ^-6       ^34
+    ~ canal              . buried fire possible  : buried fire likely
+    @ hot spot           w soaked                # trench
+    x breakout possible  X breakout likely
+
+    SPOTS TO CHECK AGAIN
+    No.  Date        Near  East  North    Runs  What to do
+      1  2027-01-11  A       18     -4  6 of 6  probe to 125 cm for embers
+      2  2027-01-11  B       20    100  0 of 6  probe to 75 cm to be sure it's cold
+      3  2027-01-11  C       20    200  0 of 6  probe to 75 cm to be sure it's cold
+      4  2027-01-15  A       14     -6  6 of 6  probe to 125 cm for embers
+      5  2027-01-15  B       20    100  0 of 6  probe to 75 cm to be sure it's cold
+      6  2027-01-15  C       20    200  0 of 6  probe to 75 cm to be sure it's cold
+      7  2027-01-22  A        8      2  2 of 6  probe to 125 cm for embers
+      8  2027-01-22  B       20    100  0 of 6  probe to 75 cm to be sure it's cold
+      9  2027-01-22  C       20    200  0 of 6  probe to 75 cm to be sure it's cold
+    This is a forecast. Only probing on the ground can show that a fire is out.
+
+    """
+}
+
+test "of two sites that were left, the one with more at stake is fought first" {
+  var survey = one_large_fire("Two left")
+  survey.hot_spots[0].radius_m = 4
+  survey.hot_spots.push(hot_spot("D", point(20, 300), radius_m: 5, from_cm: 25, to_cm: 75))
+
+  expect report_on(survey, days: 12) == """
+    Two left, surveyed on 2027-01-08
+    12-day forecast with no rain, from 4 runs with seed 1
+
+    PLANS COMPARED
+    Plan                Water  Digging  Peat burned  Worst run  Breakouts  Fires out   Done
+    Watch only            0 L   0.0 m³      125.4 t    136.1 t     223 m²     0 of 4      -
+    Soak (best)      42,750 L   0.0 m³       59.5 t     70.5 t       0 m²     2 of 4  day 8
+    Trench                0 L   0.0 m³      125.4 t    136.1 t     223 m²     0 of 4      -
+    Soak and trench  42,750 L   0.0 m³       59.5 t     70.5 t       0 m²     2 of 4  day 8
+
+    WHERE WATER DOES THE MOST GOOD, from trials of each site alone
+    Site  At stake   Saves     Water  Per 1,000 L  Best soaking
+    C       32.4 t  32.4 t   1,350 L       24.0 t  the fire at C
+    B       16.2 t  16.2 t   1,350 L       12.0 t  the fire at B
+    D       49.1 t  29.3 t  14,400 L        2.0 t  a ring around D
+    A       34.1 t  19.4 t  19,200 L        1.0 t  a ring around A
+
+    ORDERS FOR 2027-01-09: Soak
+    1. Soak the fire at C: 1,800 L over 4 m², down to 75 cm.
+       Lies from east 20 to 20, and north 200 to 200.
+       Finish on 2027-01-09 (day 1).
+       Big: 1,800 L in 7 min, through 1 x 20 m of hose
+         from Canal at east 0, north 200.
+    2. Soak the fire at B: 1,350 L over 4 m², down to 75 cm.
+       Lies from east 20 to 20, and north 100 to 100.
+       Finish on 2027-01-09 (day 1).
+       Big: 1,350 L in 5 min, through 1 x 20 m of hose
+         from Canal at east 0, north 100.
+    3. Soak a ring around D with a 2 m margin: 18,000 L over 160 m², down to 75 cm.
+       Lies from east 10 to 30, and north 290 to 310.
+       Finish on 2027-01-12 (day 4).
+       Big: 18,000 L in 67 min, through 2 x 20 m of hose
+         from Canal at east 0, north 300.
+    4. Soak a ring around A with a 4 m margin: 21,600 L over 192 m², down to 75 cm.
+       Lies from east 8 to 32, and north -12 to 12.
+       Finish on 2027-01-16 (day 8).
+       Big: 21,600 L in 80 min, through 2 x 20 m of hose
+         from Canal at east 0, north 0.
+    Run one pump at a time, since the lines share hoses.
+
+    FIRES, if those orders are carried out
+    A  NOT OUT: still smolders on day 12 in 4 of 4 runs
+    B  out in every run by 2027-01-09 (day 1)
+    C  out in every run by 2027-01-09 (day 1)
+    D  NOT OUT: still smolders on day 12 in 4 of 4 runs
+
+    MAP TO DAY 12, in meters east and north
+    322  | ~       |
+    310  | ~.www:  |
+    298  | .ww@ww  |
+    286  | .wwwww  |
+    274  | ~       |
+    262  | ~       |
+    250  | ~       |
+    238  | ~       |
+    226  | ~       |
+    214  | ~       |
+    202  | ~       |
+    190  | ~  w    |
+    178  | ~       |
+    166  | ~       |
+    154  | ~       |
+    142  | ~       |
+    130  | ~       |
+    118  | ~       |
+    106  | ~       |
+     94  | ~  w    |
+     82  | ~       |
+     70  | ~       |
+     58  | ~       |
+     46  | ~       |
+     34  | ~       |
+     22  | ~       |
+     10  | .wwwww  |
+     -2  | :w@@@w: |
+    -14  | :wwwww  |
+    -26  | ~  .    |
+          ^-6
+    ~ canal              . buried fire possible  : buried fire likely
+    @ hot spot           w soaked                # trench
+    x breakout possible  X breakout likely
+
+    SPOTS TO CHECK AGAIN
+    No.  Date        Near  East  North    Runs  What to do
+      1  2027-01-11  A       22     -6  4 of 4  probe to 125 cm for embers
+      2  2027-01-11  B       20    100  0 of 4  probe to 75 cm to be sure it's cold
+      3  2027-01-11  C       20    200  0 of 4  probe to 75 cm to be sure it's cold
+      4  2027-01-11  D       26    296  4 of 4  probe to 75 cm for embers
+      5  2027-01-15  A       28     -8  4 of 4  probe to 100 cm for embers
+      6  2027-01-15  B       20    100  0 of 4  probe to 75 cm to be sure it's cold
+      7  2027-01-15  C       20    200  0 of 4  probe to 75 cm to be sure it's cold
+      8  2027-01-15  D       12    292  4 of 4  probe to 100 cm for embers
+      9  2027-01-20  A        8     -8  4 of 4  probe to 100 cm for embers
+     10  2027-01-20  B       20    100  0 of 4  probe to 75 cm to be sure it's cold
+     11  2027-01-20  C       20    200  0 of 4  probe to 75 cm to be sure it's cold
+     12  2027-01-20  D       12    290  3 of 4  probe to 100 cm for embers
+    This is a forecast. Only probing on the ground can show that a fire is out.
+
+    """
+}
+
+test "a site that was left gets its water before any dose is made heavier" {
+  var survey = one_large_fire("No water to spare")
+  survey.canals[0].water_liters = 14_000
+
+  expect report_on(survey, days: 10, runs: 6) == """
+    No water to spare, surveyed on 2027-01-08
+    10-day forecast with no rain, from 6 runs with seed 1
+
+    PLANS COMPARED
+    Plan                Water  Digging  Peat burned  Worst run  Breakouts  Fires out   Done
+    Watch only            0 L   0.0 m³       46.8 t     54.8 t       0 m²     0 of 3      -
+    Soak (best)      13,950 L   0.0 m³        9.7 t     14.3 t       0 m²     2 of 3  day 3
+    Trench                0 L   0.0 m³       46.8 t     54.8 t       0 m²     0 of 3      -
+    Soak and trench  13,950 L   0.0 m³        9.7 t     14.3 t       0 m²     2 of 3  day 3
+
+    WHERE WATER DOES THE MOST GOOD, from trials of each site alone
+    Site  At stake   Saves     Water  Per 1,000 L  Best soaking
+    C       17.8 t  17.7 t   1,350 L       13.1 t  the fire at C
+    B       12.5 t  12.4 t   1,350 L        9.2 t  the fire at B
+    A       20.7 t  13.6 t  10,800 L        1.3 t  a ring around A
+
+    ORDERS FOR 2027-01-09: Soak
+    1. Soak the fire at C: 1,800 L over 4 m², down to 75 cm.
+       Lies from east 20 to 20, and north 200 to 200.
+       Finish on 2027-01-09 (day 1).
+       Big: 1,800 L in 7 min, through 1 x 20 m of hose
+         from Canal at east 0, north 200.
+    2. Soak the fire at B: 1,350 L over 4 m², down to 75 cm.
+       Lies from east 20 to 20, and north 100 to 100.
+       Finish on 2027-01-09 (day 1).
+       Big: 1,350 L in 5 min, through 1 x 20 m of hose
+         from Canal at east 0, north 100.
+    3. Soak a ring around A: 10,800 L over 96 m², down to 75 cm.
+       Lies from east 14 to 26, and north -6 to 6.
+       Finish on 2027-01-11 (day 3).
+       Big: 10,800 L in 40 min, through 2 x 20 m of hose
+         from Canal at east 0, north 0.
+    Run one pump at a time, since the lines share hoses.
+
+    FIRES, if those orders are carried out
+    A  NOT OUT: still smolders on day 10 in 6 of 6 runs
+    B  out in every run by 2027-01-09 (day 1)
+    C  out in every run by 2027-01-09 (day 1)
+
+    MAP TO DAY 10, in meters east and north
+    206  | ~         |
+    198  | ~    w    |
+    190  | ~         |
+    182  | ~         |
+    174  | ~         |
+    166  | ~         |
+    158  | ~         |
+    150  | ~         |
+    142  | ~         |
+    134  | ~         |
+    126  | ~         |
+    118  | ~         |
+    110  | ~         |
+    102  | ~         |
+     94  | ~    w    |
+     86  | ~         |
+     78  | ~         |
+     70  | ~         |
+     62  | ~         |
+     54  | ~         |
+     46  | ~         |
+     38  | ~         |
+     30  | ~         |
+     22  | ~         |
+     14  | ~         |
+      6  | ~ .wwww   |
+     -2  | ~..w@@w:  |
+    -10  | ~..wwww:  |
+    -18  | ~         |
+          ^-4       ^36
+    ~ canal              . buried fire possible  : buried fire likely
+    @ hot spot           w soaked                # trench
+    x breakout possible  X breakout likely
+
+    SPOTS TO CHECK AGAIN
+    No.  Date        Near  East  North    Runs  What to do
+      1  2027-01-11  A       18     -4  6 of 6  probe to 125 cm for embers
+      2  2027-01-11  B       20    100  0 of 6  probe to 75 cm to be sure it's cold
+      3  2027-01-11  C       20    200  0 of 6  probe to 75 cm to be sure it's cold
+      4  2027-01-15  A       26      0  5 of 6  probe to 125 cm for embers
+      5  2027-01-15  B       20    100  0 of 6  probe to 75 cm to be sure it's cold
+      6  2027-01-15  C       20    200  0 of 6  probe to 75 cm to be sure it's cold
+      7  2027-01-18  A       28      0  5 of 6  probe to 100 cm for embers
+      8  2027-01-18  B       20    100  0 of 6  probe to 75 cm to be sure it's cold
+      9  2027-01-18  C       20    200  0 of 6  probe to 75 cm to be sure it's cold
     This is a forecast. Only probing on the ground can show that a fire is out.
 
     """
