@@ -237,3 +237,49 @@ test "no two soakings in either order save more than a crew's plan for two sites
   chosen = best_plan(ensemble, trials_of(ensemble), :soak)
   expect savings(ensemble, chosen.jobs()).sum() == most_saved_by_soaking(ensemble)
 }
+
+// A slow crew, and a large fire that the small ones may not be able to wait for.
+fn uneven_fires(scene: Scene) -> Survey {
+  crew = crew_of(scene.start_day % 2, 10 + 3 * scene.pumping, 2 * scene.digging)
+  radii: List<Radius> = [3, scene.radii[0], scene.radii[1] / 2, scene.radii[2] / 2]
+  var survey = sites_for(crew, radii, 4_000 * scene.water)
+  survey.moisture_samples[0].percent = 50 + scene.percent / 5
+  survey.digging_m3 = 25
+  survey
+}
+
+// The most that any of this site's tactics would save after all of these jobs, without making one
+// of them late.
+fn most_saved_last(ensemble: Ensemble, jobs: [Job], trial: Trial, approach: Approach) -> F64 {
+  earlier = jobs.map(job => dispatch.route(ensemble.survey, job))
+  var most = 0.0
+  for tactic in trial.tactics {
+    if not approach.allows(tactic) { continue }
+    orders = dispatch.assign(ensemble.survey, [earlier, tactic.jobs], ensemble.days) else continue
+    if any i in 0..jobs.size { orders[0][i].job.finish_day > jobs[i].finish_day } { continue }
+
+    last = orders[1].map(order => order.job)
+    saved = savings(ensemble, last).sum()
+    soaking = last.filter(job => job.water_liters() > 0)
+    if soaking.size == last.size or saved >= savings(ensemble, soaking).sum() + 0.05 {
+      most = max(most, saved)
+    }
+  }
+
+  most
+}
+
+test "a crew never stops while it could still save 50 kg at a site that has no work" (
+  scene: Scene,
+) {
+  set_time_limit(120s)
+  ensemble = Ensemble { ..one_run(uneven_fires(scene)), days: 6 }
+  trials = trials_of(ensemble)
+  for approach in Approach.all {
+    jobs = best_plan(ensemble, trials, approach).jobs()
+    for trial in trials {
+      if jobs.any(job => job.zone.contains(trial.site.name())) { continue }
+      expect most_saved_last(ensemble, jobs, trial, approach) < 0.05
+    }
+  }
+}
