@@ -23,6 +23,7 @@
     crew without `"pumps_at_once": 2` get any of the rules for two pumps.
 11. No trench is ordered without a warning if, in any run, fire has reached its line by its
     finishing day.
+12. Taking on a site that was left delays no other order, and needs nothing that the patrol lacks.
 
 ## Other rules
 - "Connected" means joined through cells that burn or have burned, even at a corner. Unburned peat
@@ -92,6 +93,9 @@ With a crew:
   to save 50 kg then. A trench beside a soaking has to add 50 kg to it.
 - Sites take the same turns for soaking as for digging. Of two sites, the first in the survey goes
   first unless the other way saves more, or as much with less water or digging.
+- A site that's tried again is offered the work that its trial found worthwhile, so a trench is only
+  tried beside the soaking that would be best if the crew went there first. "Soak and trench" starts
+  from the other two plans as they were before any site was tried again.
 - Of work that saves the same, the one that needs the least water is taken. Spare water then goes
   into heavier doses, but only if no order then finishes on a later day.
 - "Where water does the most good" tries each site as if the crew went there first. A site that's in

@@ -110,9 +110,15 @@ Each site's work is weighed on the days that it's really finished, after waiting
   keep the survey's order. The search is greedy, as it is without a crew.
 
 Either search passes over work that wouldn't be chosen even if it didn't have to wait. Of work that
-saves the same, it takes what needs the least water. Spare water then goes into heavier doses, if no
-order finishes on a later day for it. "Where water does the most good" tries each site as if the
-crew went there first, so the orders may differ from it.
+saves the same, it takes what needs the least water.
+
+**With three sites or more, each one that got no work is then tried again,** the most at stake first,
+after all the sites that have work so far. It gets the work that then saves the most, with the least
+water and then the least digging on a tie. That has to save 50 kg and make no other order finish on
+a later day, or the site stays left.
+
+Spare water then goes into heavier doses, if no order finishes on a later day for it. "Where water
+does the most good" tries each site as if the crew went there first, so the orders may differ from it.
 
 **Fire may get to a trench before it's dug.** Its order then counts the runs in which peat under any
 part of its line, at any depth, has caught fire by the end of its finishing day. Peat that has burned
@@ -207,6 +213,7 @@ soakings under "Where water does the most good", which are only tested.
   same length and start, and that two lines are found whenever the hoses can make them.
 - That each site's work still saves 50 kg after waiting, that spare water delays no order, and that
   no two soakings in either order save more than the plan for two sites of one hot spot each.
+- That a site which was left is taken on if it can be, with its best work, and delays no other order.
 - That surveys without a crew, or with one pump at once, give the owner's example reports exactly.
 - The order of the sites' table, and that plans aren't judged on the guesses that chose them.
 - That a seed repeats its report. The compiler also checks that the forecast, the report and the

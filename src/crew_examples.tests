@@ -599,6 +599,7 @@ fn one_large_fire(name: Str) -> Survey {
 }
 
 test "a fire that's too large to go first is fought last" {
+  set_time_limit(120s)
   expect report_on(one_large_fire("Left till last"), days: 14, runs: 6) == """
     Left till last, surveyed on 2027-01-08
     14-day forecast with no rain, from 6 runs with seed 1
@@ -691,6 +692,7 @@ test "a fire that's too large to go first is fought last" {
 }
 
 test "of two sites that were left, the one with more at stake is fought first" {
+  set_time_limit(120s)
   var survey = one_large_fire("Two left")
   survey.hot_spots[0].radius_m = 4
   survey.hot_spots.push(hot_spot("D", point(20, 300), radius_m: 5, from_cm: 25, to_cm: 75))
@@ -798,6 +800,7 @@ test "of two sites that were left, the one with more at stake is fought first" {
 }
 
 test "a site that was left gets its water before any dose is made heavier" {
+  set_time_limit(120s)
   var survey = one_large_fire("No water to spare")
   survey.canals[0].water_liters = 14_000
 

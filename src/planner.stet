@@ -45,7 +45,7 @@ pub fn best_plan(ensemble: Ensemble, trials: [Trial], approach: Approach) -> Pla
   } else if trials.size == 2 {
     choose_for_two(ensemble, trials, approach)
   } else {
-    choose(ensemble, trials.sorted_by(trial => -trial.untreated_tonnes), approach)
+    choose_for_many(ensemble, trials, approach)
   }
 
   dispatch.equip(ensemble.survey, chosen.map(tactic => tactic.jobs), ensemble.days)
@@ -53,21 +53,55 @@ pub fn best_plan(ensemble: Ensemble, trials: [Trial], approach: Approach) -> Pla
 }
 
 fn choose(ensemble: Ensemble, trials: [Trial], approach: Approach) -> List<Tactic> {
-  var starts: List<List<Tactic>> = [List.filled(trials.size, Tactic {})]
+  var search = Search(ensemble, trials, approach)
+  chosen = search.best_greedy(approach)
+  search.spend_spare_water(chosen)
+}
+
+fn Search.best_greedy(edit self, approach: Approach) -> List<Tactic> {
+  var starts: List<List<Tactic>> = [List.filled(@trials.size, Tactic {})]
   if approach is :both {
-    starts.push(choose(ensemble, trials, :soak))
-    starts.push(choose(ensemble, trials, :trench))
+    starts.push(choose(@ensemble, @trials, :soak))
+    starts.push(choose(@ensemble, @trials, :trench))
   }
 
-  var search = Search(ensemble, trials, approach)
-  found = starts.flat_map(start => Ranking.all.map(ranking => search.improve(start, ranking)))
-  best = if search.has_crew() {
+  found = starts.flat_map(start => Ranking.all.map(ranking => @improve(start, ranking)))
+  best = if @has_crew() {
     found.max_by(chosen => merit(chosen))
   } else {
     found.max_by(chosen => chosen.sum(tactic => tactic.saved_tonnes))
   }
 
-  search.spend_spare_water(best else panic("there's a start"))
+  best else panic("there's a start")
+}
+
+// The site with the most at stake goes first, and those that get no work are tried again last.
+fn choose_for_many(ensemble: Ensemble, trials: [Trial], approach: Approach) -> List<Tactic> {
+  by_stake = trials.sorted_by(trial => -trial.untreated_tonnes)
+  var first = Search(ensemble, by_stake, approach)
+  found = first.best_greedy(approach)
+
+  turns = List.filled_by(found.size, site => site).sorted_by(site => found[site].jobs.is_empty())
+  reordered = turns.map(site => by_stake[site])
+  var search = Search(ensemble, reordered, approach), chosen = turns.map(site => found[site])
+  for site in 0..chosen.size {
+    if chosen[site].jobs.is_empty() { chosen = search.take_on(chosen, site) }
+  }
+
+  search.spend_spare_water(chosen)
+}
+
+// Gives a site with no work its best tactic that delays no other order, if it has one. No later
+// site has work.
+fn Search.take_on(edit self, chosen: [Tactic], site: Size) -> List<Tactic> {
+  var best = copy chosen
+  for choice in 0..@menus[site].size {
+    changed = @switched(chosen, site, choice) else continue
+    if delays_any(chosen[..site], changed[..site]) { continue }
+    if merit([changed[site]]) > merit([best[site]]) { best = changed }
+  }
+
+  best
 }
 
 // Each site is weighed going first. If that makes no difference, they keep the survey's order.
