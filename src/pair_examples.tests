@@ -1,6 +1,6 @@
 // Whole reports that the owner has asked for, from surveys that say how many pumps run at once.
 import ./briefing { Briefing, Request }
-import ./fixtures { by_the_canal, crew_of, hot_spot, point, pump }
+import ./fixtures { by_the_canal, crew_of, hot_spot, long_block, point, pump }
 import ./report
 import ./survey { Canal, Crew, Survey }
 
@@ -490,4 +490,101 @@ test "with hose for only one line, the report is the one for one pump at once" {
   })
 
   expect reports[1] == reports[0] and reports[1].contains("Big: 28,350 L in 105 min")
+}
+
+// A pair at A would spend all the fuel for Long, which is the only fast pump that reaches B.
+test "pumps run one at a time if that saves more" {
+  var survey = long_block("Better apart", percent: 80, spots: [
+    ("A", point(20, 0), 5),
+    ("B", point(50, 100), 3),
+  ])
+  survey.crew = two_at_once(0, 100)
+  survey.pumps = [
+    pump("Big", 700, 600, reach_m: 40),
+    pump("Long", 300, 45, reach_m: 200),
+    pump("Slow", 40, 2_000, reach_m: 200),
+  ]
+
+  expect report_on(survey) == """
+    Better apart, surveyed on 2027-01-08
+    7-day forecast with no rain, from 4 runs with seed 1
+
+    PLANS COMPARED
+    Plan                Water  Digging  Peat burned  Worst run  Breakouts  Fires out   Done
+    Watch only            0 L   0.0 m³       56.8 t     66.1 t     633 m²     0 of 2      -
+    Soak (best)      40,500 L   0.0 m³        0.6 t      0.6 t       0 m²     2 of 2  day 1
+    Trench                0 L   0.0 m³       56.8 t     66.1 t     633 m²     0 of 2      -
+    Soak and trench  40,500 L   0.0 m³        0.6 t      0.6 t       0 m²     2 of 2  day 1
+
+    WHERE WATER DOES THE MOST GOOD, from trials of each site alone
+    Site  At stake   Saves     Water  Per 1,000 L  Best soaking
+    B       23.1 t  23.1 t  12,150 L        1.9 t  the fire at B
+    A       24.4 t  24.4 t  28,350 L        0.9 t  the fire at A
+
+    ORDERS FOR 2027-01-08: Soak
+    1. Soak the fire at A: 28,350 L over 84 m², down to 75 cm.
+       Lies from east 16 to 24, and north -4 to 4.
+       Finish on 2027-01-08 (day 0).
+       Big: 28,350 L in 81 min, through 2 x 20 m of hose
+         from Canal at east 0, north 0.
+    2. Soak the fire at B: 12,150 L over 36 m², down to 75 cm.
+       Lies from east 48 to 52, and north 98 to 102.
+       Finish on 2027-01-09 (day 1).
+       Long: 11,475 L in 45 min, through 3 x 20 m of hose
+         from Canal at east 0, north 100.
+       Slow: 675 L in 20 min, through 3 x 20 m of hose
+         from Canal at east 0, north 100.
+    Run one pump at a time, since the lines share hoses.
+
+    FIRES, if those orders are carried out
+    A  out in every run by 2027-01-08 (day 0)
+    B  out in every run by 2027-01-09 (day 1)
+
+    MAP TO DAY 7, in meters east and north
+    110  |                             |
+    106  |                             |
+    102  |                     www     |
+     98  |                     www     |
+     94  |                             |
+     90  |                             |
+     86  |                             |
+     82  |                             |
+     78  |                             |
+     74  |                             |
+     70  |                             |
+     66  |                             |
+     62  |                             |
+     58  |                             |
+     54  |                             |
+     50  |                             |
+     46  |                             |
+     42  |                             |
+     38  |                             |
+     34  |                             |
+     30  |                             |
+     26  |                             |
+     22  |                             |
+     18  |                             |
+     14  |                             |
+     10  |                             |
+      6  |                             |
+      2  |     wwwww                   |
+     -2  |     wwwww                   |
+     -6  |      www                    |
+    -10  |                             |
+    -14  |                             |
+          ^6        ^26       ^46
+    ~ canal              . buried fire possible  : buried fire likely
+    @ hot spot           w soaked                # trench
+    x breakout possible  X breakout likely
+
+    SPOTS TO CHECK AGAIN
+    No.  Date        Near  East  North    Runs  What to do
+      1  2027-01-11  A       20      0  0 of 4  probe to 75 cm to be sure it's cold
+      2  2027-01-11  B       50    100  0 of 4  probe to 75 cm to be sure it's cold
+      3  2027-01-15  A       20      0  0 of 4  probe to 75 cm to be sure it's cold
+      4  2027-01-15  B       50    100  0 of 4  probe to 75 cm to be sure it's cold
+    This is a forecast. Only probing on the ground can show that a fire is out.
+
+    """
 }
