@@ -1,9 +1,7 @@
 # Notes
 
 ## Open questions
-- Two pumps at once need two lines at once, and the ticket doesn't say what happens if the hoses
-  can't make both. Rule 3 is kept, so that order is pumped one pump at a time. Should the second
-  pump be allowed a longer line instead, or the report say that more hose would let them pair?
+None.
 
 ## Rules that must always hold
 1. Burned peat never becomes fuel again, however late the work.
@@ -24,6 +22,7 @@
 11. No trench is ordered without a warning if, in any run, fire has reached its line by its
     finishing day.
 12. Taking on a site that was left delays no other order, and needs nothing that the patrol lacks.
+13. In the trials, no plan saves 50 kg less for allowing two pumps.
 
 ## Other rules
 - "Connected" means joined through cells that burn or have burned, even at a corner. Unburned peat
@@ -113,13 +112,16 @@ With two pumps at once:
   one of less reach is the faster, and then the first in the survey. Of lines that tie, the first
   canal's is the shortest, even if it's dry.
 - The two lines may be made of different pieces. The faster pump keeps the usual line if the other
-  pieces can make a second. Otherwise any way of making both will do.
+  pieces can make a second. Otherwise any way of making both will do. The second pump gets no longer
+  line, and the report doesn't say that more hose would let them pair.
 - A pair takes the fewest whole minutes in which the whole liters of each pump add up to the water,
   each stopping if its fuel runs out. The faster gives all that it can in that time, and the other
   the rest. The order takes the longer of their times from the crew's day.
 - An order isn't paired if the hoses, that canal's water or those two pumps' fuel fall short, or if
   either pump would give nothing. Its pumps then run one at a time, fastest first.
 - If pairing leaves a plan short, even of time, none of its orders is paired.
+- What a plan saves in the trials is the sum of what its work saves at each site alone, once spare
+  water has been shared out.
 - A paired order lists the faster pump first, and ends "Start both together, and allow 73 min." If
   any listed order is paired, the note under them is "Run one pump at a time, unless an order says
   otherwise."

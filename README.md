@@ -144,6 +144,10 @@ is pumped one pump at a time if the hoses, that canal's water or the two pumps' 
 if the faster needs no help. If pairing leaves the plan short of anything, even time, none of its
 orders is paired.
 
+**Each plan is also chosen just as for one pump at once,** and that one is taken if it saves at least
+50 kg more in the trials by which plans are chosen. The table judges them on other guesses, where it
+may still do worse. "Where water does the most good" is always for two pumps.
+
 ## How sure it is
 
 All of this is about the model's cells, and not about the real ground. It also starts from the
@@ -211,6 +215,7 @@ soakings under "Where water does the most good", which are only tested.
   of pumps, the margins, and that no trench crosses a hot spot.
 - Which orders are paired and with which pumps, how they share the water, that their lines have the
   same length and start, and that two lines are found whenever the hoses can make them.
+- That in the trials no plan saves 50 kg less for allowing two pumps.
 - That each site's work still saves 50 kg after waiting, that spare water delays no order, and that
   no two soakings in either order save more than the plan for two sites of one hot spot each.
 - That a site which was left is taken on if it can be, with its best work, and delays no other order.

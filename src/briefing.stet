@@ -67,13 +67,19 @@ pub fn Briefing.new(survey: Survey, request: Request) -> Briefing uses nothing {
     runs: request.runs.ceil_div(2),
   }
 
-  trials = site.group(survey.hot_spots).map(found => Trial.new(choosing, found))
+  trials = trials_on(choosing)
+  unpaired =
+    survey.with_one_pump_at_once().map(other => trials_on(Ensemble { ..choosing, survey: other }))
   assessments = Approach.all.map(approach => {
-    plan = planner.best_plan(choosing, trials, approach)
+    plan = planner.best_plan(choosing, trials, approach, unpaired)
     Assessment { approach, plan, forecast: judging.forecast(survey.hot_spots, plan.jobs()) }
   })
 
   Briefing { survey, request, trials, assessments }
+}
+
+fn trials_on(ensemble: Ensemble) -> List<Trial> {
+  site.group(ensemble.survey.hot_spots).map(found => Trial.new(ensemble, found))
 }
 
 // The approach that burns the least peat, or the simplest of those that tie.

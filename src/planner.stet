@@ -37,19 +37,42 @@ fn Search.new(ensemble: Ensemble, trials: [Trial], approach: Approach) -> Search
 
 fn Search.has_crew(self) -> Bool { @ensemble.survey.crew is not none }
 
-pub fn best_plan(ensemble: Ensemble, trials: [Trial], approach: Approach) -> Plan {
+// `unpaired` is the same sites' trials for one pump at once, if the crew can run two. Their jobs
+// have no twin lines, so a plan that's made from them pairs no order.
+pub fn best_plan(
+  ensemble: Ensemble,
+  trials: [Trial],
+  approach: Approach,
+  unpaired: List<Trial>? = none,
+) -> Plan {
   claim means.can_carry_out(ensemble.survey, result.orders, ensemble.days)
 
-  chosen = if ensemble.survey.crew is none {
+  var chosen = best_tactics(ensemble, trials, approach)
+  if unpaired is some(others) {
+    one_at_once = best_tactics(ensemble, others, approach)
+    if saves_enough_more(one_at_once, chosen) { chosen = one_at_once }
+  }
+
+  dispatch.equip(ensemble.survey, chosen.map(tactic => tactic.jobs), ensemble.days)
+    else panic("only choices that fit are kept")
+}
+
+// One cell in one of two runs is just 50 kg, which mustn't be lost to the rounding of floats.
+const rounding_tonnes = 1e-9
+
+fn saves_enough_more(tactics: [Tactic], others: [Tactic]) -> Bool {
+  tactics.sum(tactic => tactic.saved_tonnes) - others.sum(tactic => tactic.saved_tonnes)
+    >= worthwhile_tonnes - rounding_tonnes
+}
+
+fn best_tactics(ensemble: Ensemble, trials: [Trial], approach: Approach) -> List<Tactic> {
+  if ensemble.survey.crew is none {
     choose(ensemble, trials, approach)
   } else if trials.size == 2 {
     choose_for_two(ensemble, trials, approach)
   } else {
     choose_for_many(ensemble, trials, approach)
   }
-
-  dispatch.equip(ensemble.survey, chosen.map(tactic => tactic.jobs), ensemble.days)
-    else panic("only choices that fit are kept")
 }
 
 fn choose(ensemble: Ensemble, trials: [Trial], approach: Approach) -> List<Tactic> {

@@ -183,6 +183,15 @@ test "of work that saves the same, a crew takes what needs the least water" {
   expect plan_for(survey, [trial], :soak).jobs().map(job => job.zone) == ["Narrow"]
 }
 
+// As floats, 2.05 - 2.0 is less than 0.05.
+test "the plan for one pump at once is taken only if it saves 50 kg more" {
+  survey = Survey { ..equipped_patrol(1_000, 0), crew: crew_of(0, 600, 0) }
+  (tonnes, zone) = each((1.0, "Two"), (2.0, "Two"), (2.049, "Two"), (2.05, "One"), (9.0, "One"))
+  paired: List<Trial> = [offering(survey, "Two", [(100, 2.0)])]
+  unpaired: List<Trial> = [offering(survey, "One", [(100, tonnes)])]
+  expect best_plan(ensemble_of(survey, 5), paired, :soak, unpaired).jobs()[0].zone == zone
+}
+
 test "each site's work saves 50 kg on the days that it's really finished" (
   scene: Scene,
   has_three: Bool,

@@ -104,6 +104,13 @@ fn refuse_repeats(list: LogLine, values: [Text]) {
   }
 }
 
+// Returns none unless the crew can run more.
+pub fn Survey.with_one_pump_at_once(self) -> Survey? {
+  crew = try @crew
+  if crew.pumps_at_once == 1 { return none }
+  Survey { ..self, crew: Crew { ..crew, pumps_at_once: 1 } }
+}
+
 // A column is 2 m square. It's in the hot spot if it holds the middle, or its own middle is within
 // the radius.
 pub spec fn HotSpot.covers(self, column: Column) -> Bool {
