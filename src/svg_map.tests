@@ -2,6 +2,10 @@ import vectors { vec2 }
 import ./briefing { Request }
 import ./fixtures { long_block, peatland, point }
 
+type Across = Int where 0 <= it <= 4
+type Offset = Int where 0 <= it <= 5
+type Visits = Int where 1 <= it <= 54
+
 test "a frame puts north up, and ticks on round numbers" {
   frame = Frame(Bounds { west: -12, east: 12, south: 0, north: 24 }, 400, 200)
   expect frame.at(vec2(10.0, 34.0)) == (240.0, 60.0)
@@ -76,4 +80,56 @@ test "a survey that's 2 km across has all of its 40 numbers on the map" {
   sheet = draw(Briefing.new(Survey { ..block, canals: [] }, Request { days: 14, runs: 2, seed: 1 }))
   expect_legible(printed_numbers(sheet), 40)
   expect not sheet.contains("left off")
+}
+
+// A column is 2 pixels wide, and these reach to the map's edges.
+fn wide_frame() -> Frame {
+  Frame(Bounds { west: 0, east: 435, south: 0, north: 279 }, 872, 560)
+}
+
+fn pins_at(columns: [Column]) -> Text {
+  rechecks =
+    columns.map(column => Recheck { day: 3, hot_spot: 0, column, concern: :breakout, runs: 1 })
+  drawn: Html = "{pins(wide_frame(), rechecks)}"
+  drawn.xml()
+}
+
+fn Printed.distance_to(self, x: F64, y: F64) -> F64 {
+  vec2(x - x.clamp(@left, @right), y - y.clamp(@top, @bottom)).length()
+}
+
+fn expect_by_their_pins(svg: Str, columns: [Column]) {
+  lines = svg.split_text("<line")
+    .filter(tag => tag.starts_with(" x1"))
+    .map(tag => ["x1", "y1", "x2", "y2"].map(name => pixels_in(between(tag, "{name}='", "'"))))
+  for one in printed_numbers(svg) {
+    for number in one.numbers {
+      (x, y) = wide_frame().at(columns[number - 1].position())
+      expect one.distance_to(x, y) <= 8.0
+        or lines.any(
+          line => line[0] == x and line[1] == y and one.distance_to(line[2], line[3]) <= 2.0
+        )
+    }
+  }
+}
+
+// Pins crowd into the corners, the edges and the middle, and each may be visited for a whole year.
+test "wherever the pins are, each number is legible, and beside its pin or joined to it" (
+  spots: [(Across, Across, Offset, Offset, Visits); 12],
+  is_one_crowd: Bool,
+) {
+  set_time_limit(120s)
+  var columns = List<Column>()
+  for visit in 0..54 {
+    for (east, north, dx, dy, visits) in spots {
+      (x, y) = if is_one_crowd { (spots[0].0, spots[0].1) } else { (east, north) }
+      if visit < visits {
+        columns.push(Column { x: 430 * x / 4 + dx, y: 274 * y / 4 + dy })
+      }
+    }
+  }
+
+  svg = pins_at(columns)
+  expect_legible(printed_numbers(svg), columns.size)
+  expect_by_their_pins(svg, columns)
 }
