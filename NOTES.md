@@ -59,6 +59,9 @@ None.
   likely if it happens in at least half of the runs, and possible if it does in any.
 - A character of the report's map stands for two columns or more. A breakout in any of them hides
   work, and work hides hot spots and buried fire. `--map` draws each column.
+- On the SVG map, a pin's numbers go together just below or above it. If there's no room there, each
+  gets the nearest free place and a line. They cover no pin or hot spot's name, unless the map is so
+  full that a number would otherwise be left off.
 - Rechecks fall on day 3, every seventh day and the last day. Every hot spot gets one each time,
   even if its fire should be out.
 - A recheck counts the runs in which its column smolders on that day, or has broken out since the

@@ -48,6 +48,10 @@ grow about as its area does. These are for one hot spot, with the default option
 Those are with too little water or digging to fight it. Each soaking or trench that the patrol could
 afford adds another trial. For a first look, `--days 3 --runs 4` takes 2 seconds at 160 m.
 
+On the SVG map, a recheck's number lies beside its pin, or is joined to it by a thin line. **The map
+has room for 1,104 numbers.** Any after those are left off, and the sheet says how many. The report's
+list is always whole.
+
 It exits with 1 for a mistake in the survey, 2 for a wrong option or a survey that can't be read,
 and 3 if output was lost. If the map can't be saved, the whole report is still printed, then a
 message says so, and it exits with 3. A map that would replace the survey or the report, as in
@@ -220,6 +224,7 @@ soakings under "Where water does the most good", which are only tested.
   no two soakings in either order save more than the plan for two sites of one hot spot each.
 - That a site which was left is taken on if it can be, with its best work, and delays no other order.
 - That surveys without a crew, or with one pump at once, give the owner's example reports exactly.
+- That the SVG map's numbers lie inside it, cover no other, and are beside or joined to their pins.
 - The order of the sites' table, and that plans aren't judged on the guesses that chose them.
 - That a seed repeats its report. The compiler also checks that the forecast, the report and the
   maps use no clock, file or fresh randomness.

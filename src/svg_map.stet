@@ -1,9 +1,10 @@
 // Draws a sheet to print or to send: the chosen plan's map, and a small one for every plan.
 import markup
 import ./briefing { Assessment, Briefing }
+import ./captions { Area, Leader, Pin }
 import ./grid { Bounds, Column, Position, column_width_m }
 import ./recheck { Recheck }
-import ./survey { Survey }
+import ./survey { HotSpot, Survey }
 
 const sheet_width = 1000
 const margin = 64
@@ -50,7 +51,7 @@ pub fn draw(briefing: Briefing) -> Text uses nothing {
     {terrain(frame, survey, briefing.chosen())}
     {grid_lines(frame)}
     {hot_spots(frame, survey)}
-    {pins(frame, briefing.rechecks())}
+    {pins(frame, briefing.rechecks(), survey.hot_spots)}
     </g>
     <g transform="translate({margin} {map_height + 116})">{legend()}</g>
     <g transform="translate({margin} {map_height + 180})">{comparison(briefing, bounds)}</g>
@@ -160,43 +161,66 @@ fn hot_spots(frame: Frame, survey: Survey) -> List<Html> {
   var shapes = List<Html>()
   for spot in survey.hot_spots {
     (x, y) = frame.at(spot.at.position())
-    radius = max(frame.pixels(F64(spot.radius_m)), 4.0)
+    radius = frame.radius_of(spot)
     shapes.push(
       "<circle cx='{x}' cy='{y}' r='{radius}' fill='none' stroke='#ffd600' stroke-width='2.5'/>"
     )
-    shapes.push(label(x, y - radius - 12.0, spot.name, size: 15))
+    shapes.push(label(x, frame.name_area(spot).y + 5.0, spot.name, size: 15))
   }
 
   shapes
 }
 
-const caption_height = 12.0
+fn Frame.radius_of(self, spot: HotSpot) -> F64 { max(@pixels(F64(spot.radius_m)), 4.0) }
 
-// The room that a pin's numbers take up.
-type Caption { x: F64, y: F64, width: F64 }
-
-fn Caption.overlaps(self, other: Caption) -> Bool {
-  (@x - other.x).abs() < (@width + other.width) / 2.0 and (@y - other.y).abs() < caption_height
+fn Frame.name_area(self, spot: HotSpot) -> Area {
+  (x, y) = @at(spot.at.position())
+  Area {
+    x,
+    y: y - @radius_of(spot) - 17.0,
+    width: 10.0 * F64(spot.name.char_count()),
+    height: 16.0,
+  }
 }
 
 // A pin has the numbers of its rows in the report's list of spots to check again.
-fn pins(frame: Frame, rechecks: [Recheck]) -> List<Html> {
-  var numbers = Map<Column, List<Text>>()
-  for i, recheck in rechecks { numbers.get_or_insert(recheck.column, []).push("{i + 1}") }
+fn pins(frame: Frame, rechecks: [Recheck], spots: [HotSpot]) -> List<Html> {
+  var numbers = Map<Column, List<Int>>()
+  for i, recheck in rechecks { numbers.get_or_insert(recheck.column, []).push(i + 1) }
 
-  var dots = List<Html>(), labels = List<Html>(), taken = List<Caption>()
-  for column, listed in numbers {
+  placed = numbers.map((column, listed) => {
     (x, y) = frame.at(column.position())
-    dots.push("<circle cx='{x}' cy='{y}' r='4' fill='white' stroke='black' stroke-width='2'/>")
+    Pin { x, y, numbers: listed }
+  })
 
-    text = listed.join(",")
-    var caption = Caption { x, y: y + 17.0, width: 7.0 * F64(text.size + 1) }
-    while taken.any(other => caption.overlaps(other)) { caption.y += caption_height }
-    taken.push(caption)
-    labels.push(label(caption.x, caption.y, text, size: 11))
+  names = spots.map(spot => frame.name_area(spot))
+  arranged = captions.arrange(placed, names, F64(frame.width), F64(frame.height))
+
+  var shapes = List<Html>()
+  for caption in arranged {
+    Leader { x1, y1, x2, y2 } = caption.leader else continue
+    shapes.push("<line x1='{x1}' y1='{y1}' x2='{x2}' y2='{y2}' stroke='black' stroke-width='0.5'/>")
   }
 
-  dots + labels
+  for pin in placed {
+    shapes.push(
+      "<circle cx='{pin.x}' cy='{pin.y}' r='4' fill='white' stroke='black' stroke-width='2'/>"
+    )
+  }
+
+  for caption in arranged {
+    shapes.push(label(caption.area.x, caption.area.y + 4.0, caption.text(), size: 11))
+  }
+
+  left_off = rechecks.size - arranged.sum(caption => caption.numbers.size)
+  if left_off > 0 {
+    count = left_off.with_noun("number is", "numbers are")
+    shapes.push(
+      "<text y='{frame.height + 72}'>{count} left off for lack of room. The report lists every spot to check again.</text>"
+    )
+  }
+
+  shapes
 }
 
 fn label(x: F64, y: F64, text: Str, size: Int) -> Html {

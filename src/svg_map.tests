@@ -90,7 +90,7 @@ fn wide_frame() -> Frame {
 fn pins_at(columns: [Column]) -> Text {
   rechecks =
     columns.map(column => Recheck { day: 3, hot_spot: 0, column, concern: :breakout, runs: 1 })
-  drawn: Html = "{pins(wide_frame(), rechecks)}"
+  drawn: Html = "{pins(wide_frame(), rechecks, [])}"
   drawn.xml()
 }
 
@@ -132,4 +132,26 @@ test "wherever the pins are, each number is legible, and beside its pin or joine
   svg = pins_at(columns)
   expect_legible(printed_numbers(svg), columns.size)
   expect_by_their_pins(svg, columns)
+}
+
+test "the map holds 1,104 numbers, and the sheet says how many more are left off" {
+  set_time_limit(120s)
+  (count, note) = each(
+    (700, ""),
+    (1_104, ""),
+    (1_105, ">1 number is left off"),
+    (1_500, ">396 numbers are left off"),
+  )
+  spacing = each(0, 7)
+  columns = List.filled_by(count, i => Column { x: spacing * (i % 60), y: spacing * (i / 60) })
+  svg = pins_at(columns)
+  expect_legible(printed_numbers(svg), min(count, 1_104))
+  expect svg.contains(note) and svg.contains("left off") == (count > 1_104)
+}
+
+test "numbers go below their pin, or else above it, and need no line there" {
+  svg = pins_at([0, 1, 0].map(x => Column { x: 100 + x, y: 100 }))
+  expect printed_numbers(svg).map(one => (one.numbers, one.top > 359.0))
+    == [([1, 3], true), ([2], false)]
+  expect not svg.contains("<line")
 }
