@@ -66,6 +66,17 @@ test "a crew can't run three pumps at once" with scenarios {
   })
 }
 
+test "a field in the wrong place is named, with its line and a suggestion" with scenarios {
+  input = sample_json.cut_last('}').0.trim_end() + ",\n\"pumps_at_once\": 2\n}"
+  line = input.lines().size - 1
+  with_tool(() => {
+    expect run_command("-", input: input) == CommandResult {
+      exit_code: 1,
+      stderr: "peat-patrol: survey, line {line}: \"pumps_at_once\" isn't allowed here. Did you mean pumps?\n",
+    }
+  })
+}
+
 test "the latest start of the latest survey has a date" with scenarios {
   var survey = equipped_patrol(30_000, 30)
   survey.crew = crew_of(365, 300, 8)
