@@ -77,6 +77,40 @@ test "a field in the wrong place is named, with its line and a suggestion" with 
   })
 }
 
+// The value is on a later line than its name, and the name's line is the one to give.
+test "an unknown field in any object is named, and its line is given once" with scenarios {
+  text = json.pretty(json.encode(Survey { ..equipped_patrol(0, 0), crew: crew_of(1, 80, 0) }))
+  paths = [
+    "", "peat_depths[0].", "peat_depths[0].at.", "moisture_samples[0].", "moisture_samples[0].at.",
+    "hot_spots[0].", "hot_spots[0].at.", "canals[0].", "canals[0].path[0].", "canals[0].path[1].",
+    "pumps[0].", "hoses[0].", "crew.",
+  ]
+  object = each(0..13)
+  name =
+    each("q", "nam", "start_days", "jumlah regu é", `say \"hi\"\n`, "line 1: isn't allowed here")
+
+  var lines = text.lines().map(line => "{line}")
+  openings = List.filled_by(lines.size, i => i).filter(i => lines[i].ends_with("\{"))
+  expect openings.size == paths.size
+  lines.insert(openings[object] + 1, "\"{name}\":\n[1,\n2],")
+
+  is_named = ["", "hot_spots[0].", "canals[0].", "pumps[0]."].has(paths[object])
+  suggestion = if name == "nam" and is_named {
+    ". Did you mean name?"
+  } else if name == "start_days" and paths[object] == "crew." {
+    ". Did you mean start_day?"
+  } else {
+    ""
+  }
+
+  with_tool(() => {
+    expect run_command("-", input: lines.join("\n")) == CommandResult {
+      exit_code: 1,
+      stderr: "peat-patrol: survey, line {openings[object] + 2}: \"{paths[object]}{name}\" isn't allowed here{suggestion}\n",
+    }
+  })
+}
+
 test "the latest start of the latest survey has a date" with scenarios {
   var survey = equipped_patrol(30_000, 30)
   survey.crew = crew_of(365, 300, 8)
