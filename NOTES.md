@@ -70,6 +70,7 @@ None.
 - Of plans that tie, the first in the table is best.
 - A survey is refused for an unknown field, a repeated name or hose length, or a number far beyond
   any real peatland's. A forecast is for at most 365 days and 10,000 runs.
+- An unknown field is named by its whole path, as in `"crew.people"`, with the line that its name is on.
 - `--map` replaces any file but the survey being read, an exact copy of it, or the file that the
   report is going to. Those are refused before the forecast, with exit code 2.
 - If `--map` names a symbolic link to the report's file, as /dev/stdout is, the map is printed there

@@ -38,14 +38,24 @@ fn read_source(path: Path?) -> List<u8> {
 
 fn parse_survey(source: [u8]) -> Survey {
   Survey.parse(source) catch e {
-    line = match e {
+    message = match e {
+      json.Error(error) if unknown_field(error) is some(mistake) => "survey, {mistake}"
       json.Error { offset: some(offset), .. } =>
-        ", line {source[..offset].count(byte => byte == '\n') + 1}"
-      else => ""
+        "survey, line {source[..offset].count(byte => byte == '\n') + 1}: {e}"
+      else => "survey: {e}"
     }
 
-    fail Failure { exit_code: bad_survey, message: "survey{line}: {e}" }
+    fail Failure { exit_code: bad_survey, message }
   }
+}
+
+// The JSON reader tells this mistake apart only by its words, which are meant for a log and leave
+// the name out: "line 7: the name at column 2 isn't allowed here. Did you mean pumps?" That line is
+// the name's, where the error's offset is the value's.
+fn unknown_field(error: json.Error) -> Text? {
+  reason = "{error.reason}"
+  (start, suggestion) = reason.cut_text(" isn't allowed here")
+  "{start.cut(':').0}: \"{error.path}\" isn't allowed here{try suggestion}"
 }
 
 // This goes by contents, since a survey that's piped in has no name.
