@@ -15,6 +15,7 @@ import xml.etree.ElementTree
 ORDER = re.compile(r"^\d+\. (Soak|Trench) (.+): (.+)\.\n   Lies (.+)\.\n((?:   .+\n)*)", re.M)
 ZONE = re.compile(r"(?:the (\w+) half of )?(the fire at|a ring around) (.+?)(?: with a ([24]) m margin)?")
 FINISH = re.compile(r"   Finish on (\S+) \(day (\d+)\)\.\n")
+WARNING = re.compile(r"   Fire reaches this line first in (\d+) of (\d+) runs\. Probe before you dig\.\n")
 SOAKING = re.compile(r"([\d,]+) L over (\d+) m², down to \d+ cm")
 TRENCH = re.compile(r"(\d+) m long, (\d+) cm wide and (\d+) cm deep")
 PUMPING = re.compile(r"   (.+): ([\d,]+) L in (\d+) min, through (.+) of hose\n"
@@ -154,7 +155,7 @@ def audit_orders(survey, report):
     """Returns the number of pumpings that were ordered."""
     pumps, canals = named(survey["pumps"]), named(survey["canals"])
     run_minutes, drawn_liters = collections.Counter(), collections.Counter()
-    dug_cm3, pumpings, pairs, worked = 0, 0, 0, []
+    dug_cm3, pumpings, pairs, warnings, worked = 0, 0, 0, 0, []
     for verb, zone, amounts, extent, lines in ORDER.findall(report):
         columns = zone_columns(survey, zone)
         easts, norths = zip(*columns)
@@ -164,7 +165,11 @@ def audit_orders(survey, report):
 
         if verb == "Trench":
             meters, wide_cm, deep_cm = map(int, TRENCH.fullmatch(amounts).groups())
-            assert meters == 2 * len(columns) and not FINISH.sub("", lines)
+            assert meters == 2 * len(columns)
+            if rest := FINISH.sub("", lines):
+                reached, runs = map(int, WARNING.fullmatch(rest).groups())
+                assert FINISH.match(lines) and 0 < reached <= runs and f" from {runs} run" in report
+                warnings += 1
             assert not columns & burning_columns(survey["hot_spots"]), "a trench crosses a hot spot"
             dug_cm3 += meters * 100 * wide_cm * deep_cm
             continue
@@ -190,6 +195,7 @@ def audit_orders(survey, report):
 
     assert len(worked) == len(re.findall(r"^\d+\. ", report, re.M)), "an order wasn't read"
     assert pumpings == report.count(" of hose\n"), "a pumping wasn't read"
+    assert warnings == report.count("Fire reaches"), "a warning isn't for a trench"
     assert pairs == report.count("Start both"), "a pair wasn't read"
     notes = ["unless an order says otherwise"] if pairs else ["since the lines share hoses"]
     assert re.findall(r"^Run one pump at a time, (.+)\.$", report, re.M) == notes * (pumpings > 1)
