@@ -32,8 +32,9 @@ The first report begins with this table:
 
 The sample takes about 2 seconds on four cores. The time grows with the runs, the size of the fires,
 and steeply with the days: 60 days take about a minute. A site of 20 small hot spots takes 5 to 15
-seconds, and one of 100 about a minute. A crew makes it up to six times as slow. The sample with one
-takes 3 to 7 seconds, and a block of 30 sites about 45.
+seconds, and one of 100 about a minute. A crew makes it slower, and far slower with many sites. The
+sample with one takes 3 to 7 seconds, and a block of 30 sites up to 2 minutes. Two pumps at once double
+that, since every plan is chosen twice.
 
 **A large hot spot is slow,** and nothing is printed until the forecast is done. The time and memory
 grow about as its area does. These are for one hot spot, with the default options on four cores:
