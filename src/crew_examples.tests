@@ -1,9 +1,10 @@
 // Whole reports that the owner has asked for, from surveys that have a crew.
+import time { Date }
 import ./briefing { Briefing, Request }
-import ./fixtures { by_the_canal, crew_of, hot_spot, long_block, point }
+import ./fixtures { by_the_canal, crew_of, hot_spot, long_block, point, pump }
 import ./forecast { Days, Runs }
 import ./report
-import ./survey { Crew, Pump, Survey }
+import ./survey { Canal, Crew, Hoses, MoistureSample, PeatDepth, Pump, Survey }
 
 fn report_on(survey: Survey, days: Days, runs: Runs = 4) -> Text {
   report.write(Briefing.new(survey, Request { days, runs, seed: 1 }))
@@ -890,6 +891,73 @@ test "a site that was left gets its water before any dose is made heavier" {
       7  2027-01-18  A       28      0  5 of 6  probe to 100 cm for embers
       8  2027-01-18  B       20    100  0 of 6  probe to 75 cm to be sure it's cold
       9  2027-01-18  C       20    200  0 of 6  probe to 75 cm to be sure it's cold
+    This is a forecast. Only probing on the ground can show that a fire is out.
+
+    """
+}
+
+// The heavier dose would save no less in the trials, but it wouldn't be finished until day 3.
+test "spare water is left in the canal if a heavier dose would finish a day later" {
+  path = [point(-50, 0), point(150, 0)].list()
+  survey = Survey {
+    name: "Water to spare",
+    date: Date { year: 2027, month: 8, day: 1 },
+    peat_depths: [PeatDepth { at: point(0, 0), depth_cm: 100 }],
+    moisture_samples: [
+      MoistureSample { at: point(0, 30), depth_cm: 10, percent: 75 },
+      MoistureSample { at: point(50, 30), depth_cm: 10, percent: 116 },
+    ],
+    hot_spots: [hot_spot("Galam", point(0, 13), radius_m: 0, from_cm: 0, to_cm: 25)],
+    canals: [Canal { name: "K", path, width_m: 4, depth_cm: 100, water_liters: 30_000 }],
+    pumps: [pump("P0", 100, 60, reach_m: 60), pump("P1", 300, 300, reach_m: 60)],
+    hoses: [Hoses { length_m: 20, count: 3 }],
+    crew: crew_of(2, 60, 12),
+  }
+
+  expect report_on(survey, days: 7, runs: 2) == """
+    Water to spare, surveyed on 2027-08-01
+    7-day forecast with no rain, from 2 runs with seed 1
+
+    PLANS COMPARED
+    Plan               Water  Digging  Peat burned  Worst run  Breakouts  Fires out   Done
+    Watch only           0 L   0.0 m³        8.0 t      8.3 t     186 m²     0 of 1      -
+    Soak (best)      9,600 L   0.0 m³        2.4 t      2.5 t      32 m²     0 of 1  day 2
+    Trench               0 L   0.0 m³        8.0 t      8.3 t     186 m²     0 of 1      -
+    Soak and trench  9,600 L   0.0 m³        2.4 t      2.5 t      32 m²     0 of 1  day 2
+
+    WHERE WATER DOES THE MOST GOOD, from trials of each site alone
+    Site   At stake  Saves    Water  Per 1,000 L  Best soaking
+    Galam     5.5 t  3.0 t  9,600 L        0.3 t  a ring around Galam
+
+    ORDERS FOR 2027-08-03: Soak
+    1. Soak a ring around Galam: 9,600 L over 64 m², down to 100 cm.
+       Lies from east -4 to 4, and north 10 to 18.
+       Finish on 2027-08-03 (day 2).
+       P1: 9,600 L in 39 min, through 1 x 20 m of hose
+         from K at east 0, north 0.
+
+    FIRES, if those orders are carried out
+    Galam  NOT OUT: still smolders on day 7 in 2 of 2 runs
+
+    MAP TO DAY 7, in meters east and north
+    28  |               |
+    24  |               |
+    20  |               |
+    16  |     wXXXw     |
+    12  |     wXXXw     |
+     8  |     wwwww     |
+     4  |               |
+     0  |~~~~~~~~~~~~~~~|
+         ^-14      ^6
+    ~ canal              . buried fire possible  : buried fire likely
+    @ hot spot           w soaked                # trench
+    x breakout possible  X breakout likely
+
+    SPOTS TO CHECK AGAIN
+    No.  Date        Near   East  North    Runs  What to do
+      1  2027-08-04  Galam     2     16  2 of 2  probe to 75 cm for embers
+      2  2027-08-04  Galam     2     16  2 of 2  look for a new breakout
+      3  2027-08-08  Galam     2     16  2 of 2  probe to 75 cm for embers
     This is a forecast. Only probing on the ground can show that a fire is out.
 
     """

@@ -325,3 +325,18 @@ test "a site that was left gets what saves the most, with the least water and th
   tactic = search.take_on([Tactic {}], 0)[0]
   expect (tactic.water_liters(), tactic.spoil_liters()) == costs
 }
+
+// Either trench takes three days of the six, so the second would be finished on the last.
+test "no trench is ordered that adds nothing to its soaking after waiting for another site's" {
+  var survey = sites_for(crew_of(0, 600, 4), [2, 2], water_liters: 2_500)
+  survey.digging_m3 = 24
+  ensemble = ensemble_of(survey, 5)
+  var trials = trials_of(ensemble)
+  for site, edit trial in trials {
+    trial.tactics.retain(tactic => tactic.spoil_liters() == 12_000 and tactic.jobs.size == site + 1)
+    expect trial.tactics.size > 0
+  }
+
+  trenches = best_plan(ensemble, trials, :both).jobs().filter(job => job.method is :trench)
+  expect trenches.map(job => job.finish_day) == [2]
+}

@@ -163,3 +163,20 @@ test "hot spots that are doused in turn share one margin, at a site of any size"
 
   expect endings.size == 3
 }
+
+// Digging on the last day saves nothing, though the soaking beside it still does.
+test "a trench that has to wait is given up if it then adds nothing to its soaking" {
+  survey = Survey { ..equipped_patrol(2_500, 10), crew: crew_of(0, 600, 10) }
+  trial = trial_of(survey)
+  soaking = try trial.best_soaking()
+  var tactic = copy try trial.tactics
+    .filter(tactic => tactic.jobs.size == 2)
+    .max_by(tactic => tactic.saved_tonnes)
+
+  (trench_day, is_kept) = each((1, true), (5, false))
+  var orders = copy (try dispatch.assign(survey, [tactic.jobs], 5))[0]
+  orders[0].job.finish_day = trench_day
+  var scales = Scales(ensemble_of(survey, 5))
+  expect scales.weigh(trial, edit tactic, orders) == is_kept
+  expect tactic.saved_tonnes >= soaking.saved_tonnes
+}
