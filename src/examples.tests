@@ -1,9 +1,9 @@
 // Whole reports that the owner has asked for.
 import ./briefing { Briefing, Request }
-import ./fixtures { by_the_canal, close_call, hot_spot, point }
+import ./fixtures { by_the_canal, close_call, hot_spot, point, shallow_block }
 import ./forecast { Days, Runs }
 import ./report
-import ./survey { Survey }
+import ./survey { Canal, Survey }
 
 fn report_on(survey: Survey, days: Days, runs: Runs) -> Text {
   report.write(Briefing.new(survey, Request { days, runs, seed: 1 }))
@@ -441,6 +441,145 @@ test "a soaking that saves everything in its trial may not on the ground where i
       2  2026-09-17  Galam    10     -4  1 of 1  look for a new breakout
       3  2026-09-21  Galam    10      0  0 of 1  probe to 75 cm to be sure it's cold
       4  2026-09-21  Galam    14     -2  1 of 1  look for a new breakout
+    This is a forecast. Only probing on the ground can show that a fire is out.
+
+    """
+}
+
+// Both canals reach Bara, so Api and Pakis get their water first.
+test "another site's order may be listed between two hot spots that are doused in turn" {
+  var survey = shallow_block("In between", [
+    hot_spot("Bara", point(0, 0), radius_m: 2, from_cm: 0, to_cm: 25),
+    hot_spot("Api", point(12, 0), radius_m: 2, from_cm: 50, to_cm: 75),
+    hot_spot("Pakis", point(-22, 60), radius_m: 2, from_cm: 25, to_cm: 50),
+  ])
+  survey.hoses[0].count = 1
+  survey.canals = [("West", -15), ("East", 18)].map(((name, east)) => Canal {
+    ..survey.canals[0],
+    name,
+    path: [point(east, -100), point(east, 100)],
+    water_liters: 50_000,
+  })
+
+  expect report_on(survey, days: 5, runs: 2) == """
+    In between, surveyed on 2027-08-01
+    5-day forecast with no rain, from 2 runs with seed 1
+
+    PLANS COMPARED
+    Plan                Water  Digging  Peat burned  Worst run  Breakouts  Fires out
+    Watch only            0 L   0.0 m³       16.2 t     18.3 t     210 m²     0 of 3
+    Soak (best)      16,500 L   0.0 m³        0.0 t      0.0 t       0 m²     3 of 3
+    Trench                0 L   0.0 m³       16.2 t     18.3 t     210 m²     0 of 3
+    Soak and trench  16,500 L   0.0 m³        0.0 t      0.0 t       0 m²     3 of 3
+
+    WHERE WATER DOES THE MOST GOOD, from trials of each site alone
+    Site        At stake  Saves    Water  Per 1,000 L  Best soaking
+    Pakis          4.4 t  4.4 t  2,750 L        1.6 t  the fire at Pakis
+    Bara + Api     8.0 t  8.0 t  5,500 L        1.5 t  each hot spot in turn
+
+    ORDERS FOR 2027-08-01: Soak
+    1. Soak the fire at Bara: 3,500 L over 20 m², down to 25 cm.
+       Lies from east -2 to 2, and north -2 to 2.
+       Pump: 3,500 L in 13 min, through 1 x 20 m of hose
+         from West at east -15, north 0.
+    2. Soak the fire at Pakis: 5,500 L over 20 m², down to 50 cm.
+       Lies from east -24 to -20, and north 58 to 62.
+       Pump: 5,500 L in 20 min, through 1 x 20 m of hose
+         from West at east -15, north 60.
+    3. Soak the fire at Api: 7,500 L over 20 m², down to 75 cm.
+       Lies from east 10 to 14, and north -2 to 2.
+       Pump: 7,500 L in 27 min, through 1 x 20 m of hose
+         from East at east 18, north 0.
+    Run one pump at a time, since the lines share hoses.
+
+    FIRES, if those orders are carried out
+    Bara   out in every run by 2027-08-01 (day 0)
+    Api    out in every run by 2027-08-01 (day 0)
+    Pakis  out in every run by 2027-08-01 (day 0)
+
+    MAP TO DAY 5, in meters east and north
+     72  |         ~~               ~   |
+     68  |         ~~               ~   |
+     64  |         ~~               ~   |
+     60  |     www ~~               ~   |
+     56  |      w  ~~               ~   |
+     52  |         ~~               ~   |
+     48  |         ~~               ~   |
+     44  |         ~~               ~   |
+     40  |         ~~               ~   |
+     36  |         ~~               ~   |
+     32  |         ~~               ~   |
+     28  |         ~~               ~   |
+     24  |         ~~               ~   |
+     20  |         ~~               ~   |
+     16  |         ~~               ~   |
+     12  |         ~~               ~   |
+      8  |         ~~               ~   |
+      4  |         ~~               ~   |
+      0  |         ~~     www   www ~   |
+     -4  |         ~~      w     w  ~   |
+     -8  |         ~~               ~   |
+    -12  |         ~~               ~   |
+          ^-34      ^-14      ^6
+    ~ canal              . buried fire possible  : buried fire likely
+    @ hot spot           w soaked                # trench
+    x breakout possible  X breakout likely
+
+    SPOTS TO CHECK AGAIN
+    No.  Date        Near   East  North    Runs  What to do
+      1  2027-08-04  Bara      0      0  0 of 2  probe to 25 cm to be sure it's cold
+      2  2027-08-04  Api      12      0  0 of 2  probe to 75 cm to be sure it's cold
+      3  2027-08-04  Pakis   -22     60  0 of 2  probe to 50 cm to be sure it's cold
+      4  2027-08-06  Bara      0      0  0 of 2  probe to 25 cm to be sure it's cold
+      5  2027-08-06  Api      12      0  0 of 2  probe to 75 cm to be sure it's cold
+      6  2027-08-06  Pakis   -22     60  0 of 2  probe to 50 cm to be sure it's cold
+    This is a forecast. Only probing on the ground can show that a fire is out.
+
+    """
+}
+
+test "a deep fire that burns too little to be worth soaking is still not out" {
+  var survey = shallow_block("Too little burns", [
+    hot_spot("Dalam", point(10, 0), radius_m: 1, from_cm: 100, to_cm: 125),
+  ])
+  survey.peat_depths[0].depth_cm = 200
+
+  expect report_on(survey, days: 2, runs: 2) == """
+    Too little burns, surveyed on 2027-08-01
+    2-day forecast with no rain, from 2 runs with seed 1
+
+    PLANS COMPARED
+    Plan               Water  Digging  Peat burned  Worst run  Breakouts  Fires out
+    Watch only (best)    0 L   0.0 m³        0.0 t      0.0 t       0 m²     0 of 1
+    Soak                 0 L   0.0 m³        0.0 t      0.0 t       0 m²     0 of 1
+    Trench               0 L   0.0 m³        0.0 t      0.0 t       0 m²     0 of 1
+    Soak and trench      0 L   0.0 m³        0.0 t      0.0 t       0 m²     0 of 1
+
+    WHERE WATER DOES THE MOST GOOD, from trials of each site alone
+    Site   At stake  Saves  Water  Per 1,000 L  Best soaking
+    Dalam     0.0 t      -      -            -  too little burns in this forecast
+
+    ORDERS FOR 2027-08-01: Watch only
+    No soaking or digging.
+
+    FIRES, if those orders are carried out
+    Dalam  NOT OUT: still smolders on day 2 in 2 of 2 runs
+
+    MAP TO DAY 2, in meters east and north
+     10  |           |
+      6  |           |
+      2  |           |
+     -2  |     @     |
+     -6  |           |
+    -10  |           |
+          ^0        ^20
+    ~ canal              . buried fire possible  : buried fire likely
+    @ hot spot           w soaked                # trench
+    x breakout possible  X breakout likely
+
+    SPOTS TO CHECK AGAIN
+    No.  Date        Near   East  North    Runs  What to do
+      1  2027-08-03  Dalam    10      0  2 of 2  probe to 125 cm for embers
     This is a forecast. Only probing on the ground can show that a fire is out.
 
     """

@@ -77,6 +77,17 @@ pub fn by_the_canal(name: Str, water_liters: Int, hot_spots: [HotSpot]) -> Surve
   }
 }
 
+// The same in August 2027, with a meter of drier peat, a longer canal and more fuel.
+pub fn shallow_block(name: Str, hot_spots: [HotSpot]) -> Survey {
+  var survey = by_the_canal(name, 30_000, hot_spots)
+  survey.date = Date { year: 2027, month: 8, day: 1 }
+  survey.peat_depths[0].depth_cm = 100
+  survey.moisture_samples[0].percent = 70
+  survey.canals[0].path = [point(-10, -100), point(-10, 100)]
+  survey.pumps[0].fuel_minutes = 900
+  survey
+}
+
 // The water may not be enough, and the fire may pass the trench, so luck decides which does better.
 pub fn close_call(name: Str) -> Survey {
   galam = hot_spot("Galam", point(10, 0), radius_m: 2, from_cm: 25, to_cm: 50)

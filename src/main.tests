@@ -2,7 +2,7 @@
 import server/scenarios { CommandResult, read_file, run_command, start_command, write_file }
 import ./fixtures {
   buried_spot, by_the_canal, canal_at, crew_of, equipped_patrol, hot_spot, peatland, point,
-  sample_json,
+  sample_json, shallow_block,
 }
 import ./survey { Hoses, HotSpot }
 
@@ -304,5 +304,81 @@ test "a map that wasn't saved is reported even if the report's reader has gone" 
     process = start_command("wet.json --map missing/map.svg")
     process.close_output()
     expect process.wait_for_exit(1m) == 3 and process.stderr().contains("the map wasn't saved")
+  })
+}
+
+fn galam_spot() -> HotSpot {
+  hot_spot("Galam", point(10, 0), radius_m: 2, from_cm: 25, to_cm: 75)
+}
+
+test "a patrol that asks to dig gets that plan's orders, map and rechecks" with scenarios {
+  input = json.encode(Survey { ..shallow_block("Asked to dig", [galam_spot()]), digging_m3: 30 })
+  with_tool(() => {
+    result = run_command("- --days 7 --runs 3 --seed 7 --plan trench", input: input)
+    expect result.exit_code == 0 and result.stdout == """
+      Asked to dig, surveyed on 2027-08-01
+      7-day forecast with no rain, from 3 runs with seed 7
+
+      PLANS COMPARED
+      Plan               Water  Digging  Peat burned  Worst run  Breakouts  Fires out
+      Watch only           0 L   0.0 m³       18.7 t     21.7 t     106 m²     0 of 1
+      Soak (best)      9,000 L   0.0 m³        0.0 t      0.0 t       0 m²     1 of 1
+      Trench               0 L  24.0 m³        5.6 t      5.9 t       0 m²     0 of 1
+      Soak and trench  9,000 L   0.0 m³        0.0 t      0.0 t       0 m²     1 of 1
+
+      WHERE WATER DOES THE MOST GOOD, from trials of each site alone
+      Site   At stake   Saves    Water  Per 1,000 L  Best soaking
+      Galam    14.8 t  14.8 t  6,750 L        2.2 t  the fire at Galam
+
+      ORDERS FOR 2027-08-01: Trench
+      1. Trench a ring around Galam: 48 m long, 50 cm wide and 100 cm deep.
+         Lies from east 4 to 16, and north -6 to 6.
+
+      FIRES, if those orders are carried out
+      Galam  NOT OUT: still smolders on day 7 in 3 of 3 runs
+
+      MAP TO DAY 7, in meters east and north
+       16  |                 |
+       12  |                 |
+        8  |                 |
+        4  |     #######     |
+        0  |     #:@@@:#     |
+       -4  |     ##:@:##     |
+       -8  |      #####      |
+      -12  |                 |
+      -16  |                 |
+            ^-6       ^14
+      ~ canal              . buried fire possible  : buried fire likely
+      @ hot spot           w soaked                # trench
+      x breakout possible  X breakout likely
+
+      SPOTS TO CHECK AGAIN
+      No.  Date        Near   East  North    Runs  What to do
+        1  2027-08-04  Galam    14     -2  3 of 3  probe to 100 cm for embers
+        2  2027-08-08  Galam    14     -2  3 of 3  probe to 100 cm for embers
+      This is a forecast. Only probing on the ground can show that a fire is out.
+
+      """
+  })
+}
+
+test "a survey isn't replaced by a map whose path is spelled another way" with scenarios {
+  survey = json.encode(shallow_block("Kept", [galam_spot()]))
+  with_tool(() => {
+    write_file("survey.json", survey)
+    expect run_command("survey.json --map ./survey.json")
+      == CommandResult { exit_code: 2, stderr: "peat-patrol: --map would overwrite the survey\n" }
+    expect read_file("survey.json") == survey
+  })
+}
+
+test "a survey that gives two hot spots the same name is refused" with scenarios {
+  other = hot_spot("Galam", point(10, 60), radius_m: 1, from_cm: 25, to_cm: 50)
+  with_tool(() => {
+    write_file("survey.json", json.encode(shallow_block("Twice", [galam_spot(), other])))
+    expect run_command("survey.json") == CommandResult {
+      exit_code: 1,
+      stderr: "peat-patrol: survey: hot_spots lists Galam twice\n",
+    }
   })
 }

@@ -1,8 +1,9 @@
 // Whole reports that the owner has asked for, from surveys that say how many pumps run at once.
+import time { Date }
 import ./briefing { Briefing, Request }
 import ./fixtures { by_the_canal, crew_of, hot_spot, long_block, point, pump }
 import ./report
-import ./survey { Canal, Crew, Survey }
+import ./survey { Canal, Crew, Hoses, Survey }
 
 fn report_on(survey: Survey) -> Text {
   report.write(Briefing.new(survey, Request { days: 7, runs: 4, seed: 1 }))
@@ -584,6 +585,120 @@ test "pumps run one at a time if that saves more" {
       2  2027-01-11  B       50    100  0 of 4  probe to 75 cm to be sure it's cold
       3  2027-01-15  A       20      0  0 of 4  probe to 75 cm to be sure it's cold
       4  2027-01-15  B       50    100  0 of 4  probe to 75 cm to be sure it's cold
+    This is a forecast. Only probing on the ground can show that a fire is out.
+
+    """
+}
+
+test "a pair's lines may be made of different pieces" {
+  var survey = galam("Unlike lines", two_at_once(1, 80))
+  survey.date = Date { year: 2027, month: 8, day: 1 }
+  survey.hoses = [Hoses { length_m: 30, count: 1 }, Hoses { length_m: 15, count: 2 }]
+
+  expect report_on(survey) == """
+    Unlike lines, surveyed on 2027-08-01
+    7-day forecast with no rain, from 4 runs with seed 1
+
+    PLANS COMPARED
+    Plan                Water  Digging  Peat burned  Worst run  Breakouts  Fires out   Done
+    Watch only            0 L   0.0 m³       21.2 t     30.3 t     153 m²     0 of 1      -
+    Soak (best)      28,350 L   0.0 m³        0.4 t      0.4 t       0 m²     1 of 1  day 1
+    Trench                0 L   0.0 m³       21.2 t     30.3 t     153 m²     0 of 1      -
+    Soak and trench  28,350 L   0.0 m³        0.4 t      0.4 t       0 m²     1 of 1  day 1
+
+    WHERE WATER DOES THE MOST GOOD, from trials of each site alone
+    Site   At stake   Saves     Water  Per 1,000 L  Best soaking
+    Galam    14.3 t  13.9 t  28,350 L        0.5 t  the fire at Galam with a 2 m margin
+
+    ORDERS FOR 2027-08-02: Soak
+    1. Soak the fire at Galam with a 2 m margin: 28,350 L over 84 m², down to 75 cm.
+       Lies from east 6 to 14, and north -4 to 4.
+       Finish on 2027-08-02 (day 1).
+       Big: 19,425 L in 70 min, through 1 x 30 m of hose
+         from Canal at east -10, north 0.
+       Small: 8,925 L in 70 min, through 2 x 15 m of hose
+         from Canal at east -10, north 0.
+       Start both together, and allow 70 min.
+    Run one pump at a time, unless an order says otherwise.
+
+    FIRES, if those orders are carried out
+    Galam  out in every run by 2027-08-02 (day 1)
+
+    MAP TO DAY 7, in meters east and north
+     14  |               |
+     10  |               |
+      6  |               |
+      2  |     wwwww     |
+     -2  |     wwwww     |
+     -6  |      www      |
+    -10  |               |
+    -14  |               |
+          ^-4       ^16
+    ~ canal              . buried fire possible  : buried fire likely
+    @ hot spot           w soaked                # trench
+    x breakout possible  X breakout likely
+
+    SPOTS TO CHECK AGAIN
+    No.  Date        Near   East  North    Runs  What to do
+      1  2027-08-04  Galam    10      0  0 of 4  probe to 75 cm to be sure it's cold
+      2  2027-08-08  Galam    10      0  0 of 4  probe to 75 cm to be sure it's cold
+    This is a forecast. Only probing on the ground can show that a fire is out.
+
+    """
+}
+
+test "with hose for only one line, the faster pump works alone" {
+  var survey = galam("Hose for one line", two_at_once(1, 80))
+  survey.date = Date { year: 2027, month: 8, day: 1 }
+  survey.hoses[0].count = 3
+
+  expect report_on(survey) == """
+    Hose for one line, surveyed on 2027-08-01
+    7-day forecast with no rain, from 4 runs with seed 1
+
+    PLANS COMPARED
+    Plan                Water  Digging  Peat burned  Worst run  Breakouts  Fires out   Done
+    Watch only            0 L   0.0 m³       21.2 t     30.3 t     153 m²     0 of 1      -
+    Soak (best)      28,350 L   0.0 m³        4.2 t     13.3 t      13 m²     0 of 1  day 2
+    Trench                0 L   0.0 m³       21.2 t     30.3 t     153 m²     0 of 1      -
+    Soak and trench  28,350 L   0.0 m³        4.2 t     13.3 t      13 m²     0 of 1  day 2
+
+    WHERE WATER DOES THE MOST GOOD, from trials of each site alone
+    Site   At stake   Saves     Water  Per 1,000 L  Best soaking
+    Galam    14.3 t  12.7 t  28,350 L        0.4 t  the fire at Galam with a 2 m margin
+
+    ORDERS FOR 2027-08-02: Soak
+    1. Soak the fire at Galam with a 2 m margin: 28,350 L over 84 m², down to 75 cm.
+       Lies from east 6 to 14, and north -4 to 4.
+       Finish on 2027-08-03 (day 2).
+       Big: 28,350 L in 105 min, through 2 x 20 m of hose
+         from Canal at east -10, north 0.
+
+    FIRES, if those orders are carried out
+    Galam  NOT OUT: still smolders on day 7 in 1 of 4 runs
+
+    MAP TO DAY 7, in meters east and north
+     16  |                      |
+     12  |                      |
+      8  |          .....       |
+      4  |       .www......     |
+      0  |      .wwwww.....     |
+     -4  |     .xxwwww.....     |
+     -8  |     xxxxx......      |
+    -12  |     ..xx.....        |
+    -16  |        ...           |
+    -20  |                      |
+    -24  |                      |
+          ^-8       ^12       ^32
+    ~ canal              . buried fire possible  : buried fire likely
+    @ hot spot           w soaked                # trench
+    x breakout possible  X breakout likely
+
+    SPOTS TO CHECK AGAIN
+    No.  Date        Near   East  North    Runs  What to do
+      1  2027-08-04  Galam    10     -8  1 of 4  probe to 100 cm for embers
+      2  2027-08-08  Galam    24      4  1 of 4  probe to 50 cm for embers
+      3  2027-08-08  Galam     6    -10  1 of 4  look for a new breakout
     This is a forecast. Only probing on the ground can show that a fire is out.
 
     """
