@@ -5,6 +5,7 @@ import ./dispatch
 import ./forecast { Ensemble }
 import ./means
 import ./plan { Plan }
+import ./search/merit { Merit }
 import ./trial { Scales, Tactic, Trial, worthwhile_tonnes }
 
 // From the least work to the most.
@@ -13,6 +14,25 @@ pub table Approach | title: Str        | may_soak: Bool | may_trench: Bool {
   soak             | "Soak"            | true           | false
   trench           | "Trench"          | false          | true
   both             | "Soak and trench" | true           | true
+}
+
+// Without a crew, only the peat counts. Work takes a crew's time, so for a crew it's also better to
+// save as much with less work.
+type Goal = most_peat | most_peat_for_least_work
+
+fn Goal.prefers(self, merit: Merit, other: Merit) -> Bool {
+  match self {
+    :most_peat => merit.saved_tonnes > other.saved_tonnes
+    :most_peat_for_least_work => merit.beats(other)
+  }
+}
+
+// Whether it's worth changing a site's tactic, if the whole plan would save `gain` tonnes more.
+fn Goal.is_improvement(self, gain: F64, current: Tactic, tactic: Tactic) -> Bool {
+  if gain >= worthwhile_tonnes { return true }
+  self is :most_peat_for_least_work
+    and gain >= 0.0
+    and tactic.water_liters() < current.water_liters()
 }
 
 // Ranking by value can spend on many small fires what one large one needed, and ranking by gain can
@@ -34,8 +54,6 @@ fn Search.new(ensemble: Ensemble, trials: [Trial], approach: Approach) -> Search
   menus = trials.map(trial => trial.tactics.filter(tactic => approach.allows(tactic)))
   Search { ensemble, trials, menus, scales: Scales.new(ensemble) }
 }
-
-fn Search.has_crew(self) -> Bool { @ensemble.survey.crew is not none }
 
 // `unpaired` is the same sites' trials for one pump at once, if the crew can run two. Their jobs
 // have no twin lines, so a plan that's made from them pairs no order.
@@ -67,7 +85,7 @@ fn saves_enough_more(tactics: [Tactic], others: [Tactic]) -> Bool {
 
 fn best_tactics(ensemble: Ensemble, trials: [Trial], approach: Approach) -> List<Tactic> {
   if ensemble.survey.crew is none {
-    choose(ensemble, trials, approach)
+    choose(ensemble, trials, approach, :most_peat)
   } else if trials.size == 2 {
     choose_for_two(ensemble, trials, approach)
   } else {
@@ -75,34 +93,36 @@ fn best_tactics(ensemble: Ensemble, trials: [Trial], approach: Approach) -> List
   }
 }
 
-fn choose(ensemble: Ensemble, trials: [Trial], approach: Approach) -> List<Tactic> {
+fn choose(ensemble: Ensemble, trials: [Trial], approach: Approach, goal: Goal) -> List<Tactic> {
   var search = Search(ensemble, trials, approach)
-  chosen = search.best_greedy(approach)
+  chosen = search.best_greedy(approach, goal)
   search.spend_spare_water(chosen)
 }
 
-fn Search.best_greedy(edit self, approach: Approach) -> List<Tactic> {
-  var starts: List<List<Tactic>> = [List.filled(@trials.size, Tactic {})]
+fn Search.best_greedy(edit self, approach: Approach, goal: Goal) -> List<Tactic> {
+  idle = List.filled(@trials.size, Tactic {})
+  var starts: List<List<Tactic>> = [idle]
   if approach is :both {
-    starts.push(choose(@ensemble, @trials, :soak))
-    starts.push(choose(@ensemble, @trials, :trench))
+    starts.push(choose(@ensemble, @trials, :soak, goal))
+    starts.push(choose(@ensemble, @trials, :trench, goal))
   }
 
-  found = starts.flat_map(start => Ranking.all.map(ranking => @improve(start, ranking)))
-  best = if @has_crew() {
-    found.max_by(chosen => merit(chosen))
-  } else {
-    found.max_by(chosen => chosen.sum(tactic => tactic.saved_tonnes))
+  var best = idle
+  for start in starts {
+    for ranking in Ranking.all {
+      found = @improve(start, goal, ranking)
+      if goal.prefers(merit_of(found), merit_of(best)) { best = found }
+    }
   }
 
-  best else panic("there's a start")
+  best
 }
 
 // The site with the most at stake goes first, and those that get no work are tried again last.
 fn choose_for_many(ensemble: Ensemble, trials: [Trial], approach: Approach) -> List<Tactic> {
   by_stake = trials.sorted_by(trial => -trial.untreated_tonnes)
   var first = Search(ensemble, by_stake, approach)
-  found = first.best_greedy(approach)
+  found = first.best_greedy(approach, :most_peat_for_least_work)
 
   turns = List.filled_by(found.size, site => site).sorted_by(site => found[site].jobs.is_empty())
   reordered = turns.map(site => by_stake[site])
@@ -121,7 +141,7 @@ fn Search.take_on(edit self, chosen: [Tactic], site: Size) -> List<Tactic> {
   for choice in 0..@menus[site].size {
     changed = @switched(chosen, site, choice) else continue
     if delays_any(chosen[..site], changed[..site]) { continue }
-    if merit([changed[site]]) > merit([best[site]]) { best = changed }
+    if Merit.of(changed[site]).beats(Merit.of(best[site])) { best = changed }
   }
 
   best
@@ -133,7 +153,7 @@ fn choose_for_two(ensemble: Ensemble, trials: [Trial], approach: Approach) -> Li
   var forward = Search(ensemble, trials, approach), backward = Search(ensemble, swapped, approach)
   in_order = forward.best_pair()
   in_reverse = backward.best_pair()
-  if merit(in_reverse) > merit(in_order) {
+  if merit_of(in_reverse).beats(merit_of(in_order)) {
     backward.spend_spare_water(in_reverse)
   } else {
     forward.spend_spare_water(in_order)
@@ -144,35 +164,28 @@ fn choose_for_two(ensemble: Ensemble, trials: [Trial], approach: Approach) -> Li
 // how long it has waited. A change to one site at a time would miss that.
 fn Search.best_pair(edit self) -> List<Tactic> {
   options = @menus.map(menu => [Tactic {}] + menu)
-  merits = options.map(tactics => tactics.map(tactic => merit([tactic])))
+  merits = options.map(tactics => tactics.map(tactic => Merit.of(tactic)))
   var pairs = List<(Merit, Size, Size)>()
   for i, first in merits[0] {
-    for j, second in merits[1] {
-      pairs.push(((first.0 + second.0, first.1 + second.1, first.2 + second.2), i, j))
-    }
+    for j, second in merits[1] { pairs.push((first.plus(second), i, j)) }
   }
 
   // Waiting seldom helps, so a pair is only weighed if it would be the best without any.
-  pairs.sort_with((a, b) => a.0 > b.0)
+  pairs.sort_with((a, b) => a.0.beats(b.0))
   var best: List<Tactic> = [Tactic {}, Tactic {}]
   for (without_waiting, i, j) in pairs {
-    if without_waiting <= merit(best) { break }
+    if not without_waiting.beats(merit_of(best)) { break }
     pair = @weighed([options[0][i], options[1][j]]) else continue
-    if merit(pair) > merit(best) { best = pair }
+    if merit_of(pair).beats(merit_of(best)) { best = pair }
   }
 
   best
 }
 
-// A crew's best work saves the most, and then needs the least water, and then the least digging.
-type Merit = (F64, Int, Int)
-
-fn merit(chosen: [Tactic]) -> Merit {
-  (
-    chosen.sum(tactic => tactic.saved_tonnes),
-    -chosen.sum(tactic => tactic.water_liters()),
-    -chosen.sum(tactic => tactic.spoil_liters()),
-  )
+fn merit_of(chosen: [Tactic]) -> Merit {
+  var total = Merit {}
+  for tactic in chosen { total = total.plus(Merit.of(tactic)) }
+  total
 }
 
 fn Approach.allows(self, tactic: Tactic) -> Bool {
@@ -183,20 +196,27 @@ fn Approach.allows(self, tactic: Tactic) -> Bool {
 data Upgrade { site: Size, choice: Size, extra_cost: F64, score: F64 }
 
 // Keeps making the best change to one site that the equipment and the time allow.
-fn Search.improve(edit self, take chosen: List<Tactic>, ranking: Ranking) -> List<Tactic> {
-  loop { chosen = @best_change(chosen, ranking) else return chosen }
+fn Search.improve(
+  edit self,
+  take chosen: List<Tactic>,
+  goal: Goal,
+  ranking: Ranking,
+) -> List<Tactic> {
+  loop {
+    chosen = @best_change(chosen, goal, ranking) else return chosen
+  }
 }
 
-fn Search.best_change(edit self, chosen: [Tactic], ranking: Ranking) -> List<Tactic>? {
+fn Search.best_change(edit self, chosen: [Tactic], goal: Goal, ranking: Ranking) -> List<Tactic>? {
   var best: List<Tactic>? = none, best_score = -1.0
-  for upgrade in @upgrades(chosen, ranking) {
+  for upgrade in @upgrades(chosen, goal, ranking) {
     // Waiting seldom helps, so the rest aren't worth weighing.
     if upgrade.score <= best_score { break }
 
     changed = @switched(chosen, upgrade.site, upgrade.choice) else continue
     gain = gain_from(chosen, changed)
     score = ranking.score(gain, upgrade.extra_cost)
-    is_better = @is_improvement(gain, chosen[upgrade.site], changed[upgrade.site])
+    is_better = goal.is_improvement(gain, chosen[upgrade.site], changed[upgrade.site])
     if is_better and score > best_score {
       best = changed
       best_score = score
@@ -207,12 +227,12 @@ fn Search.best_change(edit self, chosen: [Tactic], ranking: Ranking) -> List<Tac
 }
 
 // The best comes first.
-fn Search.upgrades(self, chosen: [Tactic], ranking: Ranking) -> List<Upgrade> {
+fn Search.upgrades(self, chosen: [Tactic], goal: Goal, ranking: Ranking) -> List<Upgrade> {
   var upgrades = List<Upgrade>()
   for site, menu in @menus {
     for choice, tactic in menu {
       gain = tactic.saved_tonnes - chosen[site].saved_tonnes
-      if not @is_improvement(gain, chosen[site], tactic) { continue }
+      if not goal.is_improvement(gain, chosen[site], tactic) { continue }
 
       extra_cost = @cost(tactic) - @cost(chosen[site])
       upgrades.push(Upgrade { site, choice, extra_cost, score: ranking.score(gain, extra_cost) })
@@ -220,12 +240,6 @@ fn Search.upgrades(self, chosen: [Tactic], ranking: Ranking) -> List<Upgrade> {
   }
 
   upgrades.sorted_by(upgrade => -upgrade.score)
-}
-
-// Water takes a crew's time, so for a crew it's enough to save as much with less of it.
-fn Search.is_improvement(self, gain: F64, current: Tactic, tactic: Tactic) -> Bool {
-  gain >= worthwhile_tonnes
-    or (@has_crew() and gain >= 0.0 and tactic.water_liters() < current.water_liters())
 }
 
 fn gain_from(chosen: [Tactic], changed: [Tactic]) -> F64 {
