@@ -1,11 +1,12 @@
 // Everything that the patrol is told, before it's put into words or drawn.
 import time { Date }
+import ./approach { Approach }
 import ./forecast { Days, Ensemble, Forecast, Runs }
 import ./job { Job }
 import ./means
 import ./noise { Noise }
 import ./plan { Plan }
-import ./planner { Approach }
+import ./planner
 import ./recheck { Recheck }
 import ./site
 import ./survey { HotSpot, Survey }

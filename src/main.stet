@@ -5,9 +5,9 @@ import cli
 import io
 import json
 import system
+import ./approach { Approach }
 import ./briefing { Briefing, Request }
 import ./forecast { Days, Runs }
-import ./planner { Approach }
 import ./report
 import ./survey { Survey }
 import ./svg_map

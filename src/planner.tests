@@ -1,11 +1,11 @@
 import ./dispatch { Routed }
 import ./fixtures { buried_spot, canal_at, crew_of, ensemble_of, equipped_patrol, point, pump }
 import ./job { Job }
+import ./search/sample_sites { Radius, offering, one_run, sites_for, trials_of }
 import ./site { Site }
 import ./survey { Crew, Hoses, HotSpot, Survey }
 
 type East = Int where -80 <= it <= 80
-type Radius = Int where 0 <= it <= 3
 type Percent = Int where 50 <= it <= 300
 type Pace = Int where 1 <= it <= 12
 
@@ -21,16 +21,6 @@ data Scene {
 
 fn plan_for(survey: Survey, trials: [Trial], approach: Approach) -> Plan {
   best_plan(ensemble_of(survey, 5), trials, approach)
-}
-
-// A site whose tactics are made up, from pairs of liters and tonnes saved.
-fn offering(survey: Survey, name: Str, soakings: [(Size, F64)]) -> Trial {
-  tactics = soakings.map(((liters, saved_tonnes)) => {
-    job = Job { zone: name, method: :soak(liters), columns: [point(0, 0).column()], layers: 1 }
-    Tactic { jobs: [dispatch.route(survey, job)], finish_days: [0], saved_tonnes }
-  })
-
-  Trial { site: Site { hot_spots: [] }, untreated_tonnes: 99.0, is_in_reach: true, tactics }
 }
 
 fn shares(a: [(Size, F64)], b: [(Size, F64)], c: [(Size, F64)]) -> Text {
@@ -98,29 +88,12 @@ test "a site's dousings are in the survey's order, whichever canals reach them" 
     == ["the fire at S0", "the fire at S1", "the fire at S2"]
 }
 
-// Sites along the canal, 40 m apart.
-fn sites_for(crew: Crew, radii: [Radius], water_liters: Int = 100_000) -> Survey {
-  hot_spots = List.filled_by(radii.size, i => HotSpot {
-    ..buried_spot("S{i}", 0),
-    at: point(0, 40 * i),
-    radius_m: radii[i],
-  })
-
-  Survey { ..equipped_patrol(water_liters, 0), hot_spots, crew }
-}
-
 fn survey_of(scene: Scene, sites: Size) -> Survey {
   crew = crew_of(scene.start_day, 10 * scene.pumping, 2 * scene.digging)
   var survey = sites_for(crew, scene.radii[..sites], 3_000 * scene.water)
   survey.moisture_samples[0].percent = scene.percent
   survey.digging_m3 = 25
   survey
-}
-
-fn one_run(survey: Survey) -> Ensemble { Ensemble { ..ensemble_of(survey, 4), runs: 1 } }
-
-fn trials_of(ensemble: Ensemble) -> List<Trial> {
-  site.group(ensemble.survey.hot_spots).map(found => Trial.new(ensemble, found))
 }
 
 fn soakings(survey: Survey) -> List<Text> {
@@ -291,39 +264,6 @@ test "a crew never stops while it could still save 50 kg at a site that has no w
       expect most_saved_last(ensemble, jobs, trial, approach) < 0.05
     }
   }
-}
-
-// Only the fast pump reaches S1. If its fuel is kept for that, S0 has to wait for the slow one.
-test "a site stays left if working there would make another order late" {
-  (fuel_minutes, is_taken_on) = each((14, false), (600, true))
-  var survey = sites_for(crew_of(0, 60, 0), [2, 0])
-  survey.hot_spots[1].at.east = 50
-  survey.pumps = [pump("Fast", 300, fuel_minutes, reach_m: 100), pump("Slow", 80, 600, reach_m: 40)]
-
-  ensemble = one_run(survey)
-  trials = trials_of(ensemble)
-  var search = Search(ensemble, trials, :soak)
-  chosen: List<Tactic> = [try trials[0].best_soaking(), Tactic {}]
-  expect any choice in 0..search.menus[1].size { search.switched(chosen, 1, choice) is not none }
-
-  taken_on = search.take_on(chosen, 1)
-  expect taken_on[0].finish_days == [0] and (taken_on[1].jobs.size > 0) == is_taken_on
-}
-
-test "a site that was left gets what saves the most, with the least water and then digging" {
-  survey = Survey { ..equipped_patrol(1_000, 9), crew: crew_of(0, 600, 9) }
-  var trial = offering(survey, "Soaking", [(100, 8.9), (900, 9.0)])
-  for layers in [3, 1, 2] {
-    job = Job { zone: "Trench", method: :trench, columns: [point(0, 0).column()], layers }
-    jobs: List<Routed> = [dispatch.route(survey, job)]
-    trial.tactics.push(Tactic { jobs, finish_days: [0], saved_tonnes: 9.0 })
-  }
-
-  (approach, costs) = each((Approach.soak, (900, 0)), (Approach.both, (0, 250)))
-  trials: List<Trial> = [trial]
-  var search = Search(ensemble_of(survey, 5), trials, approach)
-  tactic = search.take_on([Tactic {}], 0)[0]
-  expect (tactic.water_liters(), tactic.spoil_liters()) == costs
 }
 
 // Either trench takes three days of the six, so the second would be finished on the last.
