@@ -6,7 +6,7 @@ import ./job { Job }
 import ./means
 import ./noise { Noise }
 import ./plan { Plan }
-import ./planner
+import ./planner { OnePump }
 import ./recheck { Recheck }
 import ./site
 import ./survey { HotSpot, Survey }
@@ -69,10 +69,13 @@ pub fn Briefing.new(survey: Survey, request: Request) -> Briefing uses nothing {
   }
 
   trials = trials_on(choosing)
-  unpaired =
-    survey.with_one_pump_at_once().map(other => trials_on(Ensemble { ..choosing, survey: other }))
+  one_pump = survey.with_one_pump_at_once().map(other => OnePump {
+    survey: other,
+    trials: trials_on(Ensemble { ..choosing, survey: other }),
+  })
+
   assessments = Approach.all.map(approach => {
-    plan = planner.best_plan(choosing, trials, approach, unpaired)
+    plan = planner.best_plan(choosing, trials, approach, one_pump)
     Assessment { approach, plan, forecast: judging.forecast(survey.hot_spots, plan.jobs()) }
   })
 

@@ -9,34 +9,47 @@ import ./search { Search }
 import ./search/by_stake
 import ./search/greedy
 import ./search/two_sites
+import ./survey { Survey }
 import ./trial { Tactic, Trial, worthwhile_tonnes }
 
-// `unpaired` is the same sites' trials for one pump at once, if the crew can run two. Their jobs
-// have no twin lines, so a plan that's made from them pairs no order.
+// For a crew that can run two pumps at once: its survey as if it could run only one, and the trials
+// on that survey.
+pub data OnePump { survey: Survey, trials: List<Trial> }
+
 pub fn best_plan(
   ensemble: Ensemble,
   trials: [Trial],
   approach: Approach,
-  unpaired: List<Trial>? = none,
+  one_pump: OnePump? = none,
 ) -> Plan {
   claim means.can_carry_out(ensemble.survey, result.orders, ensemble.days)
 
-  var chosen = best_tactics(ensemble, trials, approach)
-  if unpaired is some(others) {
-    one_at_once = best_tactics(ensemble, others, approach)
-    if saves_enough_more(one_at_once, chosen) { chosen = one_at_once }
-  }
+  usual = propose(ensemble, trials, approach)
+  other = one_pump else return usual.plan
+  unpaired = propose(Ensemble { ..ensemble, survey: other.survey }, other.trials, approach)
+  if not unpaired.saves_enough_more_than(usual) { return usual.plan }
 
-  dispatch.equip(ensemble.survey, chosen.map(tactic => tactic.jobs), ensemble.days)
-    else panic("only choices that fit are kept")
+  Plan.checked(ensemble.survey, unpaired.plan.orders, ensemble.days)
+    else panic("a crew that can run two pumps at once can run one")
 }
+
+// A plan, and what it saves in the trials.
+data Proposal { plan: Plan, saved_tonnes: F64 }
 
 // One cell in one of two runs is just 50 kg, which mustn't be lost to the rounding of floats.
 const rounding_tonnes = 1e-9
 
-fn saves_enough_more(tactics: [Tactic], others: [Tactic]) -> Bool {
-  tactics.sum(tactic => tactic.saved_tonnes) - others.sum(tactic => tactic.saved_tonnes)
-    >= worthwhile_tonnes - rounding_tonnes
+fn Proposal.saves_enough_more_than(self, other: Proposal) -> Bool {
+  @saved_tonnes - other.saved_tonnes >= worthwhile_tonnes - rounding_tonnes
+}
+
+fn propose(ensemble: Ensemble, trials: [Trial], approach: Approach) -> Proposal {
+  claim means.can_carry_out(ensemble.survey, result.plan.orders, ensemble.days)
+
+  tactics = best_tactics(ensemble, trials, approach)
+  plan = dispatch.equip(ensemble.survey, tactics.map(tactic => tactic.jobs), ensemble.days)
+    else panic("only choices that fit are kept")
+  Proposal { plan, saved_tonnes: tactics.sum(tactic => tactic.saved_tonnes) }
 }
 
 // In the order that the sites are worked.

@@ -161,8 +161,21 @@ test "the plan for one pump at once is taken only if it saves 50 kg more" {
   survey = Survey { ..equipped_patrol(1_000, 0), crew: crew_of(0, 600, 0) }
   (tonnes, zone) = each((1.0, "Two"), (2.0, "Two"), (2.049, "Two"), (2.05, "One"), (9.0, "One"))
   paired: List<Trial> = [offering(survey, "Two", [(100, 2.0)])]
-  unpaired: List<Trial> = [offering(survey, "One", [(100, tonnes)])]
-  expect best_plan(ensemble_of(survey, 5), paired, :soak, unpaired).jobs()[0].zone == zone
+  one_pump = OnePump { survey, trials: [offering(survey, "One", [(100, tonnes)])] }
+  expect best_plan(ensemble_of(survey, 5), paired, :soak, one_pump).jobs()[0].zone == zone
+}
+
+test "the plan for one pump at once pairs no order, even one that has lines for two" {
+  survey = Survey {
+    ..equipped_patrol(1_000, 0),
+    pumps: [pump("P", 200, 600), pump("Q", 200, 600)],
+    crew: Crew { ..crew_of(0, 600, 0), pumps_at_once: 2 },
+  }
+
+  trials: List<Trial> = [offering(survey, "A", [(1_000, 9.0)])]
+  one_pump = OnePump { survey: try survey.with_one_pump_at_once(), trials }
+  expect plan_for(survey, trials, :soak).orders[0].is_paired
+  expect not best_plan(ensemble_of(survey, 5), [], :soak, one_pump).orders[0].is_paired
 }
 
 test "each site's work saves 50 kg on the days that it's really finished" (
