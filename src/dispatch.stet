@@ -15,6 +15,8 @@ pub type Routed {
   twin_lines: (Line, Line)? = none,
 }
 
+pub fn Routed.finish_on(edit self, day: Size) { @job.finish_day = day }
+
 pub fn route(survey: Survey, job: Job) -> Routed {
   var lines = List<Line>()
   if job.method is :trench { return Routed { job, lines } }

@@ -51,6 +51,8 @@ pub fn Search.weighed(edit self, take chosen: List<Pick>) -> List<Pick>? {
   jobs = chosen.map(pick => pick.tactic.jobs)
   orders = try dispatch.assign(@ensemble.survey, jobs, @ensemble.days)
   for turn, edit pick in chosen {
+    // Work that keeps its days has been weighed already.
+    if pick.tactic.finish_days() == orders[turn].map(order => order.job.finish_day) { continue }
     if not @scales.weigh(@trials[pick.site], edit pick.tactic, orders[turn]) { return none }
   }
 
@@ -102,7 +104,7 @@ pub fn gain_from(chosen: [Pick], changed: [Pick]) -> F64 {
 }
 
 pub fn delays_any(chosen: [Pick], changed: [Pick]) -> Bool {
-  before = chosen.flat_map(pick => pick.tactic.finish_days)
-  after = changed.flat_map(pick => pick.tactic.finish_days)
+  before = chosen.flat_map(pick => pick.tactic.finish_days())
+  after = changed.flat_map(pick => pick.tactic.finish_days())
   any i in 0..before.size { after[i] > before[i] }
 }

@@ -4,6 +4,7 @@ import ./forecast { Ensemble }
 import ./job { Job }
 import ./plan { Order }
 import ./site { Margin, Site, margins }
+import ./survey { Survey }
 
 // Work that saves less than half a cell isn't worth ordering.
 pub const worthwhile_tonnes = 0.05
@@ -20,10 +21,16 @@ pub data Tactic {
   jobs: List<Routed> = [],
   doused: Choice = [],
   dousing_margin: Margin = 0,
-  // What it saves depends on the day that each job is finished.
-  finish_days: List<Size> = [],
+  // If each job is finished on its own `finish_day`.
   saved_tonnes: F64 = 0.0,
 }
+
+pub fn Tactic.water_liters(self) -> Int { @jobs.sum(routed => routed.job.water_liters()) }
+pub fn Tactic.spoil_liters(self) -> Int { @jobs.sum(routed => routed.job.spoil_liters()) }
+
+pub fn Tactic.finish_days(self) -> List<Size> { @jobs.map(routed => routed.job.finish_day) }
+
+pub fn Tactic.tonnes_per_kiloliter(self) -> F64 { @saved_tonnes * 1000.0 / F64(@water_liters()) }
 
 // A job for every hot spot of a site, at one dose and one margin.
 data Dousing { jobs: List<Routed>, margin: Margin }
@@ -32,10 +39,24 @@ fn Dousing.tactic(self, doused: Choice) -> Tactic {
   Tactic { jobs: doused.map(spot => @jobs[spot]), doused, dousing_margin: @margin }
 }
 
-pub fn Tactic.water_liters(self) -> Int { @jobs.sum(routed => routed.job.water_liters()) }
-pub fn Tactic.spoil_liters(self) -> Int { @jobs.sum(routed => routed.job.spoil_liters()) }
+// All that could be tried at a site, with the lines that could bring it water.
+data Work { jobs: List<Routed>, dousings: List<Dousing> }
 
-pub fn Tactic.tonnes_per_kiloliter(self) -> F64 { @saved_tonnes * 1000.0 / F64(@water_liters()) }
+fn Work.new(survey: Survey, site: Site, burned_layers: Size) -> Work {
+  jobs = site.jobs_to_try(survey, burned_layers).map(job => dispatch.route(survey, job))
+  var dousings = List<Dousing>()
+  for margin in margins(survey) {
+    for dose in site.separate_dousings(margin) {
+      dousings.push(Dousing { jobs: dose.map(job => dispatch.route(survey, job)), margin })
+    }
+  }
+
+  Work { jobs, dousings }
+}
+
+fn Work.is_in_reach(self) -> Bool {
+  (@jobs + @dousings.flat_map(dousing => dousing.jobs)).any(routed => routed.lines.size > 0)
+}
 
 pub data Trial {
   site: Site,
@@ -47,83 +68,51 @@ pub data Trial {
 
 pub fn Trial.new(ensemble: Ensemble, site: Site) -> Trial {
   untreated = ensemble.forecast(site.hot_spots, [])
-  jobs = site.jobs_to_try(ensemble.survey, untreated.burned_layers())
-    .map(job => dispatch.route(ensemble.survey, job))
-  dousings = margins(ensemble.survey)
-    .flat_map(margin => site.separate_dousings(margin)
-      .map(dose => Dousing { jobs: dose.map(job => dispatch.route(ensemble.survey, job)), margin }))
+  work = Work(ensemble.survey, site, untreated.burned_layers())
   var trial = Trial {
     site,
     untreated_tonnes: untreated.mean_tonnes(),
-    is_in_reach: (jobs + dousings.flat_map(dousing => dousing.jobs)).any(
-      routed => routed.lines.size > 0
-    ),
+    is_in_reach: work.is_in_reach(),
   }
 
-  for routed in jobs {
-    trial.attempt(ensemble, Tactic { jobs: [routed] }, to_beat: 0.0)
-  }
-
-  count = site.hot_spots.size
-  trial.attempt_dousings(ensemble, dousings, [List.filled_by(count, spot => spot)])
-  if count <= few_hot_spots {
-    trial.attempt_dousings(ensemble, dousings, partial_choices(count))
-  } else {
-    trial.attempt_dousings(ensemble, dousings, List.filled_by(count, spot => [spot]))
-    trial.attempt_dousings(ensemble, dousings, trial.promising_choices(ensemble, dousings))
-  }
-
-  // A trench may hold what the best soaking misses.
-  soaking = trial.best_soaking() else return trial
-  for trench in jobs.filter(routed => routed.job.method is :trench) {
-    both = Tactic { ..soaking, jobs: [trench] + soaking.jobs }
-    trial.attempt(ensemble, both, to_beat: soaking.saved_tonnes)
-  }
-
+  var scales = Scales(ensemble)
+  for routed in work.jobs { trial.attempt(edit scales, Tactic { jobs: [routed] }) }
+  trial.attempt_dousings(edit scales, work.dousings)
+  trial.attempt_trenches_beside_soaking(edit scales, work.jobs)
   trial
 }
 
-fn Trial.attempt(edit self, ensemble: Ensemble, take tactic: Tactic, to_beat: F64) {
+// Keeps the tactic if the patrol could do it, and it's worth ordering.
+fn Trial.attempt(edit self, edit scales: Scales, take tactic: Tactic) {
+  ensemble = scales.ensemble
   assigned = dispatch.assign(ensemble.survey, [tactic.jobs], ensemble.days) else return
-  jobs = assigned[0].map(order => order.job)
-  saved_tonnes = @saved_by(jobs, ensemble)
-  if saved_tonnes >= to_beat + worthwhile_tonnes {
-    @tactics.push(Tactic { ..tactic, finish_days: jobs.map(job => job.finish_day), saved_tonnes })
+  if scales.weigh(self, edit tactic, assigned[0]) { @tactics.push(tactic) }
+}
+
+// Douses every hot spot in turn, and then only some of them.
+fn Trial.attempt_dousings(edit self, edit scales: Scales, dousings: [Dousing]) {
+  count = @site.hot_spots.size
+  @attempt_choices(edit scales, dousings, [List.filled_by(count, spot => spot)])
+  if count <= few_hot_spots {
+    @attempt_choices(edit scales, dousings, partial_choices(count))
+  } else {
+    @attempt_choices(edit scales, dousings, List.filled_by(count, spot => [spot]))
+    promising = @promising_choices(scales.ensemble, dousings)
+    @attempt_choices(edit scales, dousings, promising)
   }
 }
 
-fn Trial.saved_by(self, jobs: [Job], ensemble: Ensemble) -> F64 {
-  @untreated_tonnes - ensemble.forecast(@site.hot_spots, jobs).mean_tonnes()
-}
-
-// Weighs tactics again when they have to wait for other sites. A search comes to the same work on
-// the same days many times, so each answer is kept.
-pub type Scales { ensemble: Ensemble, known: Map<List<Job>, F64> = Map() }
-
-pub fn Scales.new(ensemble: Ensemble) -> Scales { Scales { ensemble } }
-
-// Moves the tactic to the days of its orders, and returns whether it's still worth ordering.
-pub fn Scales.weigh(edit self, trial: Trial, edit tactic: Tactic, orders: [Order]) -> Bool {
-  finish_days = orders.map(order => order.job.finish_day)
-  if finish_days == tactic.finish_days { return true }
-
-  jobs = orders.map(order => order.job)
-  tactic.finish_days = finish_days
-  tactic.saved_tonnes = @saved_by(jobs, trial)
-
-  // As in the trial, a trench has to add to the soaking beside it.
-  soaking = jobs.filter(job => job.method is :soak(_))
-  to_beat = if 0 < soaking.size < jobs.size { max(@saved_by(soaking, trial), 0.0) } else { 0.0 }
-  tactic.saved_tonnes >= to_beat + worthwhile_tonnes
-}
-
-fn Scales.saved_by(edit self, jobs: [Job], trial: Trial) -> F64 {
-  @known.get_or_insert_by(copy jobs, () => trial.saved_by(jobs, @ensemble))
-}
-
-fn Trial.attempt_dousings(edit self, ensemble: Ensemble, dousings: [Dousing], choices: [Choice]) {
+fn Trial.attempt_choices(edit self, edit scales: Scales, dousings: [Dousing], choices: [Choice]) {
   for doused in choices {
-    for dousing in dousings { @attempt(ensemble, dousing.tactic(doused), to_beat: 0.0) }
+    for dousing in dousings { @attempt(edit scales, dousing.tactic(doused)) }
+  }
+}
+
+// A trench may hold what the best soaking misses.
+fn Trial.attempt_trenches_beside_soaking(edit self, edit scales: Scales, jobs: [Routed]) {
+  soaking = @best_soaking() else return
+  for trench in jobs.filter(routed => routed.job.method is :trench) {
+    @attempt(edit scales, Tactic { ..soaking, jobs: [trench] + soaking.jobs })
   }
 }
 
@@ -169,4 +158,29 @@ pub fn Trial.best_soaking(self) -> Tactic? {
   @tactics
     .filter(tactic => tactic.spoil_liters() == 0)
     .max_by(tactic => (tactic.saved_tonnes, -tactic.water_liters()))
+}
+
+// Decides what's worth ordering, both in a site's trial and once its work has to wait for other
+// sites. The same work on the same days comes up many times, so each answer is kept.
+pub type Scales { ensemble: Ensemble, known: Map<List<Job>, F64> = Map() }
+
+pub fn Scales.new(ensemble: Ensemble) -> Scales { Scales { ensemble } }
+
+// Moves the tactic to the days of its orders, and returns whether it's then worth ordering.
+pub fn Scales.weigh(edit self, trial: Trial, edit tactic: Tactic, orders: [Order]) -> Bool {
+  jobs = orders.map(order => order.job)
+  for i, edit routed in tactic.jobs { routed.finish_on(jobs[i].finish_day) }
+  tactic.saved_tonnes = @saved_by(jobs, trial)
+
+  // A trench has to add to the soaking beside it.
+  soaking = jobs.filter(job => job.method is :soak(_))
+  to_beat = if 0 < soaking.size < jobs.size { max(@saved_by(soaking, trial), 0.0) } else { 0.0 }
+  tactic.saved_tonnes >= to_beat + worthwhile_tonnes
+}
+
+fn Scales.saved_by(edit self, jobs: [Job], trial: Trial) -> F64 {
+  @known.get_or_insert_by(
+    copy jobs,
+    () => trial.untreated_tonnes - @ensemble.forecast(trial.site.hot_spots, jobs).mean_tonnes(),
+  )
 }

@@ -180,3 +180,14 @@ test "a trench that has to wait is given up if it then adds nothing to its soaki
   expect scales.weigh(trial, edit tactic, orders) == is_kept
   expect tactic.saved_tonnes >= soaking.saved_tonnes
 }
+
+test "a tactic's own jobs have the days on which it saves what it says" {
+  survey = Survey { ..equipped_patrol(6_000, 12), crew: crew_of(1, 20, 5) }
+  trial = trial_of(survey)
+  expect trial.tactics.any(tactic => tactic.finish_days().any(day => day > 1))
+  for tactic in trial.tactics {
+    jobs = tactic.jobs.map(routed => routed.job)
+    burned = ensemble_of(survey, 5).forecast(survey.hot_spots, jobs).mean_tonnes()
+    expect tactic.saved_tonnes == trial.untreated_tonnes - burned
+  }
+}

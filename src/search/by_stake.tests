@@ -20,7 +20,7 @@ test "a site stays left if working there would make another order late" {
   expect any item in 0..search.menus[1].size { search.switched(chosen, 1, item) is not none }
 
   taken_on = take_on(edit search, chosen, 1)
-  expect taken_on[0].tactic.finish_days == [0] and taken_on[1].has_work() == is_taken_on
+  expect taken_on[0].tactic.finish_days() == [0] and taken_on[1].has_work() == is_taken_on
 }
 
 test "a site that was left gets what saves the most, with the least water and then digging" {
@@ -29,7 +29,7 @@ test "a site that was left gets what saves the most, with the least water and th
   for layers in [3, 1, 2] {
     job = Job { zone: "Trench", method: :trench, columns: [point(0, 0).column()], layers }
     jobs: List<Routed> = [dispatch.route(survey, job)]
-    trial.tactics.push(Tactic { jobs, finish_days: [0], saved_tonnes: 9.0 })
+    trial.tactics.push(Tactic { jobs, saved_tonnes: 9.0 })
   }
 
   (approach, costs) = each((Approach.soak, (900, 0)), (Approach.both, (0, 250)))

@@ -13,7 +13,7 @@ pub type Radius = Int where 0 <= it <= 3
 pub fn offering(survey: Survey, name: Str, soakings: [(Size, F64)]) -> Trial {
   tactics = soakings.map(((liters, saved_tonnes)) => {
     job = Job { zone: name, method: :soak(liters), columns: [point(0, 0).column()], layers: 1 }
-    Tactic { jobs: [dispatch.route(survey, job)], finish_days: [0], saved_tonnes }
+    Tactic { jobs: [dispatch.route(survey, job)], saved_tonnes }
   })
 
   Trial { site: Site { hot_spots: [] }, untreated_tonnes: 99.0, is_in_reach: true, tactics }
