@@ -1,5 +1,8 @@
 import ./fixtures { canal_at, peatland, point, pump }
-import ./survey { Canal, Crew, Hoses }
+import ./grid { Point }
+import ./job { Job }
+import ./routing { route }
+import ./survey { Canal, Crew, Hoses, Pump }
 
 type Few = Int where 0 <= it <= 4
 type Step = Int where -3 <= it <= 3

@@ -1,6 +1,6 @@
-import ./dispatch { Routed }
 import ./fixtures { buried_spot, canal_at, crew_of, ensemble_of, equipped_patrol, point, pump }
 import ./job { Job }
+import ./routing { Routed }
 import ./search/sample_sites { Radius, offering, one_run, sites_for, trials_of }
 import ./site { Site }
 import ./survey { Crew, Hoses, HotSpot, Survey }
@@ -206,7 +206,7 @@ fn most_saved_by_soaking(ensemble: Ensemble) -> F64 {
       ensemble.forecast([spot], []).burned_layers(),
     ).filter(job => 0 < job.water_liters() <= survey.canals[0].water_liters)
     var choices: List<List<Routed>> = [[]]
-    for job in jobs { choices.push([dispatch.route(survey, job)]) }
+    for job in jobs { choices.push([routing.route(survey, job)]) }
     choices
   })
 
@@ -246,7 +246,7 @@ fn uneven_fires(scene: Scene) -> Survey {
 // The most that any of this site's tactics would save after all of these jobs, without making one
 // of them late.
 fn most_saved_last(ensemble: Ensemble, jobs: [Job], trial: Trial, approach: Approach) -> F64 {
-  earlier = jobs.map(job => dispatch.route(ensemble.survey, job))
+  earlier = jobs.map(job => routing.route(ensemble.survey, job))
   var most = 0.0
   for tactic in trial.tactics {
     if not approach.allows(tactic) { continue }

@@ -35,10 +35,3 @@ fn finish_day(start_day: Size, work: Size, per_day: Size) -> Int? {
 }
 
 expect finish_day(3, work: 0, per_day: 0) == 3
-
-// By finishing day, with each day's trenches first, and otherwise as they're worked.
-pub fn listed(sites: [List<Order>]) -> List<Order> {
-  sites
-    .flat_map(orders => orders)
-    .sorted_by(order => (order.job.finish_day, order.job.method is :soak(_)))
-}

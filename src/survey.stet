@@ -104,6 +104,8 @@ fn refuse_repeats(list: LogLine, values: [Text]) {
   }
 }
 
+pub fn Survey.can_pair(self) -> Bool { @crew?.pumps_at_once == 2 }
+
 // Returns none unless the crew can run more.
 pub fn Survey.with_one_pump_at_once(self) -> Survey? {
   crew = try @crew

@@ -1,8 +1,9 @@
 // Tries a site's jobs against its fire alone, to learn how much peat each would save.
-import ./dispatch { Routed }
+import ./dispatch
 import ./forecast { Ensemble }
 import ./job { Job }
 import ./plan { Order }
+import ./routing { Routed }
 import ./site { Margin, Site, margins }
 import ./survey { Survey }
 
@@ -43,11 +44,11 @@ fn Dousing.tactic(self, doused: Choice) -> Tactic {
 data Work { jobs: List<Routed>, dousings: List<Dousing> }
 
 fn Work.new(survey: Survey, site: Site, burned_layers: Size) -> Work {
-  jobs = site.jobs_to_try(survey, burned_layers).map(job => dispatch.route(survey, job))
+  jobs = site.jobs_to_try(survey, burned_layers).map(job => routing.route(survey, job))
   var dousings = List<Dousing>()
   for margin in margins(survey) {
     for dose in site.separate_dousings(margin) {
-      dousings.push(Dousing { jobs: dose.map(job => dispatch.route(survey, job)), margin })
+      dousings.push(Dousing { jobs: dose.map(job => routing.route(survey, job)), margin })
     }
   }
 

@@ -1,7 +1,7 @@
 import ../approach { Approach }
-import ../dispatch { Routed }
 import ../fixtures { crew_of, ensemble_of, equipped_patrol, point, pump }
 import ../job { Job }
+import ../routing { Routed }
 import ../survey { Survey }
 import ../trial { Tactic, Trial }
 import ./sample_sites { offering, one_run, sites_for, trials_of }
@@ -28,7 +28,7 @@ test "a site that was left gets what saves the most, with the least water and th
   var trial = offering(survey, "Soaking", [(100, 8.9), (900, 9.0)])
   for layers in [3, 1, 2] {
     job = Job { zone: "Trench", method: :trench, columns: [point(0, 0).column()], layers }
-    jobs: List<Routed> = [dispatch.route(survey, job)]
+    jobs: List<Routed> = [routing.route(survey, job)]
     trial.tactics.push(Tactic { jobs, saved_tonnes: 9.0 })
   }
 

@@ -1,8 +1,8 @@
 // Sites and trials that the tests of the searches share.
-import ../dispatch
 import ../fixtures { buried_spot, ensemble_of, equipped_patrol, point }
 import ../forecast { Ensemble }
 import ../job { Job }
+import ../routing
 import ../site { Site }
 import ../survey { Crew, HotSpot, Survey }
 import ../trial { Tactic, Trial }
@@ -13,7 +13,7 @@ pub type Radius = Int where 0 <= it <= 3
 pub fn offering(survey: Survey, name: Str, soakings: [(Size, F64)]) -> Trial {
   tactics = soakings.map(((liters, saved_tonnes)) => {
     job = Job { zone: name, method: :soak(liters), columns: [point(0, 0).column()], layers: 1 }
-    Tactic { jobs: [dispatch.route(survey, job)], saved_tonnes }
+    Tactic { jobs: [routing.route(survey, job)], saved_tonnes }
   })
 
   Trial { site: Site { hot_spots: [] }, untreated_tonnes: 99.0, is_in_reach: true, tactics }
