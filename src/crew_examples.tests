@@ -1,25 +1,6 @@
 // Whole reports that the owner has asked for, from surveys that have a crew.
-import time { Date }
-import ./briefing { Briefing, Request }
-import ./fixtures { by_the_canal, crew_of, hot_spot, long_block, point, pump }
-import ./forecast { Days, Runs }
-import ./report
-import ./survey { Canal, Crew, Hoses, MoistureSample, PeatDepth, Pump, Survey }
-
-fn report_on(survey: Survey, days: Days, runs: Runs = 4) -> Text {
-  report.write(Briefing.new(survey, Request { days, runs, seed: 1 }))
-}
-
-// One hot spot in a meter of peat, 20 m from a canal.
-fn galam(name: Str, percent: Int, water_liters: Int, crew: Crew) -> Survey {
-  spot = hot_spot("Galam", point(10, 0), radius_m: 2, from_cm: 25, to_cm: 75)
-  var survey = Survey { ..by_the_canal(name, water_liters, [spot]), crew }
-  survey.peat_depths[0].depth_cm = 100
-  survey.moisture_samples[0].percent = percent
-  survey.canals[0].path = [point(-10, -100), point(-10, 100)]
-  survey.pumps[0].fuel_minutes = 900
-  survey
-}
+import ./fixtures { august_first, crew_of, galam, hot_spot, long_block, point, pump, report_on }
+import ./survey { Canal, Hoses, MoistureSample, PeatDepth, Survey }
 
 test "a soaking that comes a day late has a margin" {
   survey = galam("A day late", percent: 65, water_liters: 30_000, crew: crew_of(1, 300, 0))
@@ -405,10 +386,7 @@ test "the fastest pump soaks one site while another is trenched" {
       hot_spot("Near", point(10, 0), radius_m: 2, from_cm: 25, to_cm: 75),
       hot_spot("Far", point(90, 0), radius_m: 0, from_cm: 25, to_cm: 75),
     ],
-    pumps: [
-      Pump { name: "Small pump", liters_per_minute: 100, fuel_minutes: 300, reach_m: 60 },
-      Pump { name: "Big pump", liters_per_minute: 300, fuel_minutes: 300, reach_m: 200 },
-    ],
+    pumps: [pump("Small pump", 100, 300, reach_m: 60), pump("Big pump", 300, 300, reach_m: 200)],
     digging_m3: 16,
   }
 
@@ -901,7 +879,7 @@ test "spare water is left in the canal if a heavier dose would finish a day late
   path = [point(-50, 0), point(150, 0)].list()
   survey = Survey {
     name: "Water to spare",
-    date: Date { year: 2027, month: 8, day: 1 },
+    date: august_first,
     peat_depths: [PeatDepth { at: point(0, 0), depth_cm: 100 }],
     moisture_samples: [
       MoistureSample { at: point(0, 30), depth_cm: 10, percent: 75 },

@@ -1,4 +1,4 @@
-import ./fixtures { canal_at, peatland, point, pump }
+import ./fixtures { canal_at, crew_of, peatland, point, pump, two_at_once }
 import ./grid { Point }
 import ./job { Job }
 import ./routing { route }
@@ -24,10 +24,7 @@ fn two_pumps_and_two_canals() -> Survey {
   Survey {
     ..peatland(80),
     canals: [canal_at(-40, water_liters: 5_000), canal_at(10, water_liters: 2_000)],
-    pumps: [
-      Pump { name: "Strong", liters_per_minute: 100, fuel_minutes: 40, reach_m: 100 },
-      Pump { name: "Weak", liters_per_minute: 100, fuel_minutes: 20, reach_m: 20 },
-    ],
+    pumps: [pump("Strong", 100, 40, reach_m: 100), pump("Weak", 100, 20, reach_m: 20)],
     hoses: [Hoses { length_m: 20, count: 2 }],
   }
 }
@@ -50,7 +47,7 @@ test "a job that's beyond the hoses or the fuel gets no plan" {
 
 test "a flow isn't rounded up, which would promise more water than the fuel can pump" {
   var survey = two_pumps_and_two_canals()
-  survey.pumps = [Pump { name: "P", liters_per_minute: 25, fuel_minutes: 100, reach_m: 20 }]
+  survey.pumps = [pump("P", 25, 100, reach_m: 20)]
   expect plan_for(survey, [[soaking(survey, 0, 1_250)]]) is not none
   expect plan_for(survey, [[soaking(survey, 0, 1_251)]]) is none
 }
@@ -69,16 +66,10 @@ test "any equipment gives a possible plan, or none" (
   hose_m: Small,
   jobs: [(Small, u8); 3],
 ) {
-  crew = Crew { start_day: 1, pump_minutes_per_day: 5, digging_m3_per_day: 0 }
   survey = Survey {
     ..peatland(80),
-    crew: each(none, crew, Crew { ..crew, pumps_at_once: 2 }),
-    pumps: pumps.map(((flow, fuel_minutes, reach_m)) => Pump {
-      name: "P",
-      liters_per_minute: flow,
-      fuel_minutes,
-      reach_m,
-    }),
+    crew: each(none, crew_of(1, 5, 0), two_at_once(1, 5)),
+    pumps: pumps.map(((flow, fuel_minutes, reach_m)) => pump("P", flow, fuel_minutes, reach_m)),
     canals: canals.map(((east, liters)) => canal_at(east, water_liters: liters)),
     hoses: [Hoses { length_m: hose_m, count: 4 }],
   }
@@ -99,7 +90,7 @@ test "a line from a canal with any bends passes the check" (
   survey = Survey {
     ..peatland(80),
     canals: [Canal { ..canal_at(0), path: copy bends }],
-    pumps: [Pump { name: "P", liters_per_minute: 7, fuel_minutes: 1_000, reach_m: 400 }],
+    pumps: [pump("P", 7, 1_000, reach_m: 400)],
     hoses: [Hoses { length_m: 1, count: 400 }],
   }
 
@@ -129,7 +120,7 @@ test "a line is found if the hose would reach the job from any place on the cana
   survey = Survey {
     ..peatland(80),
     canals: [Canal { ..canal_at(0), path }],
-    pumps: [Pump { name: "P", liters_per_minute: 7, fuel_minutes: 1_000, reach_m: hose_m }],
+    pumps: [pump("P", 7, 1_000, reach_m: hose_m)],
     hoses: [Hoses { length_m: 1, count: hose_m }],
   }
 
@@ -142,7 +133,7 @@ fn with_crew(crew: Crew) -> Survey {
   Survey {
     ..peatland(80),
     canals: [canal_at(10)],
-    pumps: [Pump { name: "P", liters_per_minute: 100, fuel_minutes: 1_000, reach_m: 20 }],
+    pumps: [pump("P", 100, 1_000, reach_m: 20)],
     hoses: [Hoses { length_m: 20, count: 1 }],
     digging_m3: 100,
     crew,
@@ -155,7 +146,7 @@ fn trench(survey: Survey, layers: Size) -> Routed {
 }
 
 test "the next order gets the rest of a day, and each day's trenches are listed first" {
-  survey = with_crew(Crew { start_day: 1, pump_minutes_per_day: 10, digging_m3_per_day: 1 })
+  survey = with_crew(crew_of(1, 10, 1))
   equipped = try plan_for(survey, [
     [soaking(survey, 0, 300), soaking(survey, 0, 151)],
     [trench(survey, 5), soaking(survey, 0, 1)],
@@ -174,11 +165,7 @@ test "each order is finished on the day that working through them would reach" (
   work: [(Bool, Layers); 4],
   last_day: Layers,
 ) {
-  survey = with_crew(Crew {
-    start_day,
-    pump_minutes_per_day: 3 * minutes_per_day,
-    digging_m3_per_day: m3_per_day,
-  })
+  survey = with_crew(crew_of(start_day, 3 * minutes_per_day, m3_per_day))
 
   var left = work.map(job => Int(job.1)), expected = List<Job>()
   jobs = work.map(((is_trench, size)) => if is_trench {
@@ -204,15 +191,8 @@ test "each order is finished on the day that working through them would reach" (
 // Short is the faster through 20 m of hose, and Long through 40 m. Only Long can feed 60 m.
 fn short_and_long_pumps(minutes_per_day: Int) -> Survey {
   Survey {
-    ..with_crew(Crew {
-      start_day: 0,
-      pump_minutes_per_day: minutes_per_day,
-      digging_m3_per_day: 0,
-    }),
-    pumps: [
-      Pump { name: "Long", liters_per_minute: 100, fuel_minutes: 20, reach_m: 100 },
-      Pump { name: "Short", liters_per_minute: 140, fuel_minutes: 100, reach_m: 40 },
-    ],
+    ..with_crew(crew_of(0, minutes_per_day, 0)),
+    pumps: [pump("Long", 100, 20, reach_m: 100), pump("Short", 140, 100, reach_m: 40)],
     hoses: [Hoses { length_m: 20, count: 3 }],
   }
 }
@@ -244,26 +224,23 @@ test "the weakest pumps go first if the fastest would leave a job short" {
 
 test "the weakest pumps go first if the fastest would leave the crew short of time" {
   var survey = short_and_long_pumps(50)
-  survey.pumps.push(Pump { name: "Slow", liters_per_minute: 10, fuel_minutes: 900, reach_m: 150 })
+  survey.pumps.push(pump("Slow", 10, 900, reach_m: 150))
   jobs = [(40, Size(1_600)), (60, Size(1_400))]
   expect pumps_used(survey, jobs, last_day: 3) == "Long 20, Slow 175"
   expect pumps_used(survey, jobs, last_day: 2) == "Short 23, Long 20"
 }
 
 // A job at the origin takes a line of 20 m, which halves the flow of a pump with that reach.
-fn two_at_once(pumps: [Pump], minutes_per_day: Int = 1_440) -> Survey {
-  crew = Crew {
-    start_day: 0,
-    pump_minutes_per_day: minutes_per_day,
-    digging_m3_per_day: 0,
-    pumps_at_once: 2,
+fn pairing_patrol(pumps: [Pump], minutes_per_day: Int = 1_440) -> Survey {
+  Survey {
+    ..with_crew(two_at_once(0, minutes_per_day)),
+    pumps: copy pumps,
+    hoses: [Hoses { length_m: 20, count: 4 }],
   }
-
-  Survey { ..with_crew(crew), pumps: copy pumps, hoses: [Hoses { length_m: 20, count: 4 }] }
 }
 
 test "two pumps run together only if there's hose for both lines" {
-  var survey = two_at_once([pump("Small", 100, 99), pump("Big", 200, 99)])
+  var survey = pairing_patrol([pump("Small", 100, 99), pump("Big", 200, 99)])
   survey.hoses = [Hoses { length_m: 20, count: 1 }, Hoses { length_m: 10, count: 2 }]
   equipped = try plan_for(survey, [[soaking(survey, -10, 1_500)]])
   expect equipped.orders[0].pumpings.map(pumping => pumping.line.hoses)
@@ -276,13 +253,13 @@ test "two pumps run together only if there's hose for both lines" {
 }
 
 test "a pair takes its longer time from the day, and the next order gets the rest" {
-  survey = two_at_once([pump("Big", 200, 4), pump("Small", 100, 99)], minutes_per_day: 12)
+  survey = pairing_patrol([pump("Big", 200, 4), pump("Small", 100, 99)], minutes_per_day: 12)
   expect pumps_used(survey, [(0, 900), (0, 100)]) == "Big 4 with Small 10, Small 2"
   expect pumps_used(survey, [(0, 900), (0, 101)]) is none
 }
 
 test "a pump that's out of fuel is passed over, and ties go to the least reach" {
-  survey = two_at_once([
+  survey = pairing_patrol([
     pump("Long", 80, 99, reach_m: 40),
     pump("Big", 200, 2),
     pump("Short", 120, 99),
@@ -294,7 +271,7 @@ test "a pump that's out of fuel is passed over, and ties go to the least reach" 
 }
 
 test "an order isn't paired if the faster needs no help, or the two can't do it all" {
-  survey = two_at_once([pump("Big", 200, 10), pump("Small", 100, 10), pump("Spare", 20, 99)])
+  survey = pairing_patrol([pump("Big", 200, 10), pump("Small", 100, 10), pump("Spare", 20, 99)])
   expect pumps_used(survey, [(0, 200)]) == "Big 2"
   expect pumps_used(survey, [(0, 201)]) == "Big 2 with Small 1"
   expect pumps_used(survey, [(0, 1_500)]) == "Big 10 with Small 10"
@@ -302,7 +279,8 @@ test "an order isn't paired if the faster needs no help, or the two can't do it 
 }
 
 test "a pair draws only from the canal of the shortest line, and only what's left in it" {
-  var survey = two_at_once([pump("Big", 200, 99, reach_m: 40), pump("Small", 100, 99, reach_m: 40)])
+  var survey =
+    pairing_patrol([pump("Big", 200, 99, reach_m: 40), pump("Small", 100, 99, reach_m: 40)])
   survey.canals = [canal_at(-40), canal_at(10, water_liters: 900)]
   expect pumps_used(survey, [(0, 450), (0, 450), (0, 450)])
     == "Big 2 with Small 2, Big 2 with Small 2, Big 5"
@@ -310,20 +288,20 @@ test "a pair draws only from the canal of the shortest line, and only what's lef
 }
 
 test "a pump with too little fuel for one liter isn't given a line" {
-  survey = two_at_once([pump("Last drop", 1, 1), pump("Trickle", 1, 99)])
+  survey = pairing_patrol([pump("Last drop", 1, 1), pump("Trickle", 1, 99)])
   expect pumps_used(survey, [(0, 5)]) == "Trickle 10"
 }
 
 test "the largest pumps with the most fuel can be paired" {
   survey =
-    two_at_once(["A", "B"].map(name => pump(name, 1_000_000, 1_000_000_000, reach_m: 10_000)))
+    pairing_patrol(["A", "B"].map(name => pump(name, 1_000_000, 1_000_000_000, reach_m: 10_000)))
   large = Survey { ..survey, canals: [canal_at(10, water_liters: 1_000_000_000)] }
   expect pumps_used(large, [(0, 1_000_000_000)]) == "A 501 with B 501"
 }
 
 // Long is the second fastest through 20 m, and only it and Slow can feed 60 m.
 test "no order is paired if pairing would leave the plan short of fuel or of time" {
-  var survey = two_at_once(short_and_long_pumps(0).pumps, minutes_per_day: 50)
+  var survey = pairing_patrol(short_and_long_pumps(0).pumps, minutes_per_day: 50)
   expect pumps_used(survey, [(0, 1_950), (60, 700)]) == "Short 10 with Long 10, Long 10"
 
   jobs = [(0, Size(1_950)), (60, Size(1_400))]
@@ -334,16 +312,12 @@ test "no order is paired if pairing would leave the plan short of fuel or of tim
   expect pumps_used(survey, jobs, last_day: 1) == "Short 19, Long 20"
 }
 
-fn one_at_once(survey: Survey) -> Survey {
-  Survey { ..survey, crew: survey.crew.map(crew => Crew { ..crew, pumps_at_once: 1 }) }
-}
-
 // The model runs both pumps a minute at a time. Each gives half of its rated flow.
 test "a pair shares the water as running both pumps by the minute would" (
   pumps: [(Small, Small); 2],
   needed: u8,
 ) {
-  survey = two_at_once(pumps.map(((flow, fuel_minutes)) => pump("P", flow, fuel_minutes)))
+  survey = pairing_patrol(pumps.map(((flow, fuel_minutes)) => pump("P", flow, fuel_minutes)))
   order = plan_for(survey, [[soaking(survey, 0, needed)]]).map(found => found.orders[0])
 
   (faster, other) = if pumps[1].0 > pumps[0].0 { (1, 0) } else { (0, 1) }
@@ -362,7 +336,7 @@ test "a pair shares the water as running both pumps by the minute would" (
     expect paired.pumpings.map(pumping => (pumping.pump, Int(pumping.liters)))
       == [(faster, liters), (other, needed - liters)]
   } else {
-    alone = one_at_once(survey)
+    alone = try survey.with_one_pump_at_once()
     expect order == plan_for(alone, [[soaking(alone, 0, needed)]]).map(found => found.orders[0])
   }
 }
@@ -374,13 +348,13 @@ test "a second pump never loses the crew a plan, and changes one only by pairing
   jobs: [(Layers, u8); 3],
   minutes_per_day: Layers,
 ) {
-  var two = two_at_once(
+  var two = pairing_patrol(
     pumps.map(((flow, fuel, reach)) => pump("P", flow, fuel, reach_m: 20 + 20 * reach)),
     minutes_per_day,
   )
 
   two.hoses = [Hoses { length_m: 20, count: pieces[0] }, Hoses { length_m: 10, count: pieces[1] }]
-  [slow, quick] = [one_at_once(two), two].map(
+  [slow, quick] = [try two.with_one_pump_at_once(), two].map(
     survey => equip(
       survey,
       jobs.map(((steps, liters)) => [soaking(survey, 4 * steps, liters)]),

@@ -1,13 +1,8 @@
 // Whole reports that the owner has asked for.
-import ./briefing { Briefing, Request }
-import ./fixtures { by_the_canal, close_call, hot_spot, point, shallow_block }
-import ./forecast { Days, Runs }
-import ./report
-import ./survey { Canal, Survey }
-
-fn report_on(survey: Survey, days: Days, runs: Runs) -> Text {
-  report.write(Briefing.new(survey, Request { days, runs, seed: 1 }))
+import ./fixtures {
+  august_first, by_the_canal, close_call, hot_spot, point, report_on, shallow_block,
 }
+import ./survey { Canal }
 
 test "a wide hot spot is doused, though there's no water for the deep one beside it" {
   survey = by_the_canal("Pair", 6_000, [
@@ -448,17 +443,17 @@ test "a soaking that saves everything in its trial may not on the ground where i
 
 // Both canals reach Bara, so Api and Pakis get their water first.
 test "another site's order may be listed between two hot spots that are doused in turn" {
-  var survey = shallow_block("In between", [
+  var survey = shallow_block("In between", percent: 70, water_liters: 50_000, hot_spots: [
     hot_spot("Bara", point(0, 0), radius_m: 2, from_cm: 0, to_cm: 25),
     hot_spot("Api", point(12, 0), radius_m: 2, from_cm: 50, to_cm: 75),
     hot_spot("Pakis", point(-22, 60), radius_m: 2, from_cm: 25, to_cm: 50),
   ])
+  survey.date = august_first
   survey.hoses[0].count = 1
   survey.canals = [("West", -15), ("East", 18)].map(((name, east)) => Canal {
     ..survey.canals[0],
     name,
     path: [point(east, -100), point(east, 100)],
-    water_liters: 50_000,
   })
 
   expect report_on(survey, days: 5, runs: 2) == """
@@ -539,9 +534,10 @@ test "another site's order may be listed between two hot spots that are doused i
 }
 
 test "a deep fire that burns too little to be worth soaking is still not out" {
-  var survey = shallow_block("Too little burns", [
+  var survey = shallow_block("Too little burns", percent: 70, water_liters: 30_000, hot_spots: [
     hot_spot("Dalam", point(10, 0), radius_m: 1, from_cm: 100, to_cm: 125),
   ])
+  survey.date = august_first
   survey.peat_depths[0].depth_cm = 200
 
   expect report_on(survey, days: 2, runs: 2) == """

@@ -1,12 +1,16 @@
 // Small surveys that the tests share.
 import time { Date }
-import ./forecast { Days, Ensemble }
+import ./briefing { Briefing, Request }
+import ./forecast { Days, Ensemble, Runs }
 import ./grid { Column, Place, Point }
 import ./ground { Ground }
 import ./noise { Noise }
+import ./report
 import ./survey { Canal, Crew, Hoses, HotSpot, MoistureSample, PeatDepth, Pump, Survey }
 
 pub const sample_json: Str = embed "../surveys/block-c.json"
+
+pub const august_first = Date { year: 2027, month: 8, day: 1 }
 
 pub fn point(east: Int, north: Int) -> Point { Point { east, north } }
 pub fn place(x: Int, y: Int, layer: Int) -> Place { Place { column: Column { x, y }, layer } }
@@ -15,6 +19,10 @@ pub fn ground_of(survey: Survey, seed: u64 = 1) -> Ground { Ground.new(survey, N
 
 pub fn ensemble_of(survey: Survey, days: Days) -> Ensemble {
   Ensemble { survey, noise: Noise { seed: 1 }, runs: 4, days }
+}
+
+pub fn report_on(survey: Survey, days: Days, runs: Runs = 4) -> Text {
+  report.write(Briefing.new(survey, Request { days, runs, seed: 1 }))
 }
 
 // Five columns that smolder in their second layer.
@@ -44,7 +52,7 @@ pub fn equipped_patrol(water_liters: Int, digging_m3: Int) -> Survey {
   Survey {
     ..peatland(70),
     canals: [canal_at(-20, water_liters: water_liters)],
-    pumps: [Pump { name: "Pump", liters_per_minute: 200, fuel_minutes: 600, reach_m: 100 }],
+    pumps: [pump("Pump", 200, 600, reach_m: 100)],
     hoses: [Hoses { length_m: 20, count: 5 }],
     digging_m3,
   }
@@ -52,6 +60,11 @@ pub fn equipped_patrol(water_liters: Int, digging_m3: Int) -> Survey {
 
 pub fn crew_of(start_day: Int, pump_minutes_per_day: Int, digging_m3_per_day: Int) -> Crew {
   Crew { start_day, pump_minutes_per_day, digging_m3_per_day }
+}
+
+// A crew that can run two pumps at once, and doesn't dig.
+pub fn two_at_once(start_day: Int, pump_minutes_per_day: Int) -> Crew {
+  Crew { ..crew_of(start_day, pump_minutes_per_day, 0), pumps_at_once: 2 }
 }
 
 pub fn pump(name: Str, liters_per_minute: Int, fuel_minutes: Int, reach_m: Int = 20) -> Pump {
@@ -72,27 +85,32 @@ pub fn by_the_canal(name: Str, water_liters: Int, hot_spots: [HotSpot]) -> Surve
     moisture_samples: [MoistureSample { at: point(10, 0), depth_cm: 10, percent: 80 }],
     hot_spots: copy hot_spots,
     canals: [Canal { name: "Canal", path, width_m: 2, depth_cm: 150, water_liters }],
-    pumps: [Pump { name: "Pump", liters_per_minute: 300, fuel_minutes: 300, reach_m: 200 }],
+    pumps: [pump("Pump", 300, 300, reach_m: 200)],
     hoses: [Hoses { length_m: 20, count: 3 }],
   }
 }
 
-// The same in August 2027, with a meter of drier peat, a longer canal and more fuel.
-pub fn shallow_block(name: Str, hot_spots: [HotSpot]) -> Survey {
-  var survey = by_the_canal(name, 30_000, hot_spots)
-  survey.date = Date { year: 2027, month: 8, day: 1 }
+// A meter of peat, with a longer canal and more fuel.
+pub fn shallow_block(name: Str, percent: Int, water_liters: Int, hot_spots: [HotSpot]) -> Survey {
+  var survey = by_the_canal(name, water_liters, hot_spots)
   survey.peat_depths[0].depth_cm = 100
-  survey.moisture_samples[0].percent = 70
+  survey.moisture_samples[0].percent = percent
   survey.canals[0].path = [point(-10, -100), point(-10, 100)]
   survey.pumps[0].fuel_minutes = 900
   survey
 }
 
+// One hot spot in that peat, 20 m from the canal.
+pub fn galam(name: Str, percent: Int, water_liters: Int, crew: Crew? = none) -> Survey {
+  spot = hot_spot("Galam", point(10, 0), radius_m: 2, from_cm: 25, to_cm: 75)
+  Survey { ..shallow_block(name, percent, water_liters, [spot]), crew }
+}
+
 // The water may not be enough, and the fire may pass the trench, so luck decides which does better.
 pub fn close_call(name: Str) -> Survey {
-  galam = hot_spot("Galam", point(10, 0), radius_m: 2, from_cm: 25, to_cm: 50)
+  spot = hot_spot("Galam", point(10, 0), radius_m: 2, from_cm: 25, to_cm: 50)
   Survey {
-    ..by_the_canal(name, 3_000, [galam]),
+    ..by_the_canal(name, 3_000, [spot]),
     moisture_samples: [MoistureSample { at: point(30, 0), depth_cm: 10, percent: 73 }],
     digging_m3: 20,
   }

@@ -1,8 +1,8 @@
 // These tests run the real main on a simulated machine.
 import server/scenarios { CommandResult, read_file, run_command, start_command, write_file }
 import ./fixtures {
-  buried_spot, by_the_canal, canal_at, crew_of, equipped_patrol, hot_spot, peatland, point,
-  sample_json, shallow_block,
+  august_first, buried_spot, by_the_canal, canal_at, crew_of, equipped_patrol, galam, hot_spot,
+  peatland, point, sample_json,
 }
 import ./survey { Hoses, HotSpot }
 
@@ -307,12 +307,9 @@ test "a map that wasn't saved is reported even if the report's reader has gone" 
   })
 }
 
-fn galam_spot() -> HotSpot {
-  hot_spot("Galam", point(10, 0), radius_m: 2, from_cm: 25, to_cm: 75)
-}
-
 test "a patrol that asks to dig gets that plan's orders, map and rechecks" with scenarios {
-  input = json.encode(Survey { ..shallow_block("Asked to dig", [galam_spot()]), digging_m3: 30 })
+  survey = galam("Asked to dig", percent: 70, water_liters: 30_000)
+  input = json.encode(Survey { ..survey, date: august_first, digging_m3: 30 })
   with_tool(() => {
     result = run_command("- --days 7 --runs 3 --seed 7 --plan trench", input: input)
     expect result.exit_code == 0 and result.stdout == """
@@ -363,7 +360,7 @@ test "a patrol that asks to dig gets that plan's orders, map and rechecks" with 
 }
 
 test "a survey isn't replaced by a map whose path is spelled another way" with scenarios {
-  survey = json.encode(shallow_block("Kept", [galam_spot()]))
+  survey = json.encode(galam("Kept", percent: 70, water_liters: 30_000))
   with_tool(() => {
     write_file("survey.json", survey)
     expect run_command("survey.json --map ./survey.json")
@@ -373,9 +370,10 @@ test "a survey isn't replaced by a map whose path is spelled another way" with s
 }
 
 test "a survey that gives two hot spots the same name is refused" with scenarios {
-  other = hot_spot("Galam", point(10, 60), radius_m: 1, from_cm: 25, to_cm: 50)
+  var survey = galam("Twice", percent: 70, water_liters: 30_000)
+  survey.hot_spots.push(hot_spot("Galam", point(10, 60), radius_m: 1, from_cm: 25, to_cm: 50))
   with_tool(() => {
-    write_file("survey.json", json.encode(shallow_block("Twice", [galam_spot(), other])))
+    write_file("survey.json", json.encode(survey))
     expect run_command("survey.json") == CommandResult {
       exit_code: 1,
       stderr: "peat-patrol: survey: hot_spots lists Galam twice\n",

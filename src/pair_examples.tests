@@ -1,25 +1,12 @@
 // Whole reports that the owner has asked for, from surveys that say how many pumps run at once.
-import time { Date }
-import ./briefing { Briefing, Request }
-import ./fixtures { by_the_canal, crew_of, hot_spot, long_block, point, pump }
-import ./report
+import ./fixtures {
+  august_first, crew_of, galam, hot_spot, long_block, point, pump, report_on, two_at_once,
+}
 import ./survey { Canal, Crew, Hoses, Survey }
 
-fn report_on(survey: Survey) -> Text {
-  report.write(Briefing.new(survey, Request { days: 7, runs: 4, seed: 1 }))
-}
-
-fn two_at_once(start_day: Int, pump_minutes_per_day: Int) -> Crew {
-  Crew { ..crew_of(start_day, pump_minutes_per_day, 0), pumps_at_once: 2 }
-}
-
-// One hot spot in a meter of peat, 20 m from a canal, with two pumps and plenty of hose.
-fn galam(name: Str, crew: Crew) -> Survey {
-  spot = hot_spot("Galam", point(10, 0), radius_m: 2, from_cm: 25, to_cm: 75)
-  var survey = Survey { ..by_the_canal(name, 30_000, [spot]), crew }
-  survey.peat_depths[0].depth_cm = 100
-  survey.moisture_samples[0].percent = 65
-  survey.canals[0].path = [point(-10, -100), point(-10, 100)]
+// Galam, with two pumps and plenty of hose.
+fn well_equipped(name: Str, crew: Crew) -> Survey {
+  var survey = galam(name, percent: 65, water_liters: 30_000, crew: crew)
   survey.pumps = [pump("Small", 150, 900, reach_m: 100), pump("Big", 300, 900, reach_m: 200)]
   survey.hoses[0].count = 20
   survey
@@ -27,7 +14,7 @@ fn galam(name: Str, crew: Crew) -> Survey {
 
 // Only the big pump reaches Pakis.
 fn galam_and_pakis(name: Str, crew: Crew) -> Survey {
-  var survey = galam(name, crew)
+  var survey = well_equipped(name, crew)
   survey.hot_spots.push(hot_spot("Pakis", point(50, 60), radius_m: 2, from_cm: 25, to_cm: 75))
   survey.canals[0].water_liters = 90_000
   survey.pumps = [pump("Big", 300, 900, reach_m: 200), pump("Small", 150, 900, reach_m: 60)]
@@ -35,9 +22,9 @@ fn galam_and_pakis(name: Str, crew: Crew) -> Survey {
 }
 
 test "two pumps together finish a day sooner" {
-  survey = galam("Both pumps", two_at_once(1, 80))
+  survey = well_equipped("Both pumps", two_at_once(1, 80))
 
-  expect report_on(survey) == """
+  expect report_on(survey, days: 7) == """
     Both pumps, surveyed on 2026-09-14
     7-day forecast with no rain, from 4 runs with seed 1
 
@@ -90,9 +77,9 @@ test "two pumps together finish a day sooner" {
 }
 
 test "a crew that runs one pump at once leaves the other idle" {
-  survey = galam("One at a time", Crew { ..two_at_once(1, 80), pumps_at_once: 1 })
+  survey = well_equipped("One at a time", crew_of(1, 80, 0))
 
-  expect report_on(survey) == """
+  expect report_on(survey, days: 7) == """
     One at a time, surveyed on 2026-09-14
     7-day forecast with no rain, from 4 runs with seed 1
 
@@ -145,7 +132,7 @@ test "a crew that runs one pump at once leaves the other idle" {
 }
 
 test "the pair is the two that are fastest through the line" {
-  var survey = galam("Four pumps", two_at_once(1, 120))
+  var survey = well_equipped("Four pumps", two_at_once(1, 120))
   survey.pumps = [
     pump("Stubby", 500, 900, reach_m: 20),
     pump("Squat", 240, 900, reach_m: 40),
@@ -153,7 +140,7 @@ test "the pair is the two that are fastest through the line" {
     pump("Middle", 200, 900, reach_m: 100),
   ]
 
-  expect report_on(survey) == """
+  expect report_on(survey, days: 7) == """
     Four pumps, surveyed on 2026-09-14
     7-day forecast with no rain, from 4 runs with seed 1
 
@@ -206,10 +193,10 @@ test "the pair is the two that are fastest through the line" {
 }
 
 test "the other pump goes on when the faster runs out of fuel" {
-  var survey = galam("Low on fuel", two_at_once(1, 190))
+  var survey = well_equipped("Low on fuel", two_at_once(1, 190))
   survey.pumps = [pump("Big", 300, 25, reach_m: 200), pump("Small", 150, 900, reach_m: 100)]
 
-  expect report_on(survey) == """
+  expect report_on(survey, days: 7) == """
     Low on fuel, surveyed on 2026-09-14
     7-day forecast with no rain, from 4 runs with seed 1
 
@@ -262,13 +249,13 @@ test "the other pump goes on when the faster runs out of fuel" {
 }
 
 test "an order that needs two canals isn't paired" {
-  var survey = galam("Two canals", two_at_once(1, 100))
+  var survey = well_equipped("Two canals", two_at_once(1, 100))
   survey.canals = [
     Canal { ..survey.canals[0], name: "Ditch", water_liters: 6_000 },
     Canal { ..survey.canals[0], path: [point(50, -100), point(50, 100)] },
   ]
 
-  expect report_on(survey) == """
+  expect report_on(survey, days: 7) == """
     Two canals, surveyed on 2026-09-14
     7-day forecast with no rain, from 4 runs with seed 1
 
@@ -326,7 +313,7 @@ test "an order that needs two canals isn't paired" {
 test "the next soaking follows a pair on the same day" {
   survey = galam_and_pakis("One after the other", two_at_once(0, 70))
 
-  expect report_on(survey) == """
+  expect report_on(survey, days: 7) == """
     One after the other, surveyed on 2026-09-14
     7-day forecast with no rain, from 4 runs with seed 1
 
@@ -406,7 +393,7 @@ test "nothing is paired if that would take the far fire's fuel" {
   survey.pumps[0].fuel_minutes = 25
   survey.pumps[1].fuel_minutes = 60
 
-  expect report_on(survey) == """
+  expect report_on(survey, days: 7) == """
     Fuel for the far fire, surveyed on 2026-09-14
     7-day forecast with no rain, from 4 runs with seed 1
 
@@ -482,12 +469,12 @@ test "nothing is paired if that would take the far fire's fuel" {
     """
 }
 
-// The ticket has no such case. Galam's line takes two of the three hoses.
+// Galam's line takes two of the three hoses.
 test "with hose for only one line, the report is the one for one pump at once" {
   reports = [1, 2].map(pumps_at_once => {
-    var survey = galam("Short of hose", Crew { ..two_at_once(1, 80), pumps_at_once })
+    var survey = well_equipped("Short of hose", Crew { ..crew_of(1, 80, 0), pumps_at_once })
     survey.hoses[0].count = 3
-    report_on(survey)
+    report_on(survey, days: 7)
   })
 
   expect reports[1] == reports[0] and reports[1].contains("Big: 28,350 L in 105 min")
@@ -506,7 +493,7 @@ test "pumps run one at a time if that saves more" {
     pump("Slow", 40, 2_000, reach_m: 200),
   ]
 
-  expect report_on(survey) == """
+  expect report_on(survey, days: 7) == """
     Better apart, surveyed on 2027-01-08
     7-day forecast with no rain, from 4 runs with seed 1
 
@@ -591,11 +578,11 @@ test "pumps run one at a time if that saves more" {
 }
 
 test "a pair's lines may be made of different pieces" {
-  var survey = galam("Unlike lines", two_at_once(1, 80))
-  survey.date = Date { year: 2027, month: 8, day: 1 }
+  var survey = well_equipped("Unlike lines", two_at_once(1, 80))
+  survey.date = august_first
   survey.hoses = [Hoses { length_m: 30, count: 1 }, Hoses { length_m: 15, count: 2 }]
 
-  expect report_on(survey) == """
+  expect report_on(survey, days: 7) == """
     Unlike lines, surveyed on 2027-08-01
     7-day forecast with no rain, from 4 runs with seed 1
 
@@ -648,11 +635,11 @@ test "a pair's lines may be made of different pieces" {
 }
 
 test "with hose for only one line, the faster pump works alone" {
-  var survey = galam("Hose for one line", two_at_once(1, 80))
-  survey.date = Date { year: 2027, month: 8, day: 1 }
+  var survey = well_equipped("Hose for one line", two_at_once(1, 80))
+  survey.date = august_first
   survey.hoses[0].count = 3
 
-  expect report_on(survey) == """
+  expect report_on(survey, days: 7) == """
     Hose for one line, surveyed on 2027-08-01
     7-day forecast with no rain, from 4 runs with seed 1
 

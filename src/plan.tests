@@ -1,12 +1,12 @@
-import ./fixtures { canal_at, peatland, point }
-import ./survey { Crew, Pump }
+import ./fixtures { canal_at, crew_of, peatland, point, pump, two_at_once }
+import ./survey { Pump }
 
 // A patrol that has exactly what `two_soakings_and_a_trench` needs.
 fn just_enough() -> Survey {
   Survey {
     ..peatland(80),
     canals: [canal_at(40, water_liters: 2_000)],
-    pumps: [Pump { name: "P", liters_per_minute: 200, fuel_minutes: 20, reach_m: 40 }],
+    pumps: [pump("P", 200, 20, reach_m: 40)],
     hoses: [Hoses { length_m: 20, count: 2 }],
     digging_m3: 1,
   }
@@ -64,7 +64,7 @@ test "a plan is refused if a pumping cheats" {
 type Haste = late_start | short_pumping | short_digging | early_finish | past_the_end | no_crew
 
 test "a plan is refused if any day asks for more than the crew can do" {
-  var crew = Crew { start_day: 2, pump_minutes_per_day: 10, digging_m3_per_day: 1 }
+  var crew = crew_of(2, 10, 1)
   var orders = two_soakings_and_a_trench(), last_day = 3
   for i, day in [3, 2, 2] { orders[i].job.finish_day = day }
   expect Plan.checked(Survey { ..just_enough(), crew }, orders, last_day) is not none
@@ -86,7 +86,7 @@ test "a plan is refused if any day asks for more than the crew can do" {
 type Strain = one_at_once | no_crew | same_pump | shared_hose | third_pump | short_day | not_paired
 
 test "a pair takes its longer time once, and needs a crew, two pumps and hose for both lines" {
-  var crew = Crew { start_day: 0, pump_minutes_per_day: 6, digging_m3_per_day: 0, pumps_at_once: 2 }
+  var crew = two_at_once(0, 6)
   var survey = just_enough(), order = two_soakings_and_a_trench()[0]
   survey.pumps = ["P", "Q", "R"].map(name => Pump { ..survey.pumps[0], name }).list()
   survey.hoses[0].count = 4

@@ -1,9 +1,11 @@
-import ./fixtures { buried_spot, canal_at, crew_of, ensemble_of, equipped_patrol, point, pump }
+import ./fixtures {
+  buried_spot, canal_at, crew_of, ensemble_of, equipped_patrol, point, pump, two_at_once,
+}
 import ./job { Job }
 import ./routing { Routed }
 import ./search/sample_sites { Radius, offering, one_run, sites_for, trials_of }
 import ./site { Site }
-import ./survey { Crew, Hoses, HotSpot, Survey }
+import ./survey { Hoses, HotSpot, Survey }
 
 type East = Int where -80 <= it <= 80
 type Percent = Int where 50 <= it <= 300
@@ -45,7 +47,7 @@ test "each approach keeps to its methods, and both together fight both fires" {
     hot_spots: [buried_spot("Near", 0), buried_spot("Far", 100)],
   }
 
-  trials = site.group(survey.hot_spots).map(found => Trial.new(ensemble_of(survey, 5), found))
+  trials = trials_of(ensemble_of(survey, 5))
   expect plan_for(survey, trials, :watch).orders.is_empty()
   expect plan_for(survey, trials, :soak).jobs().map(job => job.zone) == ["the fire at Near"]
   trenching = plan_for(survey, trials, :trench)
@@ -65,7 +67,7 @@ test "a large site gives up some of its water to a site that has more use for it
   })
 
   survey.hot_spots.push(buried_spot("Other", 40))
-  trials = site.group(survey.hot_spots).map(found => Trial.new(ensemble_of(survey, 5), found))
+  trials = trials_of(ensemble_of(survey, 5))
   zones = plan_for(survey, trials, :soak).jobs().map(job => job.zone)
   expect zones == ["the fire at S0", "the fire at S3", "the fire at S4", "the fire at Other"]
 }
@@ -169,7 +171,7 @@ test "the plan for one pump at once pairs no order, even one that has lines for 
   survey = Survey {
     ..equipped_patrol(1_000, 0),
     pumps: [pump("P", 200, 600), pump("Q", 200, 600)],
-    crew: Crew { ..crew_of(0, 600, 0), pumps_at_once: 2 },
+    crew: two_at_once(0, 600),
   }
 
   trials: List<Trial> = [offering(survey, "A", [(1_000, 9.0)])]

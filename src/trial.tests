@@ -1,6 +1,6 @@
-import ./fixtures { buried_spot, canal_at, crew_of, ensemble_of, equipped_patrol, point }
+import ./fixtures { buried_spot, canal_at, crew_of, ensemble_of, equipped_patrol, point, pump }
 import ./job { Job }
-import ./survey { Hoses, HotSpot, Pump, Survey }
+import ./survey { Hoses, HotSpot, Survey }
 
 type Gap = Int where 0 <= it <= 10
 type Radius = Int where 0 <= it <= 3
@@ -60,7 +60,7 @@ test "hot spots that the patrol could douse one by one are doused however close 
     ..equipped_patrol(0, 0),
     hot_spots,
     canals: [canal_at(-10, water_liters: liters)],
-    pumps: [Pump { name: "P", liters_per_minute: 1_000, fuel_minutes: 1_000, reach_m: 15 }],
+    pumps: [pump("P", 1_000, 1_000, reach_m: 15)],
     hoses: [Hoses { length_m: 15, count: 1 }],
   })
 
@@ -91,7 +91,7 @@ fn expect_no_worse_than(dousings: [Job], hot_spots: [HotSpot]) {
   survey = Survey {
     ..equipped_patrol(dousings.sum(job => job.water_liters()), 0),
     hot_spots: copy hot_spots,
-    pumps: [Pump { name: "P", liters_per_minute: 1_000, fuel_minutes: 1_000, reach_m: 100 }],
+    pumps: [pump("P", 1_000, 1_000, reach_m: 100)],
   }
 
   ensemble = Ensemble { ..ensemble_of(survey, 3), runs: 1 }
