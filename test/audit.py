@@ -22,6 +22,11 @@ PUMPING = re.compile(r"   (.+): ([\d,]+) L in (\d+) min, through (.+) of hose\n"
                      r" +from (.+) at east (-?\d+), north (-?\d+)\.\n")
 TOGETHER = re.compile(r"   Start both together, and allow (\d+) min\.\n\Z")
 SIDES = {"north": (0, 1), "east": (1, 0), "south": (0, -1), "west": (-1, 0)}
+SAMPLE = json.loads((pathlib.Path(__file__).parent / "../surveys/block-c.json").read_text())
+
+# The parts of a printed order. `lines` is all that follows the line that says where it lies.
+Order = collections.namedtuple("Order", "verb zone amounts extent lines")
+Pumping = collections.namedtuple("Pumping", "pump liters minutes hoses canal intake")
 
 
 def make_survey(rng, hot_spots, span_m):
@@ -58,8 +63,63 @@ def make_survey(rng, hot_spots, span_m):
     }
 
 
+def make_odd_survey(rng):
+    return make_survey(rng, hot_spots=rng.randint(1, 4), span_m=rng.choice([0, 30, 120, 40_000_000]))
+
+
+def make_site(rng, hot_spots):
+    """A row of hot spots that are one site, with canals that each reach some, and little water."""
+    places = rng.sample(range(0, 10 * hot_spots, 10), hot_spots)
+    origin = {"east": 0, "north": 0}
+    return {
+        "name": "One site", "date": "2026-09-14",
+        "peat_depths": [{"at": origin, "depth_cm": 250}],
+        "moisture_samples": [{"at": origin, "depth_cm": 10, "percent": 80}],
+        "hot_spots": [{"name": f"Spot {i}", "at": {"east": east, "north": 0},
+                       "radius_m": rng.randint(0, 3), "from_cm": 25, "to_cm": rng.randint(26, 150)}
+                      for i, east in enumerate(places)],
+        "canals": [{"name": f"Canal {i}", "width_m": 2, "depth_cm": 150,
+                    "path": [{"east": east, "north": -10}, {"east": east + 5, "north": -10}],
+                    "water_liters": rng.randint(0, 2000 * hot_spots)}
+                   for i, east in enumerate(rng.sample(places, 2))],
+        "pumps": [{"name": "Pump", "liters_per_minute": 300, "reach_m": 200,
+                   "fuel_minutes": rng.randint(5, 15) * hot_spots}],
+        "hoses": [{"length_m": 10, "count": rng.randint(2, hot_spots + 1)}],
+        "digging_m3": rng.choice([0, 100]),
+    }
+
+
+def make_crew(start_day, pump_minutes, digging_m3, **more):
+    return {"start_day": start_day, "pump_minutes_per_day": pump_minutes,
+            "digging_m3_per_day": digging_m3, **more}
+
+
 def number(text):
     return int(text.replace(",", ""))
+
+
+def read_orders(report):
+    return [Order(*parts) for parts in ORDER.findall(report)]
+
+
+def read_pumpings(order):
+    return [Pumping(pump, number(liters), int(minutes), hoses, canal, (int(east), int(north)))
+            for pump, liters, minutes, hoses, canal, east, north in PUMPING.findall(order.lines)]
+
+
+def all_pumpings(orders):
+    return [pumping for order in orders for pumping in read_pumpings(order)]
+
+
+def is_paired(order):
+    return bool(TOGETHER.search(order.lines))
+
+
+def dug_cm3(order):
+    if order.verb != "Trench":
+        return 0
+    meters, wide_cm, deep_cm = map(int, TRENCH.fullmatch(order.amounts).groups())
+    return meters * 100 * wide_cm * deep_cm
 
 
 def named(items):
@@ -131,83 +191,95 @@ def flow_through(length_m, pump):
 
 def audit_pair(survey, pumpings, allowed_minutes):
     assert survey["crew"]["pumps_at_once"] == 2
-    names, liters, minutes, lines, *place = zip(*pumpings)
-    assert len(set(names)) == len(names) == 2, "a pair isn't two pumps"
-    assert all(first == second for first, second in place), "a pair draws from two places"
-    length_m = audit_hoses(survey, lines[0])
-    assert audit_hoses(survey, *lines) == 2 * length_m, "a pair's lines differ in length"
+    assert len({pumping.pump for pumping in pumpings}) == len(pumpings) == 2, "a pair isn't two pumps"
+    first, second = pumpings
+    assert (first.canal, first.intake) == (second.canal, second.intake), "a pair draws from two places"
+    length_m = audit_hoses(survey, first.hoses)
+    assert audit_hoses(survey, first.hoses, second.hoses) == 2 * length_m, "a pair's lines differ in length"
 
-    flows = [flow_through(length_m, named(survey["pumps"])[name]) for name in names]
+    flows = [flow_through(length_m, named(survey["pumps"])[pumping.pump]) for pumping in pumpings]
     assert flows[0] >= flows[1], "the faster isn't first"
-    assert number(liters[0]) == int(int(minutes[0]) * flows[0]), "the faster could give more"
-    assert allowed_minutes == max(map(int, minutes)), "a pair isn't allowed its longer time"
+    assert first.liters == int(first.minutes * flows[0]), "the faster could give more"
+    assert allowed_minutes == max(first.minutes, second.minutes), "a pair isn't allowed its longer time"
 
 
-def audit_line(survey, columns, line, canal, intake):
-    """Returns the line's length."""
-    length_m = audit_hoses(survey, line)
-    assert squared_distance_to_path(intake, canal["path"]) <= 1, "an intake is on dry land"
-    assert all(squared_distance(intake, column) <= length_m**2 for column in columns), "a line is short"
-    return length_m
+def audit_pumping(survey, columns, pumping):
+    pump, canal = named(survey["pumps"])[pumping.pump], named(survey["canals"])[pumping.canal]
+    length_m = audit_hoses(survey, pumping.hoses)
+    assert squared_distance_to_path(pumping.intake, canal["path"]) <= 1, "an intake is on dry land"
+    farthest = max(squared_distance(pumping.intake, column) for column in columns)
+    assert farthest <= length_m**2, "a line is short"
+    assert 0 < length_m <= pump["reach_m"], "a line is beyond its pump's reach"
+
+    flow, minutes = flow_through(length_m, pump), pumping.minutes
+    assert (minutes - 1) * flow < pumping.liters <= minutes * flow, f"{pumping.pump} has the wrong minutes"
 
 
-def audit_orders(survey, report):
-    """Returns the number of pumpings that were ordered."""
-    pumps, canals = named(survey["pumps"]), named(survey["canals"])
-    run_minutes, drawn_liters = collections.Counter(), collections.Counter()
-    dug_cm3, pumpings, pairs, warnings, worked = 0, 0, 0, 0, []
-    for verb, zone, amounts, extent, lines in ORDER.findall(report):
-        columns = zone_columns(survey, zone)
-        easts, norths = zip(*columns)
-        assert extent == (f"from east {min(easts)} to {max(easts)}, "
-                          f"and north {min(norths)} to {max(norths)}")
-        worked.append([(verb, name) for name in ZONE.fullmatch(zone)[3].split(" + ")])
+def audit_soaking(survey, order, columns):
+    needed, area = map(number, SOAKING.fullmatch(order.amounts).groups())
+    assert area == 4 * len(columns)
+    pumpings = read_pumpings(order)
+    for pumping in pumpings:
+        audit_pumping(survey, columns, pumping)
+    assert sum(pumping.liters for pumping in pumpings) == needed, "a soaking gets the wrong amount of water"
 
-        if verb == "Trench":
-            meters, wide_cm, deep_cm = map(int, TRENCH.fullmatch(amounts).groups())
-            assert meters == 2 * len(columns)
-            if rest := FINISH.sub("", lines):
-                reached, runs = map(int, WARNING.fullmatch(rest).groups())
-                assert FINISH.match(lines) and 0 < reached <= runs and f" from {runs} run" in report
-                warnings += 1
-            assert not columns & burning_columns(survey["hot_spots"]), "a trench crosses a hot spot"
-            dug_cm3 += meters * 100 * wide_cm * deep_cm
-            continue
+    if together := TOGETHER.search(order.lines):
+        audit_pair(survey, pumpings, int(together[1]))
 
-        needed, area = map(number, SOAKING.fullmatch(amounts).groups())
-        assert area == 4 * len(columns)
-        for name, liters, minutes, line, canal, east, north in PUMPING.findall(lines):
-            pump, liters, minutes = pumps[name], number(liters), int(minutes)
-            length_m = audit_line(survey, columns, line, canals[canal], (int(east), int(north)))
-            assert 0 < length_m <= pump["reach_m"], "a line is beyond its pump's reach"
-            flow = flow_through(length_m, pump)
-            assert (minutes - 1) * flow < liters <= minutes * flow, f"{name} has the wrong minutes"
 
-            run_minutes[name] += minutes
-            drawn_liters[canal] += liters
-            needed -= liters
-            pumpings += 1
-        assert needed == 0, "a soaking gets the wrong amount of water"
+def audit_trench(survey, order, columns, report):
+    assert int(TRENCH.fullmatch(order.amounts)[1]) == 2 * len(columns)
+    assert not columns & burning_columns(survey["hot_spots"]), "a trench crosses a hot spot"
 
-        if together := TOGETHER.search(lines):
-            audit_pair(survey, PUMPING.findall(lines), int(together[1]))
-            pairs += 1
+    # All that may follow its day is a warning.
+    if rest := FINISH.sub("", order.lines):
+        reached, runs = map(int, WARNING.fullmatch(rest).groups())
+        assert FINISH.match(order.lines) and 0 < reached <= runs and f" from {runs} run" in report
 
-    assert len(worked) == len(re.findall(r"^\d+\. ", report, re.M)), "an order wasn't read"
-    assert pumpings == report.count(" of hose\n"), "a pumping wasn't read"
+
+def audit_order(survey, order, report):
+    columns = zone_columns(survey, order.zone)
+    easts, norths = zip(*columns)
+    assert order.extent == (f"from east {min(easts)} to {max(easts)}, "
+                            f"and north {min(norths)} to {max(norths)}")
+    if order.verb == "Trench":
+        audit_trench(survey, order, columns, report)
+    else:
+        audit_soaking(survey, order, columns)
+
+
+def audit_all_was_read(orders, report):
+    warnings = sum(order.verb == "Trench" and bool(WARNING.search(order.lines)) for order in orders)
+    assert len(orders) == len(re.findall(r"^\d+\. ", report, re.M)), "an order wasn't read"
+    assert len(all_pumpings(orders)) == report.count(" of hose\n"), "a pumping wasn't read"
     assert warnings == report.count("Fire reaches"), "a warning isn't for a trench"
-    assert pairs == report.count("Start both"), "a pair wasn't read"
-    notes = ["unless an order says otherwise"] if pairs else ["since the lines share hoses"]
-    assert re.findall(r"^Run one pump at a time, (.+)\.$", report, re.M) == notes * (pumpings > 1)
-    treated = sum(worked, [])
+    assert sum(map(is_paired, orders)) == report.count("Start both"), "a pair wasn't read"
+
+
+def audit_note_on_pumps(orders, report):
+    has_pair = any(map(is_paired, orders))
+    reason = "unless an order says otherwise" if has_pair else "since the lines share hoses"
+    notes = [reason] if len(all_pumpings(orders)) > 1 else []
+    assert re.findall(r"^Run one pump at a time, (.+)\.$", report, re.M) == notes
+
+
+def audit_nothing_is_done_twice(orders):
+    treated = [(order.verb, name) for order in orders for name in ZONE.fullmatch(order.zone)[3].split(" + ")]
     assert len(set(treated)) == len(treated), "a hot spot is soaked or trenched twice"
-    assert all(run_minutes[name] <= pump["fuel_minutes"] for name, pump in pumps.items())
-    assert all(drawn_liters[name] <= canal["water_liters"] for name, canal in canals.items())
-    assert dug_cm3 <= survey["digging_m3"] * 10**6
-    return pumpings
 
 
-def audit_days(survey, report):
+def audit_totals(survey, orders):
+    run_minutes, drawn_liters = collections.Counter(), collections.Counter()
+    for pumping in all_pumpings(orders):
+        run_minutes[pumping.pump] += pumping.minutes
+        drawn_liters[pumping.canal] += pumping.liters
+
+    assert all(run_minutes[pump["name"]] <= pump["fuel_minutes"] for pump in survey["pumps"])
+    assert all(drawn_liters[canal["name"]] <= canal["water_liters"] for canal in survey["canals"])
+    assert sum(map(dug_cm3, orders)) <= survey["digging_m3"] * 10**6
+
+
+def audit_days(survey, orders, report):
     """Checks each order's printed day against the printed work that's listed up to it."""
     crew = survey.get("crew")
     if not crew:
@@ -220,14 +292,11 @@ def audit_days(survey, report):
     last_day = int(re.search(r"^(\d+)-day forecast", report, re.M)[1])
     per_day = {"Soak": crew["pump_minutes_per_day"], "Trench": crew["digging_m3_per_day"] * 10**6}
     work, listed = collections.Counter(), []
-    for verb, _, amounts, _, lines in ORDER.findall(report):
-        if verb == "Trench":
-            meters, wide_cm, deep_cm = map(int, TRENCH.fullmatch(amounts).groups())
-            work[verb] += meters * 100 * wide_cm * deep_cm
-        minutes = [int(pumping[2]) for pumping in PUMPING.findall(lines)]
-        work[verb] += max(minutes) if TOGETHER.search(lines) else sum(minutes)
+    for order in orders:
+        verb, minutes = order.verb, [pumping.minutes for pumping in read_pumpings(order)]
+        work[verb] += dug_cm3(order) + (max(minutes) if is_paired(order) else sum(minutes))
 
-        printed_date, day = FINISH.match(lines).groups()
+        printed_date, day = FINISH.match(order.lines).groups()
         day = int(day)
         days_worked = day + 1 - crew["start_day"]
         assert printed_date == date(day) and day <= last_day
@@ -242,51 +311,39 @@ def audit_days(survey, report):
     assert re.search(rf"^{title}( \(best\))?  .*  {done}$", report, re.M), "Done is wrong"
 
 
+def audit_report(survey, report):
+    orders = read_orders(report)
+    audit_all_was_read(orders, report)
+    for order in orders:
+        audit_order(survey, order, report)
+    audit_note_on_pumps(orders, report)
+    audit_nothing_is_done_twice(orders)
+    audit_totals(survey, orders)
+    audit_days(survey, orders, report)
+
+
 def run(survey, *options):
-    """Returns the report, and the number of pumpings in it."""
+    """Runs the program, audits its report, and returns the orders."""
     report = subprocess.run([os.environ["PROGRAM"], "-", "--map", "map.svg", *options], check=True,
                             input=json.dumps(survey), stdout=subprocess.PIPE, encoding="utf-8").stdout
     xml.etree.ElementTree.parse("map.svg")
     try:
-        audit_days(survey, report)
-        return report, audit_orders(survey, report)
+        audit_report(survey, report)
     except AssertionError:
         print(json.dumps(survey), " ".join(options), report, sep="\n")
         raise
+    return read_orders(report)
 
 
-def audit(survey, *options):
-    return run(survey, *options)[1]
-
-
-def make_site(rng, hot_spots):
-    """A row of hot spots that are one site, with canals that each reach some, and little water."""
-    places = rng.sample(range(0, 10 * hot_spots, 10), hot_spots)
-    origin = {"east": 0, "north": 0}
-    return {
-        "name": "One site", "date": "2026-09-14",
-        "peat_depths": [{"at": origin, "depth_cm": 250}],
-        "moisture_samples": [{"at": origin, "depth_cm": 10, "percent": 80}],
-        "hot_spots": [{"name": f"Spot {i}", "at": {"east": east, "north": 0},
-                       "radius_m": rng.randint(0, 3), "from_cm": 25, "to_cm": rng.randint(26, 150)}
-                      for i, east in enumerate(places)],
-        "canals": [{"name": f"Canal {i}", "width_m": 2, "depth_cm": 150,
-                    "path": [{"east": east, "north": -10}, {"east": east + 5, "north": -10}],
-                    "water_liters": rng.randint(0, 2000 * hot_spots)}
-                   for i, east in enumerate(rng.sample(places, 2))],
-        "pumps": [{"name": "Pump", "liters_per_minute": 300, "reach_m": 200,
-                   "fuel_minutes": rng.randint(5, 15) * hot_spots}],
-        "hoses": [{"length_m": 10, "count": rng.randint(2, hot_spots + 1)}],
-        "digging_m3": rng.choice([0, 100]),
-    }
+def count_pumpings(survey, *options):
+    return len(all_pumpings(run(survey, *options)))
 
 
 def audit_site(survey, *options):
     """Returns the number of hot spots that were doused by orders of their own."""
-    report, _ = run(survey, *options)
     spots = named(survey["hot_spots"])
     doused, doses, margins = [], set(), set()
-    for verb, zone, amounts, _, _ in ORDER.findall(report):
+    for verb, zone, amounts, _, _ in run(survey, *options):
         side, shape, site, margin_m = ZONE.fullmatch(zone).groups()
         if site == " + ".join(spots):
             continue
@@ -305,87 +362,106 @@ def audit_site(survey, *options):
     return len(doused)
 
 
-ordered = 0
-for seed in range(100):
-    rng = random.Random(seed)
-    survey = make_survey(rng, hot_spots=rng.randint(1, 4), span_m=rng.choice([0, 30, 120, 40_000_000]))
-    ordered += audit(survey, "--days", "3", "--runs", "2", "--seed", str(seed))
-assert ordered >= 20, f"only {ordered} pumpings were audited"
+def test_odd_surveys():
+    ordered = 0
+    for seed in range(100):
+        survey = make_odd_survey(random.Random(seed))
+        ordered += count_pumpings(survey, "--days", "3", "--runs", "2", "--seed", str(seed))
+    assert ordered >= 20, f"only {ordered} pumpings were audited"
 
-# The sample, whose soakings share pumps and canals. Hose that comes by the meter leaves no slack.
-sample_survey = json.loads((pathlib.Path(__file__).parent / "../surveys/block-c.json").read_text())
-for hoses in [sample_survey["hoses"], [{"length_m": 1, "count": 120}]]:
-    for plan in ["soak", "both"]:
-        assert audit({**sample_survey, "hoses": hoses}, "--plan", plan, "--days", "7", "--runs", "2") >= 3
 
-# Sites that the patrol can only douse a part of, up to one of 20.
-partly_doused = collections.Counter()
-for seed in range(60):
-    rng = random.Random(seed)
-    count = rng.randint(2, 7)
-    doused = audit_site(make_site(rng, count), "--days", "4", "--runs", "2", "--seed", str(seed))
-    partly_doused[count > 4] += 1 < doused < count
-assert min(partly_doused.values()) >= 5, f"too few were partly doused: {partly_doused}"
-assert 1 < audit_site(make_site(random.Random(1), 20), "--days", "7", "--runs", "4") < 20
+def test_the_sample():
+    """Its soakings share pumps and canals. Hose that comes by the meter leaves no slack."""
+    for hoses in [SAMPLE["hoses"], [{"length_m": 1, "count": 120}]]:
+        survey = {**SAMPLE, "hoses": hoses}
+        for plan in ["soak", "both"]:
+            assert count_pumpings(survey, "--plan", plan, "--days", "7", "--runs", "2") >= 3
 
-# The same kinds of survey with a crew, from one that can do nothing to one that's done at once.
-ordered = 0
-for seed in range(100):
-    rng = random.Random(seed)
-    survey = make_survey(rng, hot_spots=rng.randint(1, 4), span_m=rng.choice([0, 30, 120, 40_000_000]))
-    survey["crew"] = {"start_day": rng.choice([0, 0, 1, 1, 3, 365]),
-                      "pump_minutes_per_day": rng.choice([0, 1, 30, 1440]),
-                      "digging_m3_per_day": rng.choice([0, 8, 30, 10**9])}
-    ordered += audit(survey, "--days", "3", "--runs", "2", "--seed", str(seed))
-assert ordered >= 10, f"only {ordered} of a crew's pumpings were audited"
 
-in_turn = 0
-for seed in range(12):
-    rng = random.Random(seed)
-    survey = make_site(rng, rng.randint(2, 6))
-    survey["crew"] = {"start_day": seed % 2, "pump_minutes_per_day": 20, "digging_m3_per_day": 20}
-    in_turn += audit_site(survey, "--days", "4", "--runs", "2", "--seed", str(seed)) > 1
-assert in_turn >= 3, f"only {in_turn} of a crew's sites were doused in turn"
+def test_sites_that_are_partly_doused():
+    partly_doused = collections.Counter()
+    for seed in range(60):
+        rng = random.Random(seed)
+        count = rng.randint(2, 7)
+        doused = audit_site(make_site(rng, count), "--days", "4", "--runs", "2", "--seed", str(seed))
+        partly_doused[count > 4] += 1 < doused < count
+    assert min(partly_doused.values()) >= 5, f"too few were partly doused: {partly_doused}"
+    assert 1 < audit_site(make_site(random.Random(1), 20), "--days", "7", "--runs", "4") < 20
 
-for start_day, minutes, digging_m3 in [(1, 300, 8), (0, 60, 4)]:
-    crew = {"start_day": start_day, "pump_minutes_per_day": minutes, "digging_m3_per_day": digging_m3}
-    assert audit({**sample_survey, "crew": crew}, "--plan", "both", "--runs", "2") >= 2
 
-# Two pumps at once, where the hose, the fuel, the water or the time may be too little for a pair.
-kinds = collections.Counter()
-for seed in range(40):
-    rng = random.Random(seed)
-    survey = make_site(rng, rng.randint(2, 4))
-    survey["pumps"] = [{"name": f"Pump {i}", "liters_per_minute": rng.choice([101, 150, 300]),
-                        "fuel_minutes": rng.choice([0, 10, 40, 200]), "reach_m": rng.choice([30, 200])}
-                       for i in range(3)]
-    survey["hoses"] = [{"length_m": length, "count": rng.randint(0, 3)} for length in [10, 15, 20]]
-    survey["crew"] = {"start_day": 0, "pump_minutes_per_day": rng.choice([10, 30, 100]),
-                      "digging_m3_per_day": 0, "pumps_at_once": 2}
-    report, _ = run(survey, "--days", "4", "--runs", "2", "--seed", str(seed))
-    kinds.update(bool(TOGETHER.search(order[4])) for order in ORDER.findall(report))
-assert min(kinds[True], kinds[False]) >= 10, f"too few were paired, or too few weren't: {kinds}"
+def test_odd_surveys_with_a_crew():
+    """The crews range from one that can do nothing to one that's done at once."""
+    ordered = 0
+    for seed in range(100):
+        rng = random.Random(seed)
+        survey = make_odd_survey(rng)
+        survey["crew"] = make_crew(start_day=rng.choice([0, 0, 1, 1, 3, 365]),
+                                   pump_minutes=rng.choice([0, 1, 30, 1440]),
+                                   digging_m3=rng.choice([0, 8, 30, 10**9]))
+        ordered += count_pumpings(survey, "--days", "3", "--runs", "2", "--seed", str(seed))
+    assert ordered >= 10, f"only {ordered} of a crew's pumpings were audited"
 
-# The sample's Galam takes a day less with both pumps, which need both of the 20 m hoses.
-for pumps_at_once, short_hoses, day in [(1, 2, 2), (2, 2, 1), (2, 1, 2)]:
-    crew = {"start_day": 1, "pump_minutes_per_day": 150, "digging_m3_per_day": 0,
-            "pumps_at_once": pumps_at_once}
-    hoses = [{"length_m": 20, "count": short_hoses}, {"length_m": 30, "count": 1}]
-    report, _ = run({**sample_survey, "crew": crew, "hoses": hoses})
-    assert re.search(rf"Soak the fire at Galam.*\n.*\n   Finish on \S+ \(day {day}\)", report)
 
-# A whole block: 30 hot spots over a square kilometer.
-large = make_survey(random.Random(1), hot_spots=30, span_m=1000)
-for sample in large["moisture_samples"]:
-    sample.update(depth_cm=30, percent=100)
-large["canals"] = [{"name": "Canal", "path": [probe["at"] for probe in large["peat_depths"][:6]],
-                    "width_m": 6, "depth_cm": 150, "water_liters": 200_000}]
-large["pumps"] = [{"name": "Pump", "liters_per_minute": 400, "fuel_minutes": 600, "reach_m": 300}]
-large["hoses"] = [{"length_m": 30, "count": 10}]
-large["digging_m3"] = 100
-assert audit(large, "--runs", "4") > 0
-large["crew"] = {"start_day": 1, "pump_minutes_per_day": 200, "digging_m3_per_day": 20}
-assert audit(large, "--days", "7", "--runs", "2") > 0
-large["pumps"].append({"name": "Other", "liters_per_minute": 200, "fuel_minutes": 600, "reach_m": 300})
-large["crew"]["pumps_at_once"] = 2
-assert "Start both together" in run(large, "--days", "7", "--runs", "2")[0]
+def test_sites_that_a_crew_douses_in_turn():
+    in_turn = 0
+    for seed in range(12):
+        rng = random.Random(seed)
+        survey = make_site(rng, rng.randint(2, 6))
+        survey["crew"] = make_crew(start_day=seed % 2, pump_minutes=20, digging_m3=20)
+        in_turn += audit_site(survey, "--days", "4", "--runs", "2", "--seed", str(seed)) > 1
+    assert in_turn >= 3, f"only {in_turn} of a crew's sites were doused in turn"
+
+
+def test_the_sample_with_a_crew():
+    for crew in [make_crew(1, 300, 8), make_crew(0, 60, 4)]:
+        assert count_pumpings({**SAMPLE, "crew": crew}, "--plan", "both", "--runs", "2") >= 2
+
+
+def test_two_pumps_at_once():
+    """The hose, the fuel, the water or the time may be too little for a pair."""
+    kinds = collections.Counter()
+    for seed in range(40):
+        rng = random.Random(seed)
+        survey = make_site(rng, rng.randint(2, 4))
+        survey["pumps"] = [{"name": f"Pump {i}", "liters_per_minute": rng.choice([101, 150, 300]),
+                            "fuel_minutes": rng.choice([0, 10, 40, 200]), "reach_m": rng.choice([30, 200])}
+                           for i in range(3)]
+        survey["hoses"] = [{"length_m": length, "count": rng.randint(0, 3)} for length in [10, 15, 20]]
+        survey["crew"] = make_crew(0, rng.choice([10, 30, 100]), 0, pumps_at_once=2)
+        kinds.update(map(is_paired, run(survey, "--days", "4", "--runs", "2", "--seed", str(seed))))
+    assert min(kinds[True], kinds[False]) >= 10, f"too few were paired, or too few weren't: {kinds}"
+
+
+def test_the_sample_with_two_pumps_at_once():
+    """Galam takes a day less with both pumps, which need both of the 20 m hoses."""
+    for pumps_at_once, short_hoses, day in [(1, 2, 2), (2, 2, 1), (2, 1, 2)]:
+        crew = make_crew(1, 150, 0, pumps_at_once=pumps_at_once)
+        hoses = [{"length_m": 20, "count": short_hoses}, {"length_m": 30, "count": 1}]
+        days = [int(FINISH.match(order.lines)[2]) for order in run({**SAMPLE, "crew": crew, "hoses": hoses})
+                if order.verb == "Soak" and order.zone.startswith("the fire at Galam")]
+        assert days == [day]
+
+
+def test_a_whole_block():
+    """It has 30 hot spots over a square kilometer, and gets a crew and then a second pump."""
+    large = make_survey(random.Random(1), hot_spots=30, span_m=1000)
+    for sample in large["moisture_samples"]:
+        sample.update(depth_cm=30, percent=100)
+    large["canals"] = [{"name": "Canal", "path": [probe["at"] for probe in large["peat_depths"][:6]],
+                        "width_m": 6, "depth_cm": 150, "water_liters": 200_000}]
+    large["pumps"] = [{"name": "Pump", "liters_per_minute": 400, "fuel_minutes": 600, "reach_m": 300}]
+    large["hoses"] = [{"length_m": 30, "count": 10}]
+    large["digging_m3"] = 100
+    assert count_pumpings(large, "--runs", "4") > 0
+
+    large["crew"] = make_crew(1, 200, 20)
+    assert count_pumpings(large, "--days", "7", "--runs", "2") > 0
+
+    large["pumps"].append({"name": "Other", "liters_per_minute": 200, "fuel_minutes": 600, "reach_m": 300})
+    large["crew"]["pumps_at_once"] = 2
+    assert any(map(is_paired, run(large, "--days", "7", "--runs", "2")))
+
+
+if __name__ == "__main__":
+    for test in [value for name, value in globals().items() if name.startswith("test_")]:
+        test()
