@@ -203,10 +203,9 @@ test "two sites keep the survey's order if it makes no difference" {
 fn most_saved_by_soaking(ensemble: Ensemble) -> F64 {
   survey = ensemble.survey
   options = survey.hot_spots.map(spot => {
-    jobs = Site { hot_spots: [spot] }.jobs_to_try(
-      survey,
-      ensemble.forecast([spot], []).burned_layers(),
-    ).filter(job => 0 < job.water_liters() <= survey.canals[0].water_liters)
+    burned_layers = ensemble.forecast([spot], []).burned_layers()
+    jobs = Site { hot_spots: [spot] }.safe_jobs_at_all_margins(survey, burned_layers)
+      .filter(job => 0 < job.water_liters() <= survey.canals[0].water_liters)
     var choices: List<List<Routed>> = [[]]
     for job in jobs { choices.push([routing.route(survey, job)]) }
     choices

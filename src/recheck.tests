@@ -84,12 +84,17 @@ fn checked_rechecks(ensemble: Ensemble, jobs: [Job]) -> List<Recheck> {
   rechecks
 }
 
+fn trench_of_30_m3(survey: Survey) -> Job? {
+  site = Site { hot_spots: survey.hot_spots }
+  jobs = site.jobs_at_margin(0, burned_layers: 5, digging_m3: 0)
+  jobs.first_where(job => job.method is :trench and job.spoil_liters() == 30_000)
+}
+
 // This is recheck 10 of the sample's report.
 test "a column that smolders before a visit and after it, but not on the day, isn't counted" {
   var survey = Survey.parse(sample_json)
   survey.hot_spots = survey.hot_spots.filter(spot => spot.name == "Tunggul")
-  trench = try Site { hot_spots: survey.hot_spots }.jobs(5, digging_m3: 0)
-    .first_where(job => job.method is :trench and job.spoil_liters() == 30_000)
+  trench = try trench_of_30_m3(survey)
   ensemble = Ensemble { survey, noise: Noise { seed: 1 }.fork(0), runs: 20, days: 14 }
   expect checked_rechecks(ensemble, [trench]).has(Recheck {
     day: 7,
@@ -123,8 +128,7 @@ test "a fire that burned its way down isn't confirmed cold at the depth where it
   var survey = peatland(60)
   survey.hot_spots[0].from_cm = 0
   survey.hot_spots[0].to_cm = 25
-  trench = try Site { hot_spots: survey.hot_spots }.jobs(5, digging_m3: 0)
-    .first_where(job => job.method is :trench and job.spoil_liters() == 30_000)
+  trench = try trench_of_30_m3(survey)
   last = try checked_rechecks(ensemble_of(survey, 14), [trench]).last()
   expect last.concern == :should_be_cold(75)
 }

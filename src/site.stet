@@ -2,10 +2,11 @@
 import graph { UnionFind }
 import ./cell { quenching_water, soaked }
 import ./grid { Column, Direction, column_width_m }
-import ./job { Job }
+import ./job { Job, Method }
 import ./survey { HotSpot, Survey }
 
-// Hot spots that are this close are fought as one, so a ring never cuts through a hot spot.
+// Hot spots that are this close are fought as one, which keeps a ring with no margin clear of other
+// sites. A ring with a margin may cross one, so `Site.safe_jobs_at_all_margins` looks for that.
 const same_site_m = 10.0
 
 // Percentages of the water that would be enough if all of it soaked in.
@@ -46,36 +47,60 @@ pub fn group(hot_spots: [HotSpot]) -> List<Site> {
 
 pub fn Site.name(self) -> Text { @hot_spots.map(spot => "{spot.name}").join(" + ") }
 
-// `burned_layers` is how deep the fire gets if it's left alone. No barrier has to go deeper.
-pub fn Site.jobs(self, burned_layers: Size, digging_m3: Size, margin: Margin = 0) -> List<Job> {
-  var core = Set<Column>(), top = Int.max_value(), hot_layers = 0
-  for spot in @hot_spots {
+// The columns of some hot spots and their margin, which smolder in the layers `top_layer..layers`.
+type Footprint { name: Text, columns: Set<Column>, top_layer: Int, layers: Size }
+
+fn Footprint.new(site: Site, margin: Margin) -> Footprint {
+  var core = Set<Column>(), top_layer = Int.max_value(), layers = 0
+  for spot in site.hot_spots {
     core.extend(spot.columns())
-    top = min(top, spot.top_layer())
-    hot_layers = max(hot_layers, spot.bottom_layer() + 1)
+    top_layer = min(top_layer, spot.top_layer())
+    layers = max(layers, spot.bottom_layer() + 1)
   }
 
-  area = widen(core, margin)
-  name = @name() + margin_words(margin)
+  Footprint {
+    name: site.name() + margin_words(margin),
+    columns: widen(core, margin),
+    top_layer,
+    layers,
+  }
+}
+
+fn Footprint.whole(self) -> Zone {
+  Zone { name: "the fire at {@name}", columns: @columns.keys() }
+}
+
+// A column is left between the fire and the ring, for the crew to stand clear.
+fn Footprint.ring(self) -> Zone {
+  ring = widen(@columns, 2).difference(widen(@columns, 1))
+  Zone { name: "a ring around {@name}", columns: ring.keys() }
+}
+
+fn Footprint.dousing(self, zone: Zone, dose: Int) -> Job {
+  zone.job(:soak(liters_to_soak(@layers, @layers - @top_layer) * dose / 100), @layers)
+}
+
+// The jobs for the whole site or half of it, even a trench that would cross another site.
+// `burned_layers` is how deep the fire gets if it's left alone. No barrier has to go deeper.
+pub fn Site.jobs_at_margin(
+  self,
+  margin: Margin,
+  burned_layers: Size,
+  digging_m3: Size,
+) -> List<Job> {
+  fire = Footprint(self, margin)
   var jobs = List<Job>()
-  for (zone, columns) in zones(area.keys(), "the fire at {name}") {
-    for dose in dousing_doses {
-      liters = liters_to_soak(hot_layers, hot_layers - top) * dose / 100
-      jobs.push(Job { zone, method: :soak(liters), columns, layers: hot_layers })
-    }
+  for zone in fire.whole().with_halves() {
+    for dose in dousing_doses { jobs.push(fire.dousing(zone, dose)) }
   }
 
-  // A column is left between the fire and the ring, for the crew to stand clear.
-  ring = widen(area, 2).difference(widen(area, 1))
-  for (zone, columns) in zones(ring.keys(), "a ring around {name}") {
-    one_layer = Job { zone, method: :trench, columns, layers: 1 }
-    affordable = min(digging_m3 * 1000 / one_layer.spoil_liters(), burned_layers)
-    depths = [hot_layers, (hot_layers + burned_layers) / 2, affordable, burned_layers]
-    for layers in Set.of(depths.filter(depth => depth >= hot_layers).sorted()) {
-      jobs.push(Job { ..one_layer, layers })
+  for zone in fire.ring().with_halves() {
+    affordable = min(digging_m3 * 1000 / zone.job(:trench, layers: 1).spoil_liters(), burned_layers)
+    depths = [fire.layers, (fire.layers + burned_layers) / 2, affordable, burned_layers]
+    for layers in Set.of(depths.filter(depth => depth >= fire.layers).sorted()) {
+      jobs.push(zone.job(:trench, layers))
       for dose in barrier_doses {
-        liters = liters_to_soak(layers, 0) * dose / 100
-        jobs.push(Job { zone, method: :soak(liters), columns, layers })
+        jobs.push(zone.job(:soak(liters_to_soak(layers, 0) * dose / 100), layers))
       }
     }
   }
@@ -83,11 +108,11 @@ pub fn Site.jobs(self, burned_layers: Size, digging_m3: Size, margin: Margin = 0
   jobs
 }
 
-// The jobs at every margin, but for any trench that would cross one of the survey's hot spots.
-pub fn Site.jobs_to_try(self, survey: Survey, burned_layers: Size) -> List<Job> {
+// Those jobs at every margin, but for any trench that would cross one of the survey's hot spots.
+pub fn Site.safe_jobs_at_all_margins(self, survey: Survey, burned_layers: Size) -> List<Job> {
   burning = Set.of(survey.hot_spots.flat_map(spot => spot.columns()))
   margins(survey)
-    .flat_map(margin => @jobs(burned_layers, survey.digging_m3, margin))
+    .flat_map(margin => @jobs_at_margin(margin, burned_layers, survey.digging_m3))
     .filter(job => not (job.method is :trench and job.columns.any(column => burning.has(column))))
 }
 
@@ -95,13 +120,8 @@ pub fn Site.jobs_to_try(self, survey: Survey, burned_layers: Size) -> List<Job> 
 // may be possible where one job for the whole site isn't.
 pub fn Site.separate_dousings(self, margin: Margin) -> List<List<Job>> {
   if @hot_spots.size == 1 { return [] }
-  dousing_doses.map(dose => @hot_spots.map(spot => {
-    layers = spot.bottom_layer() + 1
-    liters = liters_to_soak(layers, layers - spot.top_layer()) * dose / 100
-    zone = "the fire at {spot.name}{margin_words(margin)}"
-    columns = widen(Set.of(spot.columns()), margin).keys()
-    Job { zone, method: :soak(liters), columns, layers }
-  }))
+  fires = @hot_spots.map(spot => Footprint(Site { hot_spots: [spot] }, margin))
+  dousing_doses.map(dose => fires.map(fire => fire.dousing(fire.whole(), dose)))
 }
 
 fn liters_to_soak(layers: Int, smoldering_layers: Int) -> Int {
@@ -112,18 +132,27 @@ fn widen(columns: Set<Column>, reach: Int) -> Set<Column> {
   Set.of(columns.keys().flat_map(column => column.square(reach)))
 }
 
-// The whole area, and each half of it for a patrol that can't afford the whole.
-fn zones(columns: [Column], name: Str) -> List<(Text, List<Column>)> {
-  middle = grid.middle_of(columns)
-  var found: List<(Text, List<Column>)> = [("{name}", copy columns)]
+// Some ground, and the words for it in an order.
+data Zone { name: Text, columns: List<Column> }
+
+fn Zone.job(self, method: Method, layers: Size) -> Job {
+  Job { zone: @name, method, columns: @columns, layers }
+}
+
+// The whole zone, and each half of it for a patrol that can't afford the whole.
+fn Zone.with_halves(self) -> List<Zone> {
+  middle = grid.middle_of(@columns)
+  var zones: List<Zone> = [self]
   for side in Direction.all.filter(direction => direction.layers == 0) {
-    half = columns.filter(column => {
+    half = @columns.filter(column => {
       offset = column.position() - middle
       offset.x * F64(side.dx) + offset.y * F64(side.dy) >= 0.0
     })
 
-    if half.size < columns.size { found.push(("the {side.name} half of {name}", half)) }
+    if half.size < @columns.size {
+      zones.push(Zone { name: "the {side.name} half of {@name}", columns: half })
+    }
   }
 
-  found
+  zones
 }

@@ -44,7 +44,7 @@ fn Dousing.tactic(self, doused: Choice) -> Tactic {
 data Work { jobs: List<Routed>, dousings: List<Dousing> }
 
 fn Work.new(survey: Survey, site: Site, burned_layers: Size) -> Work {
-  jobs = site.jobs_to_try(survey, burned_layers).map(job => routing.route(survey, job))
+  jobs = site.safe_jobs_at_all_margins(survey, burned_layers).map(job => routing.route(survey, job))
   var dousings = List<Dousing>()
   for margin in margins(survey) {
     for dose in site.separate_dousings(margin) {
