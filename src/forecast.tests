@@ -35,13 +35,6 @@ test "a surface fire that has burned out waits for the deep one that it touches"
   expect forecast.out_day(0) == 6 and forecast.out_day(1) == 6 and forecast.out_day(2) == 2
 }
 
-test "a fire that was out is no longer out once live fire is joined to it" {
-  spots = [buried_spot("A", 0)]
-  var outcome = Outcome { out_since: [3] }
-  outcome.observe(5, Fire.new([buried_spot("B", 6)]), spots)
-  expect outcome.out_since[0] is none
-}
-
 test "only a surface that was cold can break out" {
   var survey = peatland(30)
   survey.hot_spots[0].from_cm = each(0, 25)

@@ -1,7 +1,7 @@
 // What a map shows in each column.
 import ./briefing { Assessment }
-import ./forecast { History }
 import ./grid { Column }
+import ./run { History }
 import ./survey { Survey }
 
 // Where two marks fall together, the later one in this table is shown. Nothing hides a breakout.

@@ -1,6 +1,7 @@
 // Picks the spots that the patrol should check again, and when.
-import ./forecast { Days, Forecast, History }
+import ./forecast { Days, Forecast }
 import ./grid { Column, layer_cm }
+import ./run { History }
 import ./survey { HotSpot }
 
 const first_visit_day = 3
