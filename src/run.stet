@@ -46,8 +46,7 @@ pub fn burn(ground: Ground, hot_spots: [HotSpot], jobs: [Job], days: Days) -> Ou
 
   var fire = Fire.after_work(hot_spots, finished_on(0, jobs), ground)
   var outcome = Outcome { out_since: List.filled(hot_spots.size, none) }
-  outcome.observe(0, fire, hot_spots)
-  note_overrun(edit outcome.overrun, 0, fire, jobs)
+  outcome.observe(0, fire, hot_spots, jobs)
   for day in 1..days + 1 {
     invariant fire_on(day - 1, ground, hot_spots, jobs) is some(known) and identical(known, fire)
     invariant every i, spot in hot_spots {
@@ -61,8 +60,7 @@ pub fn burn(ground: Ground, hot_spots: [HotSpot], jobs: [Job], days: Days) -> Ou
     }
 
     fire = fire.a_day_later(finished_on(day, jobs), ground)
-    outcome.observe(day, fire, hot_spots)
-    note_overrun(edit outcome.overrun, day, fire, jobs)
+    outcome.observe(day, fire, hot_spots, jobs)
   }
 
   outcome.burned_grams = fire.burned_grams()
@@ -71,25 +69,26 @@ pub fn burn(ground: Ground, hot_spots: [HotSpot], jobs: [Job], days: Days) -> Ou
 
 fn finished_on(day: Int, jobs: [Job]) -> List<Job> { jobs.filter(job => job.finish_day == day) }
 
-// This goes by scars and not by embers, since the day's work may have dug those out or doused them.
-fn note_overrun(edit overrun: Set<Int>, day: Int, fire: Fire, jobs: [Job]) {
-  claim every i, job in jobs {
-    overrun.has(i)
-      == ((old overrun).has(i)
-        or (job.method is :trench
-          and job.finish_day == day
-          and any place, cell in fire.cells { cell.is_scarred and job.columns.has(place.column) }))
-  }
-
-  for i, job in jobs {
-    if job.method is :trench and job.finish_day == day and fire.has_caught_in(job.columns) {
-      overrun.add(i)
-    }
-  }
+// Records the fire as it is at the end of a day, after that day's work.
+fn Outcome.observe(edit self, day: Int, fire: Fire, hot_spots: [HotSpot], jobs: [Job]) {
+  @note_embers(day, fire)
+  @note_fires_out(day, fire, hot_spots)
+  @note_overrun(day, fire, jobs)
 }
 
 // A whole cell smolders for more than a day, so looking once a day misses none that's left to burn.
-fn Outcome.observe(edit self, day: Int, fire: Fire, hot_spots: [HotSpot]) {
+fn Outcome.note_embers(edit self, day: Int, fire: Fire) {
+  for place, cell in fire.cells {
+    if not cell.is_smoldering { continue }
+    edit history = @histories.get_or_insert(place.column, History {})
+    if history.smoldering_days.last() != u16(day) { history.smoldering_days.push(u16(day)) }
+    history.deepest_layer = max(history.deepest_layer, place.layer)
+    if place.layer == 0 and history.surfaced_day is none { history.surfaced_day = day }
+  }
+}
+
+// A fire that was out is alive again if another one burns its way into the scar.
+fn Outcome.note_fires_out(edit self, day: Int, fire: Fire, hot_spots: [HotSpot]) {
   require @out_since.size == hot_spots.size
   claim @out_since.size == hot_spots.size
   claim every i, spot in hot_spots {
@@ -98,20 +97,28 @@ fn Outcome.observe(edit self, day: Int, fire: Fire, hot_spots: [HotSpot]) {
     }
   }
 
-  for place, cell in fire.cells {
-    if not cell.is_smoldering { continue }
-    edit history = @histories.get_or_insert(place.column, History {})
-    if history.smoldering_days.last() != u16(day) { history.smoldering_days.push(u16(day)) }
-    history.deepest_layer = max(history.deepest_layer, place.layer)
-    if place.layer == 0 and history.surfaced_day is none { history.surfaced_day = day }
-  }
-
-  // A fire that was out is alive again if another one burns its way into the scar.
   for i, spot in hot_spots {
     if not all_clear.is_spot_out(fire.cells, spot) {
       @out_since[i] = none
     } else if @out_since[i] is none {
       @out_since[i] = day
+    }
+  }
+}
+
+// This goes by scars and not by embers, since the day's work may have dug those out or doused them.
+fn Outcome.note_overrun(edit self, day: Int, fire: Fire, jobs: [Job]) {
+  claim every i, job in jobs {
+    @overrun.has(i)
+      == ((old @overrun).has(i)
+        or (job.method is :trench
+          and job.finish_day == day
+          and any place, cell in fire.cells { cell.is_scarred and job.columns.has(place.column) }))
+  }
+
+  for i, job in jobs {
+    if job.method is :trench and job.finish_day == day and fire.has_caught_in(job.columns) {
+      @overrun.add(i)
     }
   }
 }
