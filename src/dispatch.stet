@@ -9,7 +9,7 @@ import ./survey { Survey }
 
 // Takes the jobs for each site, in the order that a crew would work them. Returns none if the
 // equipment or the time runs out.
-pub fn equip(survey: Survey, sites: [List<Routed>], last_day: Size) -> Plan? {
+pub fn equip(survey: Survey, sites: [[Routed]], last_day: Size) -> Plan? {
   claim if result is some(equipped) { means.can_carry_out(survey, equipped.orders, last_day) }
 
   assigned = try assign(survey, sites, last_day)
@@ -18,7 +18,7 @@ pub fn equip(survey: Survey, sites: [List<Routed>], last_day: Size) -> Plan? {
 }
 
 // The order for each job of each site, which nothing has checked yet.
-pub fn assign(survey: Survey, sites: [List<Routed>], last_day: Size) -> List<List<Order>>? {
+pub fn assign(survey: Survey, sites: [[Routed]], last_day: Size) -> List<List<Order>>? {
   spoil_liters = sites.sum(jobs => jobs.sum(routed => routed.job.spoil_liters()))
   if not plan.can_dig(survey, spoil_liters) { return none }
 

@@ -9,7 +9,9 @@ type Step = Int where -3 <= it <= 3
 type Layers = Int where 1 <= it <= 12
 type Small = Int where 1 <= it <= 90
 
-fn plan_for(survey: Survey, sites: [List<Routed>]) -> Plan? { equip(survey, sites, last_day: 14) }
+fn plan_for(survey: Survey, sites: [List<Routed>], last_day: Size = 14) -> Plan? {
+  equip(survey, sites.map(jobs => jobs[..]), last_day)
+}
 
 fn soaking(survey: Survey, east: Int, liters: Size) -> Routed {
   route(survey, Job {
@@ -199,7 +201,7 @@ fn short_and_long_pumps(minutes_per_day: Int) -> Survey {
 
 fn pumps_used(survey: Survey, jobs: [(Int, Size)], last_day: Size = 0) -> Text? {
   equipped =
-    try equip(survey, jobs.map(((east, liters)) => [soaking(survey, east, liters)]), last_day)
+    try plan_for(survey, jobs.map(((east, liters)) => [soaking(survey, east, liters)]), last_day)
   equipped.orders
     .map(
       order => order.pumpings
@@ -355,7 +357,7 @@ test "a second pump never loses the crew a plan, and changes one only by pairing
 
   two.hoses = [Hoses { length_m: 20, count: pieces[0] }, Hoses { length_m: 10, count: pieces[1] }]
   [slow, quick] = [try two.with_one_pump_at_once(), two].map(
-    survey => equip(
+    survey => plan_for(
       survey,
       jobs.map(((steps, liters)) => [soaking(survey, 4 * steps, liters)]),
       last_day: 2,

@@ -6,7 +6,7 @@ import ./supply
 import ./survey { Survey }
 
 // `assigned` has the order for each job in `sites`.
-pub fn listed(survey: Survey, sites: [List<Routed>], assigned: [List<Order>]) -> List<Order> {
+pub fn listed(survey: Survey, sites: [[Routed]], assigned: [List<Order>]) -> List<Order> {
   if survey.crew is none { in_turns(sites, assigned) } else { by_day(assigned) }
 }
 
@@ -14,7 +14,7 @@ pub fn listed(survey: Survey, sites: [List<Routed>], assigned: [List<Order>]) ->
 // turns may shuffle one site's dousings, and where hot spots overlap, another order can leave a
 // fire that the trial put out. So a turn only says which site comes next, and goes to that site's
 // first order that isn't listed yet. Another site's orders may then lie between two of its own.
-fn in_turns(sites: [List<Routed>], assigned: [List<Order>]) -> List<Order> {
+fn in_turns(sites: [[Routed]], assigned: [List<Order>]) -> List<Order> {
   var orders = List<Order>(), next = List.filled(sites.size, 0)
   for (site, _) in supply.turns(sites) {
     orders.push(assigned[site][next[site]])

@@ -47,7 +47,7 @@ fn propose(ensemble: Ensemble, trials: [Trial], approach: Approach) -> Proposal 
   claim means.can_carry_out(ensemble.survey, result.plan.orders, ensemble.days)
 
   tactics = best_tactics(ensemble, trials, approach)
-  plan = dispatch.equip(ensemble.survey, tactics.map(tactic => tactic.jobs), ensemble.days)
+  plan = dispatch.equip(ensemble.survey, tactics.map(tactic => tactic.jobs[..]), ensemble.days)
     else panic("only choices that fit are kept")
   Proposal { plan, saved_tonnes: tactics.sum(tactic => tactic.saved_tonnes) }
 }

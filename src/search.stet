@@ -48,7 +48,7 @@ fn share(part: Int, whole: F64) -> F64 {
 // The same picks, with what each saves on the days that it's really finished. Returns none if the
 // patrol can't do them all, or if one is then not worth doing.
 pub fn Search.weighed(edit self, take chosen: List<Pick>) -> List<Pick>? {
-  jobs = chosen.map(pick => pick.tactic.jobs)
+  jobs = chosen.map(pick => pick.tactic.jobs[..])
   orders = try dispatch.assign(@ensemble.survey, jobs, @ensemble.days)
   for turn, edit pick in chosen {
     // Work that keeps its days has been weighed already.

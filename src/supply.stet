@@ -8,11 +8,7 @@ import ./survey { Pump, Survey }
 pub type Preference = paired | fastest | weakest
 
 // An order for each job of each site. Returns none if the fuel or the water runs out.
-pub fn orders_for(
-  survey: Survey,
-  sites: [List<Routed>],
-  preference: Preference,
-) -> List<List<Order>>? {
+pub fn orders_for(survey: Survey, sites: [[Routed]], preference: Preference) -> List<List<Order>>? {
   var stores = Stores {
     fuel_minutes: survey.pumps.map(pump => Int(pump.fuel_minutes)),
     water_liters: survey.canals.map(canal => Int(canal.water_liters)),
@@ -27,7 +23,7 @@ pub fn orders_for(
 }
 
 // Each job's site, and its position there. A job with fewer canals to choose from chooses first.
-pub fn turns(sites: [List<Routed>]) -> List<(Size, Size)> {
+pub fn turns(sites: [[Routed]]) -> List<(Size, Size)> {
   var jobs = List<(Size, Size)>()
   for site, routed in sites { jobs.append(List.filled_by(routed.size, i => (site, i))) }
   jobs.sorted_by(((site, i)) => sites[site][i].lines.size)
