@@ -69,8 +69,9 @@ pub fn burn(ground: Ground, hot_spots: [HotSpot], jobs: [Job], days: Days) -> Ou
 
 fn finished_on(day: Int, jobs: [Job]) -> List<Job> { jobs.filter(job => job.finish_day == day) }
 
-// Records the fire as it is at the end of a day, after that day's work.
-fn Outcome.observe(edit self, day: Int, fire: Fire, hot_spots: [HotSpot], jobs: [Job]) {
+// Records the fire as it is at the end of a day, after that day's work. If this isn't inlined, a
+// forecast takes about 1% more instructions.
+inline fn Outcome.observe(edit self, day: Int, fire: Fire, hot_spots: [HotSpot], jobs: [Job]) {
   @note_embers(day, fire)
   @note_fires_out(day, fire, hot_spots)
   @note_overrun(day, fire, jobs)
